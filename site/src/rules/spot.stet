@@ -1,0 +1,113 @@
+// The places in a square pyramid of oranges, and which of them touch.
+
+// Layer 0 lies on the tray. Each layer is one orange narrower than the one below it, and is shifted
+// by half an orange each way, so that it sits in that layer's dimples.
+pub data Spot { column: Int, row: Int, layer: Int }
+
+pub fn Spot.new(column: Int, row: Int, layer: Int) -> Spot { Spot { column, row, layer } }
+
+spec fn square(n: Int) -> Int {
+  claim if n.abs() <= 1 {
+    result == n.abs()
+  } else if n.abs() == 2 {
+    result == 4
+  } else {
+    result > 4
+  }
+
+  n * n
+}
+
+// The square of the distance between two centers, measured in radii. Layers are √2 radii apart.
+pub spec fn distance_squared(a: Spot, b: Spot) -> Int {
+  up = a.layer - b.layer
+  across = 2 * (a.column - b.column) + up
+  along = 2 * (a.row - b.row) + up
+  square(across) + square(along) + 2 * square(up)
+}
+
+// Two balls touch when their centers are two radii apart.
+pub spec fn are_touching(a: Spot, b: Spot) -> Bool { distance_squared(a, b) == 4 }
+
+pub proof fn oranges_never_overlap(a: Spot, b: Spot) { claim a == b or distance_squared(a, b) >= 4 }
+
+// This restates touching without the squares, which the prover finds hard.
+spec fn are_adjacent(a: Spot, b: Spot) -> Bool {
+  columns = b.column - a.column
+  rows = b.row - a.row
+  drop = a.layer - b.layer
+  if drop == 0 { return columns.abs() + rows.abs() == 1 }
+  drop.abs() == 1 and (columns == 0 or columns == drop) and (rows == 0 or rows == drop)
+}
+
+proof fn touching_spots_are_adjacent(a: Spot, b: Spot) {
+  claim are_touching(a, b) == are_adjacent(a, b)
+}
+
+fn Spot.shifted(self, columns: Int, rows: Int, layers: Int) -> Spot {
+  Spot(@column + columns, @row + rows, @layer + layers)
+}
+
+// The four spots that make this one's dimple.
+pub fn Spot.below(self) -> List<Spot> {
+  [@shifted(0, 0, -1), @shifted(1, 0, -1), @shifted(0, 1, -1), @shifted(1, 1, -1)]
+}
+
+pub fn Spot.beside(self) -> List<Spot> {
+  [@shifted(-1, 0, 0), @shifted(1, 0, 0), @shifted(0, -1, 0), @shifted(0, 1, 0)]
+}
+
+pub fn Spot.above(self) -> List<Spot> {
+  [@shifted(0, 0, 1), @shifted(-1, 0, 1), @shifted(0, -1, 1), @shifted(-1, -1, 1)]
+}
+
+pub fn Spot.neighbors(self) -> List<Spot> {
+  claim result.size == 12
+  claim every other: Spot { result.has(other) == are_touching(self, other) }
+
+  prove every other: Spot { are_touching(self, other) == are_adjacent(self, other) } by {
+    touching_spots_are_adjacent(self, other)
+  }
+
+  @below() + @beside() + @above()
+}
+
+// Whether this is part of the pyramid on a tray that's `side` oranges wide.
+pub fn Spot.fits(self, side: Int) -> Bool {
+  0 <= @layer < side and 0 <= @column < side - @layer and 0 <= @row < side - @layer
+}
+
+// Whether this is in the tray's outer ring, where a hand can get at it.
+pub fn Spot.is_on_rim(self, side: Int) -> Bool {
+  @layer == 0 and (min(@column, @row) == 0 or max(@column, @row) == side - 1)
+}
+
+// Whether an orange here puts any weight on `base`, however many layers lie between them. A spot
+// counts as bearing on itself.
+pub fn Spot.bears_on(self, base: Spot) -> Bool {
+  rise = @layer - base.layer
+  0 <= base.column - @column <= rise and 0 <= base.row - @row <= rise
+}
+
+// The next spot on the straightest way down to `base`.
+pub fn Spot.step_toward(self, base: Spot) -> Spot {
+  require @bears_on(base) and self != base
+  claim @below().has(result) and result.bears_on(base)
+
+  rise = @layer - base.layer
+  columns = if 2 * (base.column - @column) > rise { 1 } else { 0 }
+  rows = if 2 * (base.row - @row) > rise { 1 } else { 0 }
+  @shifted(columns, rows, -1)
+}
+
+// Every spot of a pyramid, from the tray up.
+pub fn pyramid(side: Int) -> List<Spot> {
+  var spots = List<Spot>()
+  for layer in 0..side {
+    for row in 0..side - layer {
+      for column in 0..side - layer { spots.push(Spot(column, row, layer)) }
+    }
+  }
+
+  spots
+}
