@@ -1,0 +1,37 @@
+// Heaps for tests to start from.
+import ./heap { Heap }
+import ./room { Kind, Room }
+import ./spot { Spot, pyramid }
+
+// Settles an orange at each spot in turn. Those that `kinds` doesn't name are halls.
+pub fn heap_of(side: Int, spots: [Spot], kinds: List<(Spot, Kind)> = []) -> Heap {
+  var built = Heap(side)
+  for number, at in spots {
+    kind = kinds.first_where(it => it.0 == at).map(it => it.1) else Kind.hall
+    if not built.settle(at, Room { number, kind }) { panic("that spot isn't a dimple") }
+  }
+
+  built
+}
+
+pub fn full_heap(side: Int, kinds: List<(Spot, Kind)> = []) -> Heap {
+  heap_of(side, pyramid(side), kinds: kinds)
+}
+
+// A heap with a full tray, and then an orange in whichever dimple each choice picks.
+pub fn ragged_heap(choices: [u8]) -> Heap {
+  var built = heap_of(5, pyramid(5)[..25])
+  for choice in choices {
+    // Generated lists are short, so each choice is used several times to get tall heaps.
+    for _ in 0..3 {
+      dimples = built.dimples()
+      if dimples.is_empty() { break }
+      _ = built.settle(dimples[Int(choice) % dimples.size], Room {
+        number: built.rooms.size,
+        kind: :hall,
+      })
+    }
+  }
+
+  built
+}
