@@ -45,3 +45,104 @@ pub fn Heap.doors(self, at: Spot) -> List<Spot> {
 
   if @has(at) { at.neighbors().filter(other => @has(other)) } else { [] }
 }
+
+// The highest orange that bears on `base`, which may be that orange itself. If several are equally
+// high, it's the newest of them.
+fn Heap.summit_over(self, base: Spot) -> Spot {
+  require @has(base)
+  claim @has(result) and result.bears_on(base)
+  claim every other, _ in @rooms {
+    if other.bears_on(base) { other.layer <= result.layer }
+  }
+
+  var summit = base
+  for at, room in @rooms {
+    invariant @has(summit) and summit.bears_on(base)
+    invariant every other, _ in @rooms {
+      if other.bears_on(base) and not _rest.has(other) { other.layer <= summit.layer }
+    }
+
+    is_newer = at.layer == summit.layer and room.number > @rooms[summit].number
+    if at.bears_on(base) and (at.layer > summit.layer or is_newer) { summit = at }
+  }
+
+  summit
+}
+
+// The preview of a sale. The first spot is the one that's sold, and the orange at each later spot
+// rolls into the one before it, in this order. The last spot is left empty.
+//
+// Up to four oranges lean on a gap, but as soon as one has filled it, the others are held up again.
+// So a single file of fruit moves, and it's the one that leads to the highest.
+pub fn Heap.chute(self, sold: Spot) -> List<Spot> {
+  require @has(sold)
+  claim result.size > 0 and result[0] == sold
+  claim every i in 0..result.size { @has(result[i]) and result[i].layer == sold.layer + i }
+
+  // Each orange rolls into a spot that it was resting on.
+  claim every i in 1..result.size { result[i].below().has(result[i - 1]) }
+
+  // Of all the fruit that the sold orange held up, none is higher than the one that moves last.
+  claim result[result.size - 1].bears_on(sold)
+  claim every other, _ in @rooms {
+    if other.bears_on(sold) { other.layer <= result[result.size - 1].layer }
+  }
+
+  summit = @summit_over(sold)
+  var spots: List<Spot> = [summit]
+  while spots[0] != sold {
+    invariant spots.size > 0 and spots[0].bears_on(sold) and spots[spots.size - 1] == summit
+    invariant every i in 0..spots.size { @has(spots[i]) and spots[i].layer == spots[0].layer + i }
+    invariant every i in 1..spots.size { spots[i].below().has(spots[i - 1]) }
+
+    prove is_supported(@rooms, spots[0]) and spots[0].layer > 0
+    spots.insert(0, spots[0].step_toward(sold))
+  }
+
+  spots
+}
+
+// Takes an orange out, lets the fruit above it roll down, and returns the room that was sold.
+pub fn Heap.sell(edit self, sold: Spot) -> Room {
+  require @has(sold)
+  spec preview = old @chute(sold)
+  claim result == old @rooms[sold] and @side == old @side
+
+  // The outcome matches the preview.
+  claim every i in 1..preview.size {
+    @rooms.get(preview[i - 1]) == (old @rooms)[preview[i]].tumbled()
+  }
+
+  claim not @has(preview[preview.size - 1])
+  claim every other: Spot {
+    preview.has(other) or @rooms.get(other) == old @rooms.get(other)
+  }
+
+  // A shopper never costs the village more than one room.
+  claim @rooms.size == old @rooms.size - 1
+
+  chute = @chute(sold)
+  before = copy @rooms
+  for i in 1..chute.size {
+    invariant @side == old @side and @rooms.size == before.size
+    invariant every at: Spot { @rooms.has(at) == before.has(at) }
+    invariant every at: Spot { chute.has(at) or @rooms.get(at) == before.get(at) }
+    invariant every j in 1..i { @rooms.get(chute[j - 1]) == before[chute[j]].tumbled() }
+
+    @rooms[chute[i - 1]] = before[chute[i]].tumbled()
+  }
+
+  // Nothing rests on the highest orange, so its spot can be left empty.
+  top = chute[chute.size - 1]
+  prove every at, _ in before {
+    if at.below().has(top) { at.bears_on(sold) and at.layer > top.layer }
+  }
+
+  prove every at, _ in before { not at.below().has(top) }
+  @rooms.swap_remove(top)
+  prove every at, _ in @rooms { is_supported(@rooms, at) } by {
+    prove before.has(at) and is_supported(before, at) and not at.below().has(top)
+  }
+
+  before[sold]
+}

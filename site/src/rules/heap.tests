@@ -25,3 +25,52 @@ test "an unfinished heap always has a dimple" (choices: List<u8>) {
   heap = ragged_heap(choices)
   expect heap.dimples().is_empty() == (heap.missing() == 0)
 }
+
+test "an orange with nothing on it just leaves" {
+  var heap = heap_of(2, [Spot(0, 0, 0), Spot(1, 0, 0)])
+  expect heap.chute(Spot(1, 0, 0)) == [Spot(1, 0, 0)]
+  expect heap.sell(Spot(1, 0, 0)).number == 1
+  expect heap.rooms.keys() == [Spot(0, 0, 0)]
+}
+
+test "selling a corner rolls its whole ridge down" {
+  var heap = full_heap(3)
+  expect heap.chute(Spot(2, 2, 0)) == [Spot(2, 2, 0), Spot(1, 1, 1), Spot(0, 0, 2)]
+  expect heap.sell(Spot(2, 2, 0)).number == 8
+  expect heap.rooms[Spot(2, 2, 0)] == Room { number: 12, kind: :hall, tumbles: 1 }
+  expect heap.rooms[Spot(1, 1, 1)] == Room { number: 13, kind: :hall, tumbles: 1 }
+  expect heap.dimples() == [Spot(0, 0, 2)]
+}
+
+test "of two equally high oranges, the newer rolls" {
+  tray = pyramid(3)[..9].list()
+  (left, right, sold) = (Spot(0, 0, 1), Spot(1, 0, 1), Spot(1, 0, 0))
+  expect heap_of(3, tray + [left, right]).chute(sold) == [sold, right]
+  expect heap_of(3, tray + [right, left]).chute(sold) == [sold, left]
+}
+
+// The oranges that would come down if nothing filled the gap, found without `bears_on`.
+fn undermined(heap: Heap, sold: Spot) -> List<Spot> {
+  var fallen: List<Spot> = [sold]
+  for at in pyramid(heap.side) {
+    if heap.has(at) and at.below().any(under => fallen.has(under)) { fallen.push(at) }
+  }
+
+  fallen
+}
+
+test "the highest unsupported orange moves last, and only the sold room is lost" (
+  choices: List<u8>,
+  pick: u8,
+) {
+  before = ragged_heap(choices)
+  sold = pyramid(5)[Int(pick) % 25]
+  chute = before.chute(sold)
+  expect chute.all(at => undermined(before, sold).has(at))
+  expect chute.last()?.layer == undermined(before, sold).map(at => at.layer).max()
+
+  var after = copy before
+  bought = after.sell(sold)
+  numbers = after.rooms.values().map(room => room.number) + [bought.number]
+  expect numbers.sorted() == before.rooms.values().map(room => room.number)
+}
