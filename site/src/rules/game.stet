@@ -93,7 +93,7 @@ pub fn Game.chute(self) -> List<Spot> {
 pub fn Game.after_settling(self, move: Move) -> Game? {
   if @is_sale_due() { return none }
   room = Room { number: @heap.rooms.size + @sold.size, kind: try @crate.get(move.slot) }
-  var next = self
+  var next = copy self
   if not next.heap.settle(move.at, room) { return none }
   dealt = next.deal()
   next.crate[move.slot] = dealt

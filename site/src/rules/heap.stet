@@ -35,6 +35,14 @@ pub fn Heap.settle(edit self, at: Spot, room: Room) -> Bool {
   true
 }
 
+// The finished pyramid, with a hall standing in for each room that's still to come.
+pub fn Heap.filled_with_halls(self) -> Heap {
+  var filled = copy self
+  for at in pyramid(@side) { _ = filled.settle(at, Room { number: 0, kind: :hall }) }
+
+  filled
+}
+
 // The rooms that the room at this spot has a door to.
 pub fn Heap.doors(self, at: Spot) -> List<Spot> {
   claim every other: Spot {
