@@ -1,0 +1,89 @@
+// An orange, drawn round the origin with a radius of 1.
+import browser
+import math { tau }
+import ../rules/room { Room }
+import ../scene/camera { Angle, Camera, Point }
+import ../scene/space { Vector }
+import ./brush { Pen, disc, line, oval, placed, scatter, stroke, trace_circle }
+
+pub fn paint(pen: Pen, room: Room, angle: Angle) {
+  rind(pen, room.number)
+
+  // Each orange faces its own way, and turns with the tray.
+  facing = Angle { ..angle, yaw: angle.yaw + tau * scatter(room.number) }
+  pores(pen, facing)
+  for n in 0..3 {
+    on_rind(pen, rind_point(facing, tau * F64(n) / 3.0, 0.3), () => porthole(pen))
+  }
+
+  on_rind(pen, rind_point(facing, 0.0, 0.98), () => stalk(pen))
+  if room.number % 3 == 0 { leaf(pen, rind_point(facing, 0.0, 0.98), facing.yaw.sin()) }
+}
+
+fn rind(pen: Pen, number: Int) {
+  hue = 26 + number * 5 % 8
+  shading = pen.create_radial_gradient(-0.35, -0.45, 0.05, -0.1, -0.15, 1.2)
+  shading.add_color_stop(0, "hsl({hue + 11} 100% 70%)")
+  shading.add_color_stop(0.45, "hsl({hue + 2} 100% 54%)")
+  shading.add_color_stop(0.82, "hsl({hue - 5} 94% 45%)")
+  shading.add_color_stop(1, "hsl({hue - 11} 88% 33%)")
+  pen.fill_style = shading
+  trace_circle(pen, 0.0, 0.0, 1.0)
+  pen.fill()
+  stroke(pen, 0.025, "#7a2f0a99")
+}
+
+// Where a point on the rind shows. `height` runs from -1 at the bottom to 1 at the stalk.
+fn rind_point(facing: Angle, longitude: F64, height: F64) -> Point {
+  girth = (1.0 - height * height).sqrt()
+  close_up = Camera { angle: facing, origin: Point { x: 0.0, y: 0.0 }, scale: 1.0 }
+  close_up.project(Vector { x: girth * longitude.cos(), y: girth * longitude.sin(), z: height })
+}
+
+// Paints a small detail, which flattens as it nears the orange's edge.
+fn on_rind(pen: Pen, point: Point, detail: fn()) {
+  if point.depth < 0.2 { return }
+  outward = point.y.atan2(point.x)
+  placed(pen, point.x * 0.97, point.y * 0.97, 1.0, () => {
+    pen.rotate(outward)
+    pen.scale(point.depth, 1)
+    pen.rotate(-outward)
+    detail()
+  })
+}
+
+fn pores(pen: Pen, facing: Angle) {
+  pen.fill_style = "#b8480a45"
+  pen.begin_path()
+  for n in 0..36 {
+    // Steps of the golden angle spread the pores evenly.
+    point = rind_point(facing, 2.4 * F64(n), 0.92 - F64(n) / 22.0)
+    if point.depth > 0.25 { pen.rect(point.x, point.y, 0.035, 0.035) }
+  }
+
+  pen.fill()
+}
+
+fn porthole(pen: Pen) {
+  disc(pen, 0.0, 0.0, 0.17, "#7c3410")
+  stroke(pen, 0.05, "#ffe2a6")
+  line(pen, [(-0.16, 0.0), (0.16, 0.0), (0.0, 0.0), (0.0, -0.16), (0.0, 0.16)], 0.03, "#ffe2a6")
+}
+
+fn stalk(pen: Pen) {
+  disc(pen, 0.0, 0.0, 0.1, "#5f8a2e")
+  disc(pen, 0.0, 0.0, 0.045, "#3d5418")
+}
+
+fn leaf(pen: Pen, root: Point, lean: F64) {
+  placed(pen, root.x, root.y, 1.0, () => {
+    pen.rotate(lean * 1.2)
+    pen.fill_style = "#3f8f45"
+    pen.begin_path()
+    pen.move_to(0, 0)
+    pen.quadratic_curve_to(-0.28, -0.25, 0, -0.56)
+    pen.quadratic_curve_to(0.28, -0.25, 0, 0)
+    pen.fill()
+    line(pen, [(0.0, 0.0), (0.0, -0.42)], 0.025, "#9ed17a")
+  })
+}

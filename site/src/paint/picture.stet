@@ -1,0 +1,48 @@
+// One whole frame.
+import browser
+import ../scene/camera { Camera, Point }
+import ../scene/layout { Fruit, Piece }
+import ./brush { Pen, disc, placed }
+import ./market
+import ./orange
+import ./tray
+
+pub data Picture {
+  width: F64,
+  height: F64,
+  camera: Camera,
+  side: Int,
+  pieces: List<Piece>,
+  hour: F64,
+}
+
+pub fn Picture.paint(self, pen: Pen) {
+  pen.line_cap = :round
+  pen.line_join = :round
+  market.street(pen, @width, @height, @hour)
+  tray.paint(pen, @camera, @side)
+  @paint_shadows(pen)
+  for (shape, point) in layout.back_to_front(@pieces, @camera) {
+    match shape {
+      :orange(fruit) => @paint_fruit(pen, fruit, point)
+    }
+  }
+
+  market.awning(pen, @width, @height, @hour)
+}
+
+fn Picture.paint_shadows(self, pen: Pen) {
+  tray.lying_flat(pen, @camera, 0.0, () => {
+    for piece in @pieces {
+      if piece.shape is :orange(_) and piece.center.z < 1.5 {
+        disc(pen, piece.center.x, piece.center.y, 1.02, "#3a170559")
+      }
+    }
+  })
+}
+
+fn Picture.paint_fruit(self, pen: Pen, fruit: Fruit, point: Point) {
+  placed(pen, point.x, point.y, @camera.orange_radius(), () => {
+    orange.paint(pen, fruit.room, @camera.angle)
+  })
+}

@@ -1,0 +1,40 @@
+// How the table looks from where the player stands. There's no perspective, so every orange is a
+// circle of the same size, and painting from the back to the front hides exactly what it should.
+import ./space { Vector, layer_height, tray_reach }
+
+// A position on the canvas, in CSS pixels. A greater depth is nearer to the player.
+pub data Point { x: F64, y: F64, depth: F64 = 0.0 }
+
+// `yaw` turns the tray, and `pitch` is how steeply the player looks down. Both are in radians.
+pub data Angle { yaw: F64 = 0.55, pitch: F64 = 0.5 }
+
+pub data Camera { angle: Angle, origin: Point, scale: F64 }
+
+// The awning takes this share of the canvas's height.
+const awning_share = 0.1
+
+// Frames a finished pyramid, so that the picture keeps its size as the heap grows and turns.
+pub fn Camera.new(angle: Angle, side: Int, width: F64, height: F64) -> Camera {
+  corner = tray_reach(side) * 2.0.sqrt()
+  below = corner * angle.pitch.sin() + 0.7
+  summit = 1.0 + layer_height * F64(side - 1)
+  above = max(summit * angle.pitch.cos() + 1.9, below + 0.6)
+  room = height * (1.0 - awning_share)
+  scale = min(width / (2.0 * corner + 0.3), room / (above + below))
+  y = height - room / 2.0 + (above - below) * scale / 2.0
+  Camera { angle, origin: Point { x: width / 2.0, y }, scale }
+}
+
+pub fn Camera.project(self, place: Vector) -> Point {
+  Angle { yaw, pitch } = @angle
+  across = place.x * yaw.cos() - place.y * yaw.sin()
+  forward = place.x * yaw.sin() + place.y * yaw.cos()
+  Point {
+    x: @origin.x + @scale * across,
+    y: @origin.y + @scale * (forward * pitch.sin() - place.z * pitch.cos()),
+    depth: forward * pitch.cos() + place.z * pitch.sin(),
+  }
+}
+
+// Oranges are drawn a little small, which leaves room to see the doors between them.
+pub fn Camera.orange_radius(self) -> F64 { 0.95 * @scale }

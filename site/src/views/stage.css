@@ -1,0 +1,26 @@
+.stage {
+  grid-area: stage;
+  position: relative;
+  overflow: hidden;
+}
+
+canvas {
+  position: absolute;
+  width: 100%;
+  height: 100%;
+  cursor: grab;
+  outline-offset: -3px;
+  touch-action: none;
+}
+
+.tools {
+  position: absolute;
+  inset: auto 0.75rem 0.75rem auto;
+  display: flex;
+  gap: 0.375rem;
+}
+
+.tools button {
+  border-radius: 2rem;
+  background: var(--card);
+}

@@ -1,0 +1,82 @@
+// The canvas, its frames and its gestures.
+import browser
+import icons { Icon }
+import extra/gestures
+import ../paint/picture { Picture }
+import ../scene/camera { Camera }
+import ../scene/layout
+import ../state/day
+import ../state/turntable
+
+var width = 800.0
+var height = 600.0
+var pointers = gestures.Pointers.new()
+
+live camera = Camera(turntable.angle, day.game.heap.side, @width, @height)
+live pieces = layout.at_rest(day.game)
+
+fn animate(canvas: HTMLCanvasElement) {
+  pen = canvas.get_context("2d") else return
+  var last_frame = await Window.next_frame()
+  loop {
+    fit(canvas)
+    pen.set_transform(F64(canvas.width) / @width, 0, 0, F64(canvas.height) / @height, 0, 0)
+    current_picture().paint(pen)
+
+    // A hidden tab gets no frames, so a long gap counts as a short one.
+    now = await Window.next_frame()
+    advance(min(now - last_frame, 250.0) / 1000.0)
+    last_frame = now
+  }
+}
+
+// Gives the canvas a pixel for each of the screen's, up to two for a CSS pixel.
+fn fit(canvas: HTMLCanvasElement) {
+  @width = max(F64(canvas.client_width), 1.0)
+  @height = max(F64(canvas.client_height), 1.0)
+  density = min(window.device_pixel_ratio, 2.0)
+  across = (@width * density).to_int_clamped(1, 8192)
+  down = (@height * density).to_int_clamped(1, 8192)
+  if canvas.width != across { canvas.width = across }
+  if canvas.height != down { canvas.height = down }
+}
+
+fn advance(seconds: F64) { turntable.glide(1.0 - (-8.0 * seconds).exp()) }
+
+fn current_picture() -> Picture {
+  Picture {
+    width: @width,
+    height: @height,
+    camera: @camera,
+    side: day.game.heap.side,
+    pieces: @pieces,
+    hour: 0.0,
+  }
+}
+
+fn move_pointer(event: PointerEvent) {
+  if @pointers.move(event) is some(motion) { turntable.drag(motion.dx, motion.dy) }
+}
+
+pub view Stage() {
+  <div class="stage">
+    <canvas
+      id="heap"
+      role="img"
+      aria-label="The heap of oranges"
+      on.mount={await animate(element)}
+      on.pointerdown={@pointers.press(event)}
+      on.pointermove={move_pointer(event)}
+      on.pointerup={@pointers.lift(event)}
+      on.pointercancel={@pointers.cancel(event)}
+    ></canvas>
+    <div class="tools">
+      <button class="icon" aria-label="Turn left" on.click={turntable.turn_left()}>
+        <Icon name={icons.rotate_cw}/>
+      </button>
+      <button class="icon" aria-label="Turn right" on.click={turntable.turn_right()}>
+        <Icon name={icons.rotate_ccw}/>
+      </button>
+    </div>
+  </div>
+}
