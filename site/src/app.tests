@@ -1,9 +1,13 @@
-import test_tabs { css, open_tab, wait }
+import test_tabs
+import ./paint/interior { wallpaper }
+import ./playing { open_market, wallpaper_at }
+import ./rules/spot { Spot }
 
-test "there are oranges on the tray" with test_tabs {
-  tab = open_tab("/")
-  tab.resize(800, 600)
-  wait(100ms)
-  color = tab.color_at(css("#heap"), 400.0, 330.0)
-  expect color.r > 180 and color.b < 120
+with test_tabs
+
+test "the morning's rooms are drawn where they are" {
+  tab = open_market()
+  expect wallpaper_at(tab, Spot(0, 0, 1)) == wallpaper(:lookout)
+  expect wallpaper_at(tab, Spot(1, 1, 1)) == wallpaper(:bedroom)
+  expect wallpaper_at(tab, Spot(1, 3, 0)) == wallpaper(:pantry)
 }

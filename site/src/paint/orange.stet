@@ -5,19 +5,28 @@ import ../rules/room { Room }
 import ../scene/camera { Angle, Camera, Point }
 import ../scene/space { Vector }
 import ./brush { Pen, disc, line, oval, placed, scatter, stroke, trace_circle }
+import ./interior
+import ./mouse { Mouse }
 
-pub fn paint(pen: Pen, room: Room, angle: Angle) {
+// `seconds` keeps the mice moving.
+pub fn paint(pen: Pen, room: Room, angle: Angle, seconds: F64) {
   rind(pen, room.number)
 
   // Each orange faces its own way, and turns with the tray.
   facing = Angle { ..angle, yaw: angle.yaw + tau * scatter(room.number) }
+  crown = rind_point(facing, 0.0, 0.99)
   pores(pen, facing)
-  for n in 0..3 {
-    on_rind(pen, rind_point(facing, tau * F64(n) / 3.0, 0.3), () => porthole(pen))
+  on_rind(pen, crown, () => stalk(pen))
+  if room.number % 3 == 0 { leaf(pen, crown, facing.yaw.sin()) }
+  if room.kind == :hall {
+    for n in 0..3 {
+      on_rind(pen, rind_point(facing, tau * F64(n) / 3.0, 0.3), () => porthole(pen))
+    }
+  } else {
+    // The big window always faces the player, so that a room can be told from any side.
+    mouse = Mouse { number: room.number, seconds }
+    placed(pen, 0.0, -0.04, 0.65, () => interior.paint(pen, room.kind, mouse))
   }
-
-  on_rind(pen, rind_point(facing, 0.0, 0.98), () => stalk(pen))
-  if room.number % 3 == 0 { leaf(pen, rind_point(facing, 0.0, 0.98), facing.yaw.sin()) }
 }
 
 fn rind(pen: Pen, number: Int) {

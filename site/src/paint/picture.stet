@@ -1,8 +1,11 @@
 // One whole frame.
 import browser
+import ../rules/spot { Spot }
 import ../scene/camera { Camera, Point }
 import ../scene/layout { Fruit, Piece }
 import ./brush { Pen, disc, placed }
+import ../scene/space { center_of }
+import ./door
 import ./market
 import ./orange
 import ./tray
@@ -14,6 +17,7 @@ pub data Picture {
   side: Int,
   pieces: List<Piece>,
   hour: F64,
+  seconds: F64,
 }
 
 pub fn Picture.paint(self, pen: Pen) {
@@ -25,11 +29,14 @@ pub fn Picture.paint(self, pen: Pen) {
   for (shape, point) in layout.back_to_front(@pieces, @camera) {
     match shape {
       :orange(fruit) => @paint_fruit(pen, fruit, point)
+      :door(from, to) => door.paint(pen, @camera, @point_of(from), @point_of(to))
     }
   }
 
   market.awning(pen, @width, @height, @hour)
 }
+
+fn Picture.point_of(self, at: Spot) -> Point { @camera.project(center_of(at, @side)) }
 
 fn Picture.paint_shadows(self, pen: Pen) {
   tray.lying_flat(pen, @camera, 0.0, () => {
@@ -43,6 +50,6 @@ fn Picture.paint_shadows(self, pen: Pen) {
 
 fn Picture.paint_fruit(self, pen: Pen, fruit: Fruit, point: Point) {
   placed(pen, point.x, point.y, @camera.orange_radius(), () => {
-    orange.paint(pen, fruit.room, @camera.angle)
+    orange.paint(pen, fruit.room, @camera.angle, @seconds)
   })
 }

@@ -10,10 +10,11 @@ import ../state/turntable
 
 var width = 800.0
 var height = 600.0
+var idle_seconds = 0.0
 var pointers = gestures.Pointers.new()
 
 live camera = Camera(turntable.angle, day.game.heap.side, @width, @height)
-live pieces = layout.at_rest(day.game)
+live pieces = layout.at_rest(day.game.heap)
 
 fn animate(canvas: HTMLCanvasElement) {
   pen = canvas.get_context("2d") else return
@@ -41,7 +42,14 @@ fn fit(canvas: HTMLCanvasElement) {
   if canvas.height != down { canvas.height = down }
 }
 
-fn advance(seconds: F64) { turntable.glide(1.0 - (-8.0 * seconds).exp()) }
+fn advance(seconds: F64) {
+  if Window.matches_media("(prefers-reduced-motion: reduce)") {
+    turntable.glide(1.0)
+  } else {
+    turntable.glide(1.0 - (-8.0 * seconds).exp())
+    @idle_seconds += seconds
+  }
+}
 
 fn current_picture() -> Picture {
   Picture {
@@ -51,6 +59,7 @@ fn current_picture() -> Picture {
     side: day.game.heap.side,
     pieces: @pieces,
     hour: 0.0,
+    seconds: @idle_seconds,
   }
 }
 

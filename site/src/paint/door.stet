@@ -1,0 +1,32 @@
+// The door between two rooms, which is a nibbled hole where their rinds meet.
+import browser
+import math { tau }
+import ../scene/camera { Camera, Point }
+import ./brush { Pen, disc, placed }
+
+// `a` and `b` are the rooms' centers. Only the hole in the farther room faces the player.
+pub fn paint(pen: Pen, camera: Camera, a: Point, b: Point) {
+  (far, near) = if a.depth < b.depth { (a, b) } else { (b, a) }
+  (across, down, forward) =
+    (near.x - far.x, near.y - far.y, (near.depth - far.depth) * camera.scale)
+  length = across.hypot(down).hypot(forward)
+  radius = camera.orange_radius()
+  placed(pen, far.x, far.y, radius, () => {
+    pen.rotate(down.atan2(across))
+    placed(pen, 0.98 * across.hypot(down) / length, 0.0, 0.27, () => hole(pen, forward / length))
+  })
+}
+
+// `facing` is 1 for a hole that's seen head on, and 0 for one that's seen from the side.
+fn hole(pen: Pen, facing: F64) {
+  pen.scale(max(facing, 0.35), 1)
+  pen.fill_style = "#ffe2a6"
+  pen.begin_path()
+  for bite in 0..9 {
+    turn = tau * F64(bite) / 9.0
+    pen.arc(0.9 * turn.cos(), 0.9 * turn.sin(), 0.34, turn - 1.5, turn + 1.5)
+  }
+
+  pen.fill()
+  disc(pen, 0.0, 0.0, 0.85, "#6b2a0c")
+}
