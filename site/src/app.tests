@@ -1,13 +1,57 @@
-import test_tabs
+import test_tabs { wait }
 import ./paint/interior { wallpaper }
-import ./playing { open_market, wallpaper_at }
+import ./playing {
+  canvas, choose, click_here, crate, hover, point_of, settle, open_market, wallpaper_at,
+}
 import ./rules/spot { Spot }
+import ./scene/camera { Angle }
 
 with test_tabs
 
 test "the morning's rooms are drawn where they are" {
   tab = open_market()
-  expect wallpaper_at(tab, Spot(0, 0, 1)) == wallpaper(:lookout)
-  expect wallpaper_at(tab, Spot(1, 1, 1)) == wallpaper(:bedroom)
+  expect wallpaper_at(tab, Spot(2, 2, 0)) == wallpaper(:lookout)
+  expect wallpaper_at(tab, Spot(0, 2, 1)) == wallpaper(:bedroom)
   expect wallpaper_at(tab, Spot(1, 3, 0)) == wallpaper(:pantry)
+}
+
+test "a click settles the chosen room, and the crate is refilled" {
+  tab = open_market()
+  expect crate(tab) == ["Pantry", "Bedroom", "Lookout"]
+  settle(tab, 2, Spot(3, 3, 0))
+  expect wallpaper_at(tab, Spot(3, 3, 0)) == wallpaper(:lookout)
+  expect crate(tab) == ["Pantry", "Bedroom", "Playroom"]
+}
+
+test "a click on a room, or on the sky, settles nothing" {
+  tab = open_market()
+  settle(tab, 0, Spot(0, 2, 1))
+  tab.point_at(canvas(), 30.0, 200.0)
+  click_here(tab)
+  expect crate(tab) == ["Pantry", "Bedroom", "Lookout"]
+}
+
+test "a drag that starts on a dimple turns the tray, and settles nothing" {
+  tab = open_market()
+  start = point_of(tab, Spot(3, 3, 0))
+  hover(tab, Spot(3, 3, 0))
+  tab.pointer_down()
+  tab.point_at(canvas(), start.x + 130.0, start.y)
+  tab.pointer_up()
+  wait(1s)
+  expect crate(tab) == ["Pantry", "Bedroom", "Lookout"]
+  expect wallpaper_at(tab, Spot(0, 2, 1), angle: Angle { yaw: -0.45 }) == wallpaper(:bedroom)
+}
+
+test "a finger takes two taps to settle a room, and an interrupted one doesn't count" {
+  tab = open_market()
+  point = point_of(tab, Spot(3, 3, 0))
+  tab.finger_down(canvas(), point.x, point.y)
+  tab.finger_up()
+  tab.finger_down(canvas(), point.x, point.y)
+  tab.cancel_touch()
+  expect crate(tab)[0] == "Pantry"
+  tab.finger_down(canvas(), point.x, point.y)
+  tab.finger_up()
+  expect crate(tab)[0] == "Playroom"
 }

@@ -1,4 +1,16 @@
 // Steps that the page's tests share.
+//
+// The first day starts like this, where B is a bedroom, L a lookout, P a pantry, h a hall and * a
+// dimple. Columns run across and rows run down. The shopper wants the hall in brackets.
+//
+//     Layer 0        Layer 1
+//     h  h  h  h     h  h  h
+//     h  h  h [h]    *  *  .
+//     h  B  L  *     B  .  .
+//     h  P  *  *
+//
+// That's worth 15 cheer: 5 and 0 for the bedrooms, 4 for the lookout and 6 for the pantry. The
+// crate has a pantry, a bedroom and a lookout, and next come a playroom, a bedroom and a pantry.
 import test_tabs { BrowserTab, css, open_blank_tab, wait }
 import ./rules/spot { Spot }
 import ./scene/camera { Angle, Camera, Point }
@@ -19,6 +31,32 @@ fn camera_of(tab: BrowserTab, angle: Angle) -> Camera {
   box = tab.bounding_box(canvas())
   Camera(angle, 4, box.width, box.height)
 }
+
+pub fn point_of(tab: BrowserTab, at: Spot, angle: Angle = Angle {}) -> Point {
+  camera_of(tab, angle).project(center_of(at, 4))
+}
+
+pub fn hover(tab: BrowserTab, at: Spot, angle: Angle = Angle {}) {
+  point = point_of(tab, at, angle: angle)
+  tab.point_at(canvas(), point.x, point.y)
+  wait(300ms)
+}
+
+pub fn click_here(tab: BrowserTab) {
+  tab.pointer_down()
+  tab.pointer_up()
+}
+
+pub fn choose(tab: BrowserTab, slot: Int) { tab.click(css(".crate button:nth-child({slot + 1})")) }
+
+pub fn settle(tab: BrowserTab, slot: Int, at: Spot) {
+  choose(tab, slot)
+  hover(tab, at)
+  click_here(tab)
+  wait(1s)
+}
+
+pub fn crate(tab: BrowserTab) -> List<Text> { tab.texts(css(".crate strong")) }
 
 // The color of the wall in the window of the room at this spot, on the barrow.
 pub fn wallpaper_at(tab: BrowserTab, at: Spot, angle: Angle = Angle {}) -> Text {

@@ -1,4 +1,4 @@
-// The door between two rooms, which is a nibbled hole where their rinds meet.
+// The door between two rooms, which is a nibbled hole with lamplight in it.
 import browser
 import math { tau }
 import ../scene/camera { Camera, Point }
@@ -13,14 +13,14 @@ pub fn paint(pen: Pen, camera: Camera, a: Point, b: Point) {
   radius = camera.orange_radius()
   placed(pen, far.x, far.y, radius, () => {
     pen.rotate(down.atan2(across))
-    placed(pen, 0.98 * across.hypot(down) / length, 0.0, 0.27, () => hole(pen, forward / length))
+    placed(pen, 0.98 * across.hypot(down) / length, 0.0, 0.21, () => hole(pen, forward / length))
   })
 }
 
 // `facing` is 1 for a hole that's seen head on, and 0 for one that's seen from the side.
 fn hole(pen: Pen, facing: F64) {
   pen.scale(max(facing, 0.35), 1)
-  pen.fill_style = "#ffe2a6"
+  pen.fill_style = "#a8470f"
   pen.begin_path()
   for bite in 0..9 {
     turn = tau * F64(bite) / 9.0
@@ -28,5 +28,5 @@ fn hole(pen: Pen, facing: F64) {
   }
 
   pen.fill()
-  disc(pen, 0.0, 0.0, 0.85, "#6b2a0c")
+  disc(pen, 0.0, 0.0, 0.88, "#ffe98f")
 }

@@ -7,6 +7,7 @@ import ./brush { Pen, disc, placed }
 import ../scene/space { center_of }
 import ./door
 import ./market
+import ./marks
 import ./orange
 import ./tray
 
@@ -29,6 +30,13 @@ pub fn Picture.paint(self, pen: Pen) {
   for (shape, point) in layout.back_to_front(@pieces, @camera) {
     match shape {
       :orange(fruit) => @paint_fruit(pen, fruit, point)
+      :dimple(_, gain) => placed(
+        pen,
+        point.x,
+        point.y,
+        @camera.marker_radius(),
+        () => marks.dimple(pen, gain, @seconds),
+      )
       :door(from, to) => door.paint(pen, @camera, @point_of(from), @point_of(to))
     }
   }
@@ -50,6 +58,11 @@ fn Picture.paint_shadows(self, pen: Pen) {
 
 fn Picture.paint_fruit(self, pen: Pen, fruit: Fruit, point: Point) {
   placed(pen, point.x, point.y, @camera.orange_radius(), () => {
+    if fruit.is_trial {
+      marks.dashed_ring(pen, 1.09, 0.07, "#ffffff", @seconds)
+      pen.global_alpha = 0.85
+    }
+
     orange.paint(pen, fruit.room, @camera.angle, @seconds)
   })
 }

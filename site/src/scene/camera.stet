@@ -38,3 +38,6 @@ pub fn Camera.project(self, place: Vector) -> Point {
 
 // Oranges are drawn a little small, which leaves room to see the doors between them.
 pub fn Camera.orange_radius(self) -> F64 { 0.95 * @scale }
+
+// A dimple's marker stays large enough to read on a small screen.
+pub fn Camera.marker_radius(self) -> F64 { max(0.46 * @scale, 15.0) }

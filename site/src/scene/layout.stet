@@ -1,21 +1,23 @@
 // What's on the tray at one moment, and the order to paint it in.
+import ../rules/game { Game, Move }
 import ../rules/heap { Heap }
 import ../rules/room { Room }
 import ../rules/spot { Spot }
 import ./camera { Camera, Point }
-import ./space { Vector, center_of }
+import ./space { Vector, center_of, up }
 
-pub data Fruit { room: Room, at: Spot }
+// A trial orange is one that the player is holding over a dimple.
+pub data Fruit { room: Room, at: Spot, is_trial: Bool = false }
 
-pub type Shape = orange(Fruit) | door(Spot, Spot)
+pub type Shape = orange(Fruit) | door(Spot, Spot) | dimple(at: Spot, gain: Int)
 
 pub data Piece { shape: Shape, center: Vector }
 
-pub fn at_rest(heap: Heap) -> List<Piece> {
+pub fn at_rest(heap: Heap, trial: Spot? = none) -> List<Piece> {
   var pieces = List<Piece>()
   for at, room in heap.rooms {
     center = center_of(at, heap.side)
-    pieces.push(Piece { shape: :orange(Fruit { room, at }), center })
+    pieces.push(Piece { shape: :orange(Fruit { room, at, is_trial: at == trial }), center })
 
     // Each door is added just once, by the newer of its rooms.
     for other in heap.doors(at).filter(it => heap.rooms[it].number < room.number) {
@@ -27,6 +29,30 @@ pub fn at_rest(heap: Heap) -> List<Piece> {
   pieces
 }
 
+// A marker for each dimple, with what the room in this slot of the crate would add there.
+pub fn markers(game: Game, slot: Int) -> List<Piece> {
+  now = game.cheer()
+  game.heap.dimples().filter_map(at => {
+    gain = (try game.after_settling(Move { slot, at })).cheer() - now
+    Piece { shape: :dimple(at, gain), center: center_of(at, game.heap.side) - up(0.3) }
+  })
+}
+
 pub fn back_to_front(pieces: [Piece], camera: Camera) -> List<(Shape, Point)> {
   pieces.map(piece => (piece.shape, camera.project(piece.center))).sorted_by(it => it.1.depth)
+}
+
+// The room or the dimple that shows at this point of the canvas.
+pub fn spot_under(pieces: [Piece], camera: Camera, x: F64, y: F64) -> Spot? {
+  for (shape, point) in reverse back_to_front(pieces, camera) {
+    distance = (point.x - x).hypot(point.y - y)
+    match shape {
+      :orange(fruit) if distance <= camera.orange_radius() => return fruit.at
+      // A marker is a little easier to hit than it looks.
+      :dimple(at, _) if distance <= 1.35 * camera.marker_radius() => return at
+      else => {}
+    }
+  }
+
+  none
 }

@@ -5,3 +5,23 @@ test "a pyramid of five has eight doors, each midway between its rooms" {
   expect doors.size == 8
   expect doors[0].center == Vector { x: 0.0, y: -1.0, z: 1.0 }
 }
+
+test "a marker counts what a room does for its neighbors too" {
+  // This is the page's first day, which is drawn in playing.tests. Slot 0 has a pantry.
+  gains = markers(Game(:barrow, 8), 0).map(piece => piece.shape)
+  expect gains == [
+    :dimple(Spot(3, 2, 0), 0),
+    :dimple(Spot(2, 3, 0), 0),
+    :dimple(Spot(3, 3, 0), 0),
+    // It feeds two bedrooms, and covers a side of each.
+    :dimple(Spot(0, 1, 1), 8),
+    // It feeds and covers one bedroom, but takes some of the lookout's sky.
+    :dimple(Spot(1, 1, 1), 3),
+  ]
+}
+
+test "the pointer finds the orange in front, and not one that it hides" {
+  camera = Camera(camera.Angle { yaw: 0.0, pitch: 0.15 }, 2, 800.0, 600.0)
+  hidden = camera.project(center_of(Spot(0, 0, 0), 2))
+  expect spot_under(at_rest(full_heap(2)), camera, hidden.x, hidden.y) == Spot(0, 1, 0)
+}

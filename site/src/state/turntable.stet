@@ -1,5 +1,7 @@
 // Which way the tray is turned.
-import math { pi }
+import math { pi, tau }
+import ../rules/spot { Spot }
+import ../scene/space { center_of }
 import ../scene/camera { Angle }
 
 pub var angle = Angle {}
@@ -16,6 +18,14 @@ pub fn drag(across: F64, down: F64) {
 pub fn turn_left() { @wanted_yaw += pi / 4.0 }
 
 pub fn turn_right() { @wanted_yaw -= pi / 4.0 }
+
+// Turns the tray the short way round until this spot is in front, unless it's nearly there already.
+pub fn face(at: Spot, side: Int) {
+  center = center_of(at, side)
+  if center.x == 0.0 and center.y == 0.0 { return }
+  turn = (center.x.atan2(center.y) - @wanted_yaw + pi).floor_mod(tau) - pi
+  if turn.abs() > 1.25 { @wanted_yaw += turn - 0.6 * turn.sign() }
+}
 
 // Closes this share of the gap to where the tray should be.
 pub fn glide(share: F64) { @angle.yaw = approach(@angle.yaw, @wanted_yaw, share) }

@@ -13,6 +13,8 @@ canvas {
   touch-action: none;
 }
 
+canvas.aiming { cursor: pointer }
+
 .tools {
   position: absolute;
   inset: auto 0.75rem 0.75rem auto;

@@ -5,6 +5,8 @@ import extra/gestures
 import ../paint/picture { Picture }
 import ../scene/camera { Camera }
 import ../scene/layout
+import ../rules/spot { Spot }
+import ../state/aim
 import ../state/day
 import ../state/turntable
 
@@ -14,7 +16,11 @@ var idle_seconds = 0.0
 var pointers = gestures.Pointers.new()
 
 live camera = Camera(turntable.angle, day.game.heap.side, @width, @height)
-live pieces = layout.at_rest(day.game.heap)
+live trial_spot = if aim.trial is none { none } else { aim.focus }
+live markers = layout.markers(day.game, aim.slot)
+
+live pieces = layout.at_rest(aim.outlook.heap, trial: @trial_spot)
+  + @markers.filter(piece => not (piece.shape is :dimple(at, _) and at == @trial_spot))
 
 fn animate(canvas: HTMLCanvasElement) {
   pen = canvas.get_context("2d") else return
@@ -64,19 +70,33 @@ fn current_picture() -> Picture {
 }
 
 fn move_pointer(event: PointerEvent) {
-  if @pointers.move(event) is some(motion) { turntable.drag(motion.dx, motion.dy) }
+  if @pointers.move(event) is some(motion) {
+    turntable.drag(motion.dx, motion.dy)
+  } else if @pointers.count() == 0 and not event.touch {
+    aim.point_at(spot_under(event))
+  }
+}
+
+fn lift_pointer(event: PointerEvent) {
+  if @pointers.lift(event) and event.button == 0 { aim.tap(spot_under(event)) }
+}
+
+fn spot_under(event: PointerEvent) -> Spot? {
+  layout.spot_under(@pieces, @camera, event.x, event.y)
 }
 
 pub view Stage() {
   <div class="stage">
     <canvas
       id="heap"
+      class.aiming={aim.trial is not none}
       role="img"
       aria-label="The heap of oranges"
       on.mount={await animate(element)}
       on.pointerdown={@pointers.press(event)}
       on.pointermove={move_pointer(event)}
-      on.pointerup={@pointers.lift(event)}
+      on.pointerup={lift_pointer(event)}
+      on.pointerleave={if not event.touch and not event.pen { aim.point_at(none) }}
       on.pointercancel={@pointers.cancel(event)}
     ></canvas>
     <div class="tools">

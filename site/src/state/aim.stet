@@ -1,0 +1,46 @@
+// The move that the player is thinking about.
+import ../rules/game { Move }
+import ../rules/spot { Spot }
+import ./day
+import ./turntable
+
+pub var slot = 0
+
+// The dimple or the room that the player is pointing at.
+pub var focus: Spot? = none
+
+// The game as it would be with the chosen room settled there, if that's a dimple.
+pub live trial = try_out()
+
+// Every preview comes from this, so that it allows for the orange that's about to be added.
+pub live outlook = @trial else day.game
+
+fn try_out() -> game.Game? {
+  day.game.after_settling(Move { slot: @slot, at: try @focus })
+}
+
+pub fn choose(chosen: Int) { @slot = chosen }
+
+pub fn point_at(at: Spot?) { @focus = at }
+
+// A finger can't hover, so its first tap shows what would happen, and its second makes the move.
+pub fn tap(at: Spot?) {
+  if at == @focus { settle() } else { @focus = at }
+}
+
+pub fn settle() {
+  at = @focus else return
+  if @trial is none { return }
+  @focus = none
+  day.play(Move { slot: @slot, at })
+}
+
+// Goes to the next dimple or the previous one, and brings it into view.
+pub fn step(direction: Int) {
+  dimples = day.game.heap.dimples()
+  if dimples.is_empty() { return }
+  current = dimples.find_where(at => at == @focus) else (if direction > 0 { -1 } else { 0 })
+  next = dimples[(current + direction).floor_mod(dimples.size)]
+  @focus = next
+  turntable.face(next, day.game.heap.side)
+}
