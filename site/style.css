@@ -6,12 +6,14 @@
   --radius: 0.75rem;
   --font-heading: "Iowan Old Style", "Palatino Linotype", Palatino, Georgia, serif;
   --rind: light-dark(#963800, #ffb066);
+  --leaf: light-dark(#256b48, #86d3a3);
+  --groove: light-dark(#ecdab6, #48382b);
   --paper: light-dark(#fdf4e1, #231b16);
 }
 
 .market {
   display: grid;
-  grid-template: "stage" 1fr "counter" auto / 1fr;
+  grid-template: "stage sign" auto "stage notes" minmax(0, 1fr) "counter notes" auto / minmax(0, 1fr) 23rem;
   height: 100dvh;
   background: var(--paper);
 }
@@ -26,3 +28,51 @@
 }
 
 .portrait { flex: none; width: var(--portrait); height: var(--portrait) }
+
+.sign {
+  grid-area: sign;
+  display: grid;
+  gap: 0.625rem;
+  padding: 1rem 1.125rem 0.625rem;
+}
+
+.sign h1 { color: var(--rind); font-size: 1.9rem; line-height: 1.1 }
+.sign h1 i { color: var(--leaf); font-size: 0.72em; font-weight: 400 }
+
+.notes {
+  grid-area: notes;
+  display: grid;
+  align-content: start;
+  gap: 0.625rem;
+  padding: 0.25rem 1rem 1rem;
+  overflow-y: auto;
+  font-size: 0.875rem;
+  line-height: 1.4;
+}
+
+.note {
+  padding: 0.75rem;
+  border: 1px solid var(--groove);
+  border-radius: 1rem;
+  background: light-dark(#fffcf4, #2f251e);
+}
+
+.note h2 { font-size: 1.1rem }
+.gain { color: var(--leaf); font-weight: 600 }
+.loss { color: light-dark(#b3242b, #ff9a94); font-weight: 600 }
+
+@media (max-width: 1150px) {
+  .counter { min-height: 5.5rem; padding: 0.625rem }
+}
+
+@media (max-width: 860px) {
+  .market {
+    grid-template: "sign" auto "stage" min(92vw, 60svh) "counter" auto "notes" 1fr / minmax(0, 1fr);
+    height: auto;
+    min-height: 100dvh;
+  }
+
+  .sign { gap: 0.25rem; padding: 0.5rem 0.875rem }
+  .sign h1 { font-size: 1.35rem }
+  .notes { padding: 0.625rem }
+}

@@ -56,6 +56,10 @@ pub fn settle(tab: BrowserTab, slot: Int, at: Spot) {
   wait(1s)
 }
 
+pub fn cheer_shown(tab: BrowserTab) -> Text { tab.texts(css("#cheer"))[0] }
+
+pub fn inspected(tab: BrowserTab) -> List<Text> { tab.texts(css(".about h2, .about p")) }
+
 pub fn crate(tab: BrowserTab) -> List<Text> { tab.texts(css(".crate strong")) }
 
 // The color of the wall in the window of the room at this spot, on the barrow.

@@ -1,7 +1,9 @@
 // What the page calls things.
 import ./rules/cheer
 import ./rules/game { marmalade_price }
+import ./rules/heap { Heap }
 import ./rules/room { Kind }
+import ./rules/spot { Spot }
 
 pub table title(kind: Kind) -> Str {
   :hall     => "Hall"
@@ -37,4 +39,21 @@ pub fn scoring(kind: Kind) -> Text {
 
 pub fn signed(change: Int) -> Text {
   if change < 0 { "−{-change}" } else { "+{change}" }
+}
+
+// Why the room at this spot is worth what it is.
+pub fn reason(heap: Heap, at: Spot) -> Text {
+  room = heap.rooms[at]
+  match room.kind {
+    :hall => "Nobody lives here."
+    :bedroom if cheer.is_buried(heap, at) => "Buried, and as snug as can be."
+    :bedroom => "Covered on {cheer.cover(heap, at)} of {cheer.coverable_sides} sides."
+    :lookout =>
+      "{cheer.open_skylights(heap, at).with_noun("empty place", "empty places")} on top of it."
+    :pantry => "Feeds {cheer.doors_to(heap, at, :bedroom).with_noun("bedroom", "bedrooms")}."
+    :playroom => "Has rolled {room.tumbles.with_noun("time", "times")}."
+    :parlor => "{cheer.kinds_of_guest(heap, at).with_noun("kind", "kinds")} of room next door."
+    :kitchen if at.is_on_rim(heap.side) => "Shoppers can smell the marmalade."
+    :kitchen => "No shopper can reach it here."
+  }
 }

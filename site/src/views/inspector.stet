@@ -1,0 +1,60 @@
+// Describes the room that the player is pointing at, or is about to settle.
+import icons { Icon }
+import ../rules/cheer
+import ../rules/heap { Heap }
+import ../rules/spot { Spot }
+import ../state/aim
+import ../state/day
+import ../words
+import ./portrait { Portrait }
+
+pub view Inspector() {
+  <section class="note inspector" aria-label="Room">
+    <div class="about" aria-live="polite">
+      if aim.focus is some(at) and aim.outlook.heap.has(at) {
+        <About heap={aim.outlook.heap} at={at}/>
+      } else if day.game.is_over() {
+        <p class="muted">"Point at a room to look in on it."</p>
+      } else {
+        <p>
+          <b>"Pick a room, then a numbered dimple. "</b>
+          "The number is the cheer that it adds right now. Drag to turn the tray."
+        </p>
+      }
+    </div>
+    if not day.game.is_over() {
+      <footer>
+        <button class="icon" aria-label="Previous dimple" on.click={aim.step(-1)}>
+          <Icon name={icons.chevron_left}/>
+        </button>
+        <button class="icon" aria-label="Next dimple" on.click={aim.step(1)}>
+          <Icon name={icons.chevron_right}/>
+        </button>
+        <button id="settle" class="primary" disabled={aim.trial is none} on.click={aim.settle()}>
+          "Settle here"
+          if aim.trial is some(trial) { " {words.signed(trial.cheer() - day.game.cheer())}" }
+        </button>
+      </footer>
+    }
+  </section>
+}
+
+view About(heap: Heap, at: Spot) {
+  room = heap.rooms.get(at) else return
+  now = cheer.of_room(heap, at)
+  later = cheer.of_room(heap.filled_with_halls(), at)
+
+  <Portrait kind={room.kind}/>
+  <div>
+    <h2>"{words.title(room.kind)}: {now} cheer"</h2>
+    <p class="muted">
+      "Storey {cheer.storey(at)} · {heap.doors(at).size.with_noun("door", "doors")}"
+    </p>
+    <p>{words.reason(heap, at)}</p>
+    if later != now {
+      <p class.gain={later > now} class.loss={later < now}>
+        "Worth {later} here in the full pyramid."
+      </p>
+    }
+  </div>
+}
