@@ -11,6 +11,9 @@
   --paper: light-dark(#fdf4e1, #231b16);
 }
 
+h1, h2 { margin: 0; font-family: var(--font-heading) }
+p { margin: 0 }
+
 .market {
   display: grid;
   grid-template: "stage sign" auto "stage notes" minmax(0, 1fr) "counter notes" auto / minmax(0, 1fr) 23rem;
@@ -57,7 +60,7 @@
   background: light-dark(#fffcf4, #2f251e);
 }
 
-.note h2 { font-size: 1.1rem }
+.note h2 { font-size: 1.2rem }
 .gain { color: var(--leaf); font-weight: 600 }
 .loss { color: light-dark(#b3242b, #ff9a94); font-weight: 600 }
 

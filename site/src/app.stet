@@ -2,6 +2,7 @@ import ./views/census { Census }
 import ./views/crate { Crate }
 import ./views/inspector { Inspector }
 import ./views/score { Score }
+import ./views/shopper { ShopperNote }
 import ./views/stage { Stage }
 
 view Page() {
@@ -14,6 +15,7 @@ view Page() {
     <div class="counter"><Crate/></div>
     <div class="notes">
       <Inspector/>
+      <ShopperNote/>
       <Census/>
     </div>
   </main>

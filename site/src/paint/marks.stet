@@ -1,7 +1,8 @@
 // The marks that explain a move.
 import browser
+import ../scene/camera { Point }
 import ../words
-import ./brush { Pen, cream, disc, ink, placed, stroke, trace_circle }
+import ./brush { Pen, cream, disc, ink, placed, polygon, stroke, trace_circle }
 
 pub const good = "#1f6b45"
 pub const bad = "#c0262d"
@@ -31,4 +32,35 @@ pub fn dimple(pen: Pen, gain: Int, seconds: F64) {
   disc(pen, 0.0, 0.0, 0.8, cream)
   color = if gain > 0 { good } else if gain < 0 { bad } else { "#7d6a58" }
   label(pen, words.signed(gain), 0.0, 0.0, if gain.abs() < 10 { 0.8 } else { 0.64 }, color)
+}
+
+const rolling = "#17508f"
+
+// The preview of a sale, which shows through any fruit that's in front of it. `centers` follows the
+// chute, and the arrows are numbered in the order that the oranges will move.
+pub fn chute(pen: Pen, centers: [Point], radius: F64, seconds: F64) {
+  for i, center in centers {
+    placed(pen, center.x, center.y, radius, () => {
+      trace_circle(pen, 0.0, 0.0, 1.0)
+      stroke(pen, 0.085, if i == 0 { bad } else { rolling })
+      dashed_ring(pen, 1.0, 0.04, "#ffffff", seconds)
+    })
+  }
+
+  for i in 1..centers.size {
+    arrow(pen, centers[i], centers[i - 1], max(0.22 * radius, 8.0), i)
+  }
+}
+
+fn arrow(pen: Pen, from: Point, to: Point, size: F64, number: Int) {
+  (x, y) = ((from.x + to.x) / 2.0, (from.y + to.y) / 2.0)
+  placed(pen, x, y, size, () => {
+    pen.rotate((to.y - from.y).atan2(to.x - from.x))
+    half: List<(F64, F64)> = [(-1.3, 0.75), (0.5, 0.75), (0.5, 1.45), (2.3, 0.0)]
+    polygon(pen, half + half.reversed().map(it => (it.0, -it.1)), rolling)
+    pen.close_path()
+    stroke(pen, 0.18, "#ffffff")
+  })
+
+  label(pen, "{number}", x, y, 1.25 * size, "#ffffff")
 }

@@ -2,10 +2,12 @@
 import browser
 import ../rules/spot { Spot }
 import ../scene/camera { Camera, Point }
-import ../scene/layout { Fruit, Piece }
+import ../scene/layout { Fruit, Hand, Piece }
 import ./brush { Pen, disc, placed }
 import ../scene/space { center_of }
 import ./door
+import ../townsfolk
+import ./hand
 import ./market
 import ./marks
 import ./orange
@@ -17,6 +19,7 @@ pub data Picture {
   camera: Camera,
   side: Int,
   pieces: List<Piece>,
+  chute: List<Spot>,
   hour: F64,
   seconds: F64,
 }
@@ -37,10 +40,12 @@ pub fn Picture.paint(self, pen: Pen) {
         @camera.marker_radius(),
         () => marks.dimple(pen, gain, @seconds),
       )
+      :hand(arm) => @paint_hand(pen, arm, point)
       :door(from, to) => door.paint(pen, @camera, @point_of(from), @point_of(to))
     }
   }
 
+  marks.chute(pen, @chute.map(at => @point_of(at)), @camera.orange_radius(), @seconds)
   market.awning(pen, @width, @height, @hour)
 }
 
@@ -53,6 +58,15 @@ fn Picture.paint_shadows(self, pen: Pen) {
         disc(pen, piece.center.x, piece.center.y, 1.02, "#3a170559")
       }
     }
+  })
+}
+
+fn Picture.paint_hand(self, pen: Pen, arm: Hand, point: Point) {
+  // The arm is swung toward the nearer side of the screen, where it hides less of the table.
+  shoulder = @camera.project(arm.reach)
+  direction = (shoulder.y - @camera.origin.y).atan2(1.8 * (shoulder.x - @camera.origin.x))
+  placed(pen, point.x, point.y, @camera.orange_radius(), () => {
+    hand.paint(pen, townsfolk.of(arm.shopper), direction, @seconds)
   })
 }
 

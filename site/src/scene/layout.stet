@@ -1,15 +1,18 @@
 // What's on the tray at one moment, and the order to paint it in.
-import ../rules/game { Game, Move }
+import ../rules/game { Game, Move, Shopper }
 import ../rules/heap { Heap }
 import ../rules/room { Room }
 import ../rules/spot { Spot }
 import ./camera { Camera, Point }
-import ./space { Vector, center_of, up }
+import ./space { Vector, center_of, outward, up }
 
 // A trial orange is one that the player is holding over a dimple.
 pub data Fruit { room: Room, at: Spot, is_trial: Bool = false }
 
-pub type Shape = orange(Fruit) | door(Spot, Spot) | dimple(at: Spot, gain: Int)
+// `reach` points from the orange that the shopper wants toward the shopper.
+pub data Hand { shopper: Shopper, reach: Vector }
+
+pub type Shape = orange(Fruit) | door(Spot, Spot) | dimple(at: Spot, gain: Int) | hand(Hand)
 
 pub data Piece { shape: Shape, center: Vector }
 
@@ -36,6 +39,13 @@ pub fn markers(game: Game, slot: Int) -> List<Piece> {
     gain = (try game.after_settling(Move { slot, at })).cheer() - now
     Piece { shape: :dimple(at, gain), center: center_of(at, game.heap.side) - up(0.3) }
   })
+}
+
+// The hand is painted just after the orange that it points at, which has the same center.
+pub fn pointing_hand(game: Game) -> List<Piece> {
+  shopper = game.shopper else return []
+  hand = Hand { shopper, reach: outward(shopper.target, game.heap.side) }
+  [Piece { shape: :hand(hand), center: center_of(shopper.target, game.heap.side) }]
 }
 
 pub fn back_to_front(pieces: [Piece], camera: Camera) -> List<(Shape, Point)> {

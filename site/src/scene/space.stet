@@ -23,3 +23,13 @@ pub fn center_of(at: Spot, side: Int) -> Vector {
 
 // Half the width of the tray.
 pub fn tray_reach(side: Int) -> F64 { F64(side) + 0.35 }
+
+// The way off the tray from a spot on its rim.
+pub fn outward(at: Spot, side: Int) -> Vector {
+  way = Vector { x: nearest_edge(at.column, side), y: nearest_edge(at.row, side) }
+  way / way.length()
+}
+
+fn nearest_edge(position: Int, side: Int) -> F64 {
+  if position == 0 { -1.0 } else if position == side - 1 { 1.0 } else { 0.0 }
+}

@@ -21,6 +21,9 @@ live markers = layout.markers(day.game, aim.slot)
 
 live pieces = layout.at_rest(aim.outlook.heap, trial: @trial_spot)
   + @markers.filter(piece => not (piece.shape is :dimple(at, _) and at == @trial_spot))
+  + layout.pointing_hand(day.game)
+
+live chute = aim.outlook.chute()
 
 fn animate(canvas: HTMLCanvasElement) {
   pen = canvas.get_context("2d") else return
@@ -64,6 +67,7 @@ fn current_picture() -> Picture {
     camera: @camera,
     side: day.game.heap.side,
     pieces: @pieces,
+    chute: @chute,
     hour: 0.0,
     seconds: @idle_seconds,
   }

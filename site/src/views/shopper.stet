@@ -1,0 +1,61 @@
+// Says who is waiting, and what their purchase will do.
+import ../rules/game { Game }
+import ../state/aim
+import ../state/day
+import ../state/turntable
+import ../townsfolk
+import ../words
+
+pub view ShopperNote() {
+  <section class="note shopper" aria-label="Shopper">
+    if day.game.shopper is some(shopper) {
+      person = townsfolk.of(shopper)
+      <header>
+        <h2>{person.title}</h2>
+        <span class="badge" class.danger={shopper.turns_left <= 1}>
+          {countdown(shopper.turns_left)}
+        </span>
+      </header>
+      <q class="muted">{person.remark}</q>
+      <Steps outlook={aim.outlook}/>
+      <footer>
+        <Outcome outlook={aim.outlook}/>
+        <button class="link" on.click={turntable.face(shopper.target, day.game.heap.side)}>
+          "Show me"
+        </button>
+      </footer>
+    } else {
+      <h2>"No more shoppers today"</h2>
+      <p class="muted">"Every room stays where it is."</p>
+    }
+  </section>
+}
+
+fn countdown(turns_left: Int) -> Text {
+  match turns_left {
+    0 => "Buying now"
+    1 => "Buys after this turn"
+    else => "Buys in {turns_left} turns"
+  }
+}
+
+view Steps(outlook: Game) {
+  <ol>
+    for i, at in outlook.chute() key i {
+      title = words.title(outlook.heap.rooms[at].kind)
+      if i == 0 {
+        <li class="sold"><i aria-hidden="true">"×"</i><span>"{title} is sold"</span></li>
+      } else {
+        <li><i aria-hidden="true">"{i}"</i><span>"{title} rolls down to storey {i}"</span></li>
+      }
+    }
+  </ol>
+}
+
+view Outcome(outlook: Game) {
+  (before, after) = (outlook.cheer(), outlook.after_sale().cheer())
+
+  <p id="outcome" class.gain={after > before} class.loss={after < before}>
+    "As things stand: {before} → {after} cheer"
+  </p>
+}

@@ -1,0 +1,35 @@
+import test_tabs { BrowserTab, css, wait }
+import ../paint/interior { wallpaper }
+import ../playing {
+  cheer_shown, choose, click_here, hover, inspected, open_market, settle, wallpaper_at,
+}
+import ../rules/spot { Spot }
+
+with test_tabs
+
+fn steps(tab: BrowserTab) -> List<Text> { tab.texts(css(".shopper li span")) }
+
+// Plays two turns, and holds a playroom over the dimple that leans on the shopper's orange.
+fn before_first_sale() -> BrowserTab {
+  tab = open_market()
+  expect tab.is_visible("Buys in 3 turns")
+  settle(tab, 1, Spot(3, 2, 0))
+  settle(tab, 0, Spot(2, 3, 0))
+  expect tab.is_visible("Buys after this turn")
+  expect steps(tab) == ["Hall is sold", "Hall rolls down to storey 1"]
+  choose(tab, 1)
+  hover(tab, Spot(2, 1, 1))
+  tab
+}
+
+test "the preview allows for the orange in hand, and the sale matches it" {
+  tab = before_first_sale()
+  expect steps(tab) == ["Hall is sold", "Playroom rolls down to storey 1"]
+
+  // The roll earns 6, and gives the lookout 1 back, but it uncovers one side of the new bedroom.
+  expect tab.texts(css("#outcome")) == ["As things stand: 18 → 24 cheer"]
+  click_here(tab)
+  wait(4s)
+  expect cheer_shown(tab) == "24" and tab.is_visible("Dr. Okafor")
+  expect wallpaper_at(tab, Spot(3, 1, 0)) == wallpaper(:playroom)
+}
