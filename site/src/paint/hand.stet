@@ -21,12 +21,31 @@ const pointing_hand: List<Limb> = [
   Limb { points: [(2.8, -0.62), (3.2, -0.42), (3.65, -0.05)], width: 0.4 },
 ]
 
+const holding_hand: List<Limb> = [
+  Limb { points: [(0.05, -0.9), (0.75, -0.8), (1.3, -0.3)], width: 0.4 },
+  Limb { points: [(-0.35, -0.02), (0.4, -0.08), (1.1, -0.1)], width: 0.36 },
+  Limb { points: [(-0.35, 0.45), (0.4, 0.36), (1.1, 0.15)], width: 0.36 },
+  Limb { points: [(-0.05, 0.88), (0.6, 0.74), (1.2, 0.35)], width: 0.34 },
+  Limb { points: [(1.15, 0.0), (1.35, 0.0)], width: 1.2 },
+  Limb { points: [(1.35, 0.0), (2.3, 0.0)], width: 0.9 },
+]
+
 // `direction` is the angle on the screen from the orange to the shoulder.
-pub fn paint(pen: Pen, person: Person, direction: F64, seconds: F64) {
+pub fn paint(pen: Pen, person: Person, direction: F64, is_holding: Bool, seconds: F64) {
   pen.rotate(direction)
 
   // Whichever side the arm comes from, its thumb is on top.
   if direction.cos() < 0.0 { pen.scale(1, -1) }
+  if is_holding { hold(pen, person) } else { point(pen, person, seconds) }
+}
+
+fn hold(pen: Pen, person: Person) {
+  flesh(pen, holding_hand, person.skin)
+  pen.translate(-2.3, -0.3)
+  sleeve(pen, person.sleeve)
+}
+
+fn point(pen: Pen, person: Person, seconds: F64) {
   pen.translate(0.1 * (seconds * 3.0).sin(), 0)
   for finger in curled_fingers { flesh(pen, [finger], person.skin) }
   flesh(pen, pointing_hand, person.skin)

@@ -50,3 +50,12 @@ pub fn Mouse.head(self, pen: Pen, are_eyes_shut: Bool = false) {
 
   oval(pen, 0.0, 0.35, 0.19, 0.14, "#e5657a")
 }
+
+// A mouse that's leaving a sold room, by hanging from a leaf.
+pub fn Mouse.float(self, pen: Pen) {
+  pen.rotate(0.25 * @sway(5.0))
+  line(pen, [(-2.5, -3.0), (0.0, 1.6), (2.5, -3.0)], 0.08, ink)
+  oval(pen, 0.0, -3.2, 2.7, 0.95, "#3f8f45")
+  line(pen, [(-2.3, -3.15), (0.0, -3.35), (3.1, -3.1)], 0.14, "#9ed17a")
+  @stand(pen, 0.0, 0.0, 1.0, "#d8433b")
+}

@@ -10,6 +10,7 @@ import ../townsfolk
 import ./hand
 import ./market
 import ./marks
+import ./mouse { Mouse }
 import ./orange
 import ./tray
 
@@ -41,6 +42,13 @@ pub fn Picture.paint(self, pen: Pen) {
         () => marks.dimple(pen, gain, @seconds),
       )
       :hand(arm) => @paint_hand(pen, arm, point)
+      :leaver(room) => placed(
+        pen,
+        point.x,
+        point.y,
+        0.26 * @camera.scale,
+        () => Mouse { number: room.number, seconds: @seconds }.float(pen),
+      )
       :door(from, to) => door.paint(pen, @camera, @point_of(from), @point_of(to))
     }
   }
@@ -66,7 +74,7 @@ fn Picture.paint_hand(self, pen: Pen, arm: Hand, point: Point) {
   shoulder = @camera.project(arm.reach)
   direction = (shoulder.y - @camera.origin.y).atan2(1.8 * (shoulder.x - @camera.origin.x))
   placed(pen, point.x, point.y, @camera.orange_radius(), () => {
-    hand.paint(pen, townsfolk.of(arm.shopper), direction, @seconds)
+    hand.paint(pen, townsfolk.of(arm.shopper), direction, arm.is_holding, @seconds)
   })
 }
 
@@ -77,6 +85,7 @@ fn Picture.paint_fruit(self, pen: Pen, fruit: Fruit, point: Point) {
       pen.global_alpha = 0.85
     }
 
+    pen.rotate(fruit.spin)
     orange.paint(pen, fruit.room, @camera.angle, @seconds)
   })
 }

@@ -7,12 +7,17 @@ import ./camera { Camera, Point }
 import ./space { Vector, center_of, outward, up }
 
 // A trial orange is one that the player is holding over a dimple.
-pub data Fruit { room: Room, at: Spot, is_trial: Bool = false }
+pub data Fruit { room: Room, at: Spot, is_trial: Bool = false, spin: F64 = 0.0 }
 
 // `reach` points from the orange that the shopper wants toward the shopper.
-pub data Hand { shopper: Shopper, reach: Vector }
+pub data Hand { shopper: Shopper, reach: Vector, is_holding: Bool = false }
 
-pub type Shape = orange(Fruit) | door(Spot, Spot) | dimple(at: Spot, gain: Int) | hand(Hand)
+pub type Shape =
+  | orange(Fruit)
+  | door(Spot, Spot)
+  | dimple(at: Spot, gain: Int)
+  | hand(Hand)
+  | leaver(Room)
 
 pub data Piece { shape: Shape, center: Vector }
 

@@ -16,6 +16,7 @@ pub live trial = try_out()
 pub live outlook = @trial else day.game
 
 fn try_out() -> game.Game? {
+  if day.acting is not none { return none }
   day.game.after_settling(Move { slot: @slot, at: try @focus })
 }
 
@@ -42,5 +43,5 @@ pub fn step(direction: Int) {
   current = dimples.find_where(at => at == @focus) else (if direction > 0 { -1 } else { 0 })
   next = dimples[(current + direction).floor_mod(dimples.size)]
   @focus = next
-  turntable.face(next, day.game.heap.side)
+  turntable.face(next, day.game.heap.side, slack: 0.9)
 }

@@ -19,12 +19,13 @@ pub fn turn_left() { @wanted_yaw += pi / 4.0 }
 
 pub fn turn_right() { @wanted_yaw -= pi / 4.0 }
 
-// Turns the tray the short way round until this spot is in front, unless it's nearly there already.
-pub fn face(at: Spot, side: Int) {
+// Turns the tray the short way round, until this spot is nearly in front. It stays as it is if the
+// spot is already within `slack` radians of the front.
+pub fn face(at: Spot, side: Int, slack: F64 = 0.45) {
   center = center_of(at, side)
   if center.x == 0.0 and center.y == 0.0 { return }
   turn = (center.x.atan2(center.y) - @wanted_yaw + pi).floor_mod(tau) - pi
-  if turn.abs() > 1.25 { @wanted_yaw += turn - 0.6 * turn.sign() }
+  if turn.abs() > slack { @wanted_yaw += turn - 0.4 * turn.sign() }
 }
 
 // Closes this share of the gap to where the tray should be.

@@ -1,7 +1,7 @@
 import test_tabs { BrowserTab, css, wait }
 import ../paint/interior { wallpaper }
 import ../playing {
-  cheer_shown, choose, click_here, hover, inspected, open_market, settle, wallpaper_at,
+  cheer_shown, choose, click_here, crate, hover, inspected, open_market, settle, wallpaper_at,
 }
 import ../rules/spot { Spot }
 
@@ -32,4 +32,23 @@ test "the preview allows for the orange in hand, and the sale matches it" {
   wait(4s)
   expect cheer_shown(tab) == "24" and tab.is_visible("Dr. Okafor")
   expect wallpaper_at(tab, Spot(3, 1, 0)) == wallpaper(:playroom)
+}
+
+test "clicks while the fruit is rolling settle nothing" {
+  tab = before_first_sale()
+  click_here(tab)
+  wait(1s)
+  hover(tab, Spot(3, 3, 0))
+  expect tab.is_visible("Buying now") and cheer_shown(tab) == "18"
+  click_here(tab)
+  wait(4s)
+  expect tab.is_visible("11 places to fill") and tab.is_visible("Buys in 3 turns")
+}
+
+test "with reduced motion, a sale is over at once" {
+  tab = before_first_sale()
+  tab.set_reduced_motion(true)
+  click_here(tab)
+  wait(300ms)
+  expect cheer_shown(tab) == "24"
 }

@@ -8,22 +8,16 @@ import ../scene/layout
 import ../rules/spot { Spot }
 import ../state/aim
 import ../state/day
+import ../state/scenery
 import ../state/turntable
 
 var width = 800.0
 var height = 600.0
+var hour = scenery.hour
 var idle_seconds = 0.0
 var pointers = gestures.Pointers.new()
 
 live camera = Camera(turntable.angle, day.game.heap.side, @width, @height)
-live trial_spot = if aim.trial is none { none } else { aim.focus }
-live markers = layout.markers(day.game, aim.slot)
-
-live pieces = layout.at_rest(aim.outlook.heap, trial: @trial_spot)
-  + @markers.filter(piece => not (piece.shape is :dimple(at, _) and at == @trial_spot))
-  + layout.pointing_hand(day.game)
-
-live chute = aim.outlook.chute()
 
 fn animate(canvas: HTMLCanvasElement) {
   pen = canvas.get_context("2d") else return
@@ -53,11 +47,18 @@ fn fit(canvas: HTMLCanvasElement) {
 
 fn advance(seconds: F64) {
   if Window.matches_media("(prefers-reduced-motion: reduce)") {
-    turntable.glide(1.0)
+    glide(1.0)
+    day.stop_acting()
   } else {
-    turntable.glide(1.0 - (-8.0 * seconds).exp())
+    glide(1.0 - (-7.0 * seconds).exp())
+    day.advance(seconds)
     @idle_seconds += seconds
   }
+}
+
+fn glide(share: F64) {
+  turntable.glide(share)
+  @hour = turntable.approach(@hour, scenery.hour, share)
 }
 
 fn current_picture() -> Picture {
@@ -66,9 +67,9 @@ fn current_picture() -> Picture {
     height: @height,
     camera: @camera,
     side: day.game.heap.side,
-    pieces: @pieces,
-    chute: @chute,
-    hour: 0.0,
+    pieces: scenery.pieces,
+    chute: scenery.chute,
+    hour: @hour,
     seconds: @idle_seconds,
   }
 }
@@ -86,7 +87,7 @@ fn lift_pointer(event: PointerEvent) {
 }
 
 fn spot_under(event: PointerEvent) -> Spot? {
-  layout.spot_under(@pieces, @camera, event.x, event.y)
+  layout.spot_under(scenery.pieces, @camera, event.x, event.y)
 }
 
 pub view Stage() {

@@ -1,0 +1,30 @@
+// What the canvas should show now.
+import ../rules/spot { Spot }
+import ../scene/layout { Piece }
+import ../scene/playback
+import ./aim
+import ./day
+
+live trial_spot = if aim.trial is none { none } else { aim.focus }
+live markers = layout.markers(day.game, aim.slot)
+
+pub live pieces = day.acting?.pieces(day.acted_seconds) else between_turns()
+
+pub live chute = if playback.is_pulling(day.acted_seconds) {
+  List<Spot>()
+} else {
+  aim.outlook.chute()
+}
+
+pub live hour = time_of_day()
+
+fn between_turns() -> List<Piece> {
+  others = @markers.filter(piece => not (piece.shape is :dimple(at, _) and at == @trial_spot))
+  layout.at_rest(aim.outlook.heap, trial: @trial_spot) + others + layout.pointing_hand(day.game)
+}
+
+// The sun goes down as the pyramid goes up.
+fn time_of_day() -> F64 {
+  added = day.game.heap.rooms.size - day.game.stall.stocked
+  F64(added) / F64(added + day.game.heap.missing())
+}
