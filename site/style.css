@@ -16,7 +16,12 @@ p { margin: 0 }
 
 .market {
   display: grid;
-  grid-template: "stage sign" auto "stage notes" minmax(0, 1fr) "counter notes" auto / minmax(0, 1fr) 23rem;
+  grid-template:
+    "stage sign" auto
+    "stage notes" minmax(0, 1fr)
+    "counter notes" auto
+    "counter menu" 3.25rem
+    / minmax(0, 1fr) 23rem;
   height: 100dvh;
   background: var(--paper);
 }
@@ -53,6 +58,15 @@ p { margin: 0 }
   line-height: 1.4;
 }
 
+.menu {
+  grid-area: menu;
+  display: flex;
+  align-items: center;
+  justify-content: space-between;
+  padding: 0 0.5rem;
+  border-top: 1px solid var(--groove);
+}
+
 .note {
   padding: 0.75rem;
   border: 1px solid var(--groove);
@@ -70,7 +84,8 @@ p { margin: 0 }
 
 @media (max-width: 860px) {
   .market {
-    grid-template: "sign" auto "stage" min(92vw, 60svh) "counter" auto "notes" 1fr / minmax(0, 1fr);
+    grid-template: "sign" auto "stage" min(92vw, 60svh) "counter" auto "notes" 1fr "menu" 3.25rem
+      / minmax(0, 1fr);
     height: auto;
     min-height: 100dvh;
   }

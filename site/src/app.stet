@@ -1,3 +1,6 @@
+import icons { Icon }
+import ./state/day
+import ./views/new_day { NewDay }
 import ./views/census { Census }
 import ./views/crate { Crate }
 import ./views/inspector { Inspector }
@@ -6,6 +9,8 @@ import ./views/shopper { ShopperNote }
 import ./views/stage { Stage }
 
 view Page() {
+  var is_choosing_stall = false
+
   <main class="market">
     <header class="sign">
       <h1>"Mice " <i>"in the"</i> " Oranges"</h1>
@@ -18,5 +23,14 @@ view Page() {
       <ShopperNote/>
       <Census/>
     </div>
+    <footer class="menu">
+      <button class="ghost" disabled={not day.can_undo} on.click={day.undo()}>
+        <Icon name={icons.undo_2}/>"Undo"
+      </button>
+      <button class="ghost" on.click={@is_choosing_stall = true}>
+        <Icon name={icons.sunrise}/>"New day"
+      </button>
+    </footer>
+    if @is_choosing_stall { <NewDay on.close={@is_choosing_stall = false}/> }
   </main>
 }

@@ -57,3 +57,7 @@ pub fn reason(heap: Heap, at: Spot) -> Text {
     :kitchen => "No shopper can reach it here."
   }
 }
+
+pub fn stars(earned: Int) -> Text {
+  [1, 2, 3].map(n => if n <= earned { "★" } else { "☆" }).join("")
+}

@@ -1,14 +1,20 @@
 // The day that's being played.
+import storage
+import ../rules/diary { Diary }
+import ../rules/stall { Stall }
 import ../rules/game { Game, Move }
 import ../rules/goals
 import ../scene/playback { Playback }
 import ./turntable
 
-// This day makes a good first one, since its first shopper comes to the front of the tray.
-const first_seed = 8
+live saved = storage.slot("diary", Diary {}, on.outside_change: stop_acting())
+pub live diary = @saved.value
+live latest = @diary.replay()
+pub live can_undo = not @diary.moves.is_empty()
 
-var latest = Game(:barrow, first_seed)
-pub live star_goals = goals.for_day(Game(:barrow, first_seed))
+// The goals take a whole game to work out, so they follow only what they depend on.
+live opening = (@diary.stall, @diary.seed)
+pub live star_goals = goals.for_day(Game(@opening.0, @opening.1))
 
 // A turn takes effect at once, but the page acts it out before it shows the result.
 pub var acting: Playback? = none
@@ -19,11 +25,32 @@ pub live game = @acting?.settled else @latest
 
 pub fn play(move: Move) {
   settled = @latest.after_settling(move) else return
-  @latest = @latest.after_turn(move) else return
+  reached = settled.cheer()
+  stars = goals.stars(@star_goals, reached)
+  @saved.change(it => {
+    it.moves.push(move)
+    if settled.is_over() { it.record(reached, stars) }
+  })
+
   turn = Playback(settled, move.at)
   if turn.chute.first() is some(sold) { turntable.face(sold, settled.heap.side, slack: 1.4) }
   @acting = turn
   @acted_seconds = 0.0
+}
+
+pub fn undo() {
+  stop_acting()
+  _ = @saved.change(it => it.moves.pop())
+}
+
+pub fn begin(stall: Stall) { begin_day(stall, Random.below(1_000_000_000)) }
+
+pub fn start_over() { begin_day(@diary.stall, @diary.seed) }
+
+fn begin_day(stall: Stall, seed: Int) {
+  stop_acting()
+  turntable.reset()
+  @saved.change(it => it = Diary { ..it, stall, seed, moves: [] })
 }
 
 pub fn advance(seconds: F64) {

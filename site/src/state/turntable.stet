@@ -9,6 +9,11 @@ pub var angle = Angle {}
 // A drag turns the tray at once. A button sets this instead, and the tray glides round to it.
 var wanted_yaw = Angle {}.yaw
 
+pub fn reset() {
+  @angle = Angle {}
+  @wanted_yaw = @angle.yaw
+}
+
 pub fn drag(across: F64, down: F64) {
   @angle.yaw -= across / 130.0
   @angle.pitch = (@angle.pitch + down / 260.0).clamp(0.15, 1.2)

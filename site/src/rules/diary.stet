@@ -1,0 +1,38 @@
+// What's saved between visits. It holds the moves and not the heap, so whatever has happened to the
+// saved text, the heap that comes back was built by the rules.
+import json { Json }
+import ./game { Game, Move }
+import ./stall { Stall }
+
+// This day makes a good first one, since its first shopper comes to the front of the tray.
+const first_seed = 8
+
+pub data Best { stall: Stall, cheer: Int, stars: Int }
+
+pub data Diary {
+  stall: Stall = :barrow,
+  seed: Int = first_seed,
+  moves: List<Move> = [],
+  bests: List<Best> = [],
+}
+
+pub Diary is Json
+
+pub fn Diary.replay(self) -> Game {
+  var game = Game(@stall, @seed)
+  for move in @moves { game = game.after_turn(move) else continue }
+
+  game
+}
+
+pub fn Diary.best_at(self, stall: Stall) -> Best? {
+  @bests.first_where(best => best.stall == stall)
+}
+
+// Days differ, so the most cheer and the most stars may come from different ones.
+pub fn Diary.record(edit self, cheer: Int, stars: Int) {
+  stall = @stall
+  before = @best_at(stall) else Best { stall, cheer, stars }
+  @bests.retain(best => best.stall != stall)
+  @bests.push(Best { stall, cheer: max(cheer, before.cheer), stars: max(stars, before.stars) })
+}

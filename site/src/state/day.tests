@@ -1,0 +1,53 @@
+import test_tabs { css, wait }
+import ../playing { cheer_shown, click_here, crate, hover, open_market, settle }
+import ../rules/spot { Spot }
+
+with test_tabs
+
+test "a day outlasts a reload, and so does Undo" {
+  tab = open_market()
+  expect tab.is_disabled("Undo")
+  settle(tab, 2, Spot(3, 3, 0))
+  tab.reload()
+  expect cheer_shown(tab) == "19"
+  tab.click("Undo")
+  expect cheer_shown(tab) == "15" and crate(tab) == ["Pantry", "Bedroom", "Lookout"]
+}
+
+test "Undo in the middle of a sale calls it off" {
+  tab = open_market()
+  settle(tab, 1, Spot(3, 2, 0))
+  settle(tab, 0, Spot(2, 3, 0))
+  settle(tab, 1, Spot(2, 1, 1))
+  expect tab.is_visible("Buying now")
+  tab.click("Undo")
+  wait(3s)
+  expect cheer_shown(tab) == "17" and tab.is_visible("Buys after this turn")
+}
+
+test "a second tab follows the first, and both add to the same day" {
+  (first, second) = (open_market(), open_market())
+  settle(first, 2, Spot(3, 3, 0))
+  settle(second, 1, Spot(3, 2, 0))
+  expect (cheer_shown(first), cheer_shown(second)) == ("22", "22")
+}
+
+test "the game goes on when nothing can be saved" {
+  tab = open_market()
+  tab.set_storage_full(true)
+  hover(tab, Spot(1, 1, 1))
+  click_here(tab)
+  wait(1s)
+  expect cheer_shown(tab) == "18"
+}
+
+test "a new day starts only when a stall is chosen" {
+  tab = open_market()
+  settle(tab, 2, Spot(3, 3, 0))
+  tab.click("New day")
+  tab.click("Back to the tray")
+  expect cheer_shown(tab) == "19"
+  tab.click("New day")
+  tab.click(css("#square"))
+  expect tab.is_visible("23 places to fill") and tab.is_disabled("Undo")
+}
