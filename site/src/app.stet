@@ -2,6 +2,7 @@ import icons { Icon }
 import ./state/day
 import ./views/new_day { NewDay }
 import ./views/census { Census }
+import ./views/closing { Closing }
 import ./views/crate { Crate }
 import ./views/inspector { Inspector }
 import ./views/score { Score }
@@ -17,7 +18,9 @@ view Page() {
       <Score/>
     </header>
     <Stage/>
-    <div class="counter"><Crate/></div>
+    <div class="counter">
+      if day.game.is_over() { <Closing on.new_day={@is_choosing_stall = true}/> } else { <Crate/> }
+    </div>
     <div class="notes">
       <Inspector/>
       <ShopperNote/>

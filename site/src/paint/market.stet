@@ -52,6 +52,11 @@ pub fn street(pen: Pen, width: F64, height: F64, hour: F64) {
   block(pen, 0.0, horizon - 1.0, width, height, by_hour(hour, 0x9dbbba, 0xa58f96, 0x2f284d))
 }
 
+// Dims all that's been painted so far, so that the rooms seem to glow in the evening.
+pub fn dusk(pen: Pen, width: F64, height: F64, hour: F64) {
+  block(pen, 0.0, 0.0, width, height, "rgb(36 18 66 / {(0.36 * hour.powi(5)).to_fixed(3)})")
+}
+
 fn sun(pen: Pen, width: F64, height: F64, hour: F64) {
   x = width * (0.14 + 0.76 * hour)
   y = height * (0.42 - 0.24 * (0.8 + hour * (pi - 0.95)).sin())

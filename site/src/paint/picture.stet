@@ -7,6 +7,7 @@ import ./brush { Pen, disc, placed }
 import ../scene/space { center_of }
 import ./door
 import ../townsfolk
+import ./festival
 import ./hand
 import ./market
 import ./marks
@@ -21,6 +22,7 @@ pub data Picture {
   side: Int,
   pieces: List<Piece>,
   chute: List<Spot>,
+  is_finished: Bool,
   hour: F64,
   seconds: F64,
 }
@@ -29,7 +31,9 @@ pub fn Picture.paint(self, pen: Pen) {
   pen.line_cap = :round
   pen.line_join = :round
   market.street(pen, @width, @height, @hour)
+  if @is_finished { festival.fireworks(pen, @width, @height, @seconds) }
   tray.paint(pen, @camera, @side)
+  market.dusk(pen, @width, @height, @hour)
   @paint_shadows(pen)
   for (shape, point) in layout.back_to_front(@pieces, @camera) {
     match shape {
@@ -55,6 +59,10 @@ pub fn Picture.paint(self, pen: Pen) {
 
   marks.chute(pen, @chute.map(at => @point_of(at)), @camera.orange_radius(), @seconds)
   market.awning(pen, @width, @height, @hour)
+  if @is_finished {
+    top = @point_of(Spot(0, 0, @side - 1))
+    placed(pen, top.x, top.y, @camera.orange_radius(), () => festival.flag(pen, @seconds))
+  }
 }
 
 fn Picture.point_of(self, at: Spot) -> Point { @camera.project(center_of(at, @side)) }

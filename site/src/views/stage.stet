@@ -69,6 +69,7 @@ fn current_picture() -> Picture {
     side: day.game.heap.side,
     pieces: scenery.pieces,
     chute: scenery.chute,
+    is_finished: day.game.is_over() and day.acting is none,
     hour: @hour,
     seconds: @idle_seconds,
   }

@@ -1,0 +1,62 @@
+import json
+import test_tabs { BrowserTab, css, wait }
+import ../playing { cheer_shown, choose, open_market }
+import ../rules/diary { Diary }
+import ../rules/stall { Stall }
+
+// Opens the page on a day that Granny has played for this many turns.
+pub fn partway(stall: Stall, seed: Int, turns: Int) -> BrowserTab {
+  var played = Diary { stall, seed }
+  for _ in 0..turns {
+    played.moves.push(goals.grannys_move(played.replay()) else break)
+  }
+
+  tab = open_market()
+  tab.store(:local, "diary", json.encode(played))
+  wait(500ms)
+  tab
+}
+
+test "a whole day played as Granny plays it earns three stars, which are remembered"
+    with test_tabs {
+  set_time_limit(5m)
+  tab = open_market()
+  tab.resize(390, 800)
+  tab.set_reduced_motion(true)
+  var game = Diary {}.replay()
+  loop {
+    move = goals.grannys_move(game) else break
+    choose(tab, move.slot)
+    for dimple in game.heap.dimples() {
+      tab.click("Next dimple")
+      if dimple == move.at { break }
+    }
+
+    tab.click(css("#settle"))
+    wait(300ms)
+    game = game.after_turn(move) else panic("a dimple was refused")
+    expect cheer_shown(tab) == "{game.cheer()}"
+  }
+
+  expect tab.is_visible("The finest village in fruit") and tab.count(css(".goal.earned")) == 3
+  expect not tab.overflows_horizontally(css("html"))
+  tab.click("Try this day again")
+  expect cheer_shown(tab) == "15" and tab.texts(css(".goal")) == ["109", "133", "157"]
+  tab.click("New day")
+  expect tab.is_visible("Best: 157 cheer ★★★")
+}
+
+test "the last turn can be taken back" with test_tabs {
+  tab = partway(:barrow, 8, 18)
+  expect tab.is_visible("Another day")
+  tab.click("Undo")
+  expect tab.is_visible("1 place to fill") and tab.is_visible("No more shoppers today")
+  expect not tab.is_visible("Another day")
+}
+
+test "the rooms and the kitchens that were sold add up to the cheer" with test_tabs {
+  tab = partway(:square, 2, 33)
+  expect tab.has_text(css(".census"), "Kitchens sold")
+  total = tab.texts(css(".census b")).sum(text => text.to_int() else panic("that isn't a number"))
+  expect cheer_shown(tab) == "{total}"
+}
