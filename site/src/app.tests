@@ -1,7 +1,8 @@
 import test_tabs { wait }
 import ./paint/interior { wallpaper }
 import ./playing {
-  canvas, choose, click_here, crate, hover, point_of, settle, open_market, wallpaper_at,
+  canvas, choose, click_here, crate, hover, inspected, partway, point_of, settle, open_market,
+  wallpaper_at,
 }
 import ./rules/spot { Spot }
 import ./scene/camera { Angle }
@@ -54,4 +55,15 @@ test "a finger takes two taps to settle a room, and an interrupted one doesn't c
   tab.finger_down(canvas(), point.x, point.y)
   tab.finger_up()
   expect crate(tab)[0] == "Playroom"
+}
+
+test "peeking inside shows the room that has twelve doors" {
+  tab = partway(:barrow, 8, 18)
+  heart = Spot(1, 1, 1)
+  hover(tab, heart)
+  expect inspected(tab)[1] != "Storey 2 · 12 doors"
+  tab.click("Peek inside")
+  wait(1500ms)
+  hover(tab, heart)
+  expect inspected(tab)[1] == "Storey 2 · 12 doors"
 }

@@ -11,8 +11,12 @@
 //
 // That's worth 15 cheer: 5 and 0 for the bedrooms, 4 for the lookout and 6 for the pantry. The
 // crate has a pantry, a bedroom and a lookout, and next come a playroom, a bedroom and a pantry.
+import json
 import test_tabs { BrowserTab, css, open_blank_tab, wait }
+import ./rules/diary { Diary }
+import ./rules/goals
 import ./rules/spot { Spot }
+import ./rules/stall { Stall }
 import ./scene/camera { Angle, Camera, Point }
 import ./scene/space { center_of }
 
@@ -27,9 +31,23 @@ pub fn open_market() -> BrowserTab {
   tab
 }
 
+// Opens the page on a day that Granny has played for this many turns.
+pub fn partway(stall: Stall, seed: Int, turns: Int) -> BrowserTab {
+  var played = Diary { stall, seed }
+  for _ in 0..turns {
+    played.moves.push(goals.grannys_move(played.replay()) else break)
+  }
+
+  tab = open_market()
+  tab.store(:local, "diary", json.encode(played))
+  wait(500ms)
+  tab
+}
+
 fn camera_of(tab: BrowserTab, angle: Angle) -> Camera {
+  is_peeking = tab.attribute("Peek inside", "aria-pressed") == "true"
   box = tab.bounding_box(canvas())
-  Camera(angle, 4, box.width, box.height)
+  Camera(angle, 4, box.width, box.height, spread: if is_peeking { 1.0 } else { 0.0 })
 }
 
 pub fn point_of(tab: BrowserTab, at: Spot, angle: Angle = Angle {}) -> Point {

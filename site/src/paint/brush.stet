@@ -1,6 +1,7 @@
 // The few shapes that every picture here is made of.
 import browser
 import math { tau }
+import ../scene/camera { Point }
 
 pub type Pen = CanvasRenderingContext2D
 
@@ -60,6 +61,10 @@ pub fn placed(pen: Pen, x: F64, y: F64, size: F64, paint: fn()) {
   pen.scale(size, size)
   paint()
   pen.restore()
+}
+
+pub fn around(pen: Pen, point: Point, size: F64, paint: fn()) {
+  placed(pen, point.x, point.y, size, paint)
 }
 
 // A number from 0 to 1 that looks random, but is the same in every frame.

@@ -2,7 +2,8 @@
 import browser
 import math { tau }
 import ../scene/camera { Camera, Point }
-import ./brush { Pen, disc, placed }
+import ./brush { Pen, disc, line, placed, stroke }
+import ./mouse { Mouse }
 
 // `a` and `b` are the rooms' centers. Only the hole in the farther room faces the player.
 pub fn paint(pen: Pen, camera: Camera, a: Point, b: Point) {
@@ -29,4 +30,18 @@ fn hole(pen: Pen, facing: F64) {
 
   pen.fill()
   disc(pen, 0.0, 0.0, 0.88, "#ffe98f")
+}
+
+// When the heap is spread out, a door is drawn as a passage between its rooms.
+pub fn passage(pen: Pen, camera: Camera, a: Point, b: Point) {
+  line(pen, [(a.x, a.y), (b.x, b.y)], 0.06 * camera.scale, "#ffedc299")
+}
+
+// The passages of the room that's pointed at are lit, and mice run to and fro in them.
+pub fn busy_passage(pen: Pen, camera: Camera, a: Point, b: Point, runner: Mouse) {
+  line(pen, [(a.x, a.y), (b.x, b.y)], 0.3 * camera.scale, "#a8470f")
+  stroke(pen, 0.23 * camera.scale, "#fff27a")
+  share = 0.5 + 0.4 * runner.sway(1.5)
+  (x, y) = (a.x + (b.x - a.x) * share, a.y + (b.y - a.y) * share)
+  placed(pen, x, y, 0.13 * camera.scale, () => runner.head(pen))
 }

@@ -32,7 +32,11 @@ fn burst(pen: Pen, age: F64, color: Str) {
 pub fn flag(pen: Pen, seconds: F64) {
   wave = 0.06 * (seconds * 4.0).sin()
   line(pen, [(0.0, -0.88), (0.0, -1.85)], 0.06, cream)
-  polygon(pen, [(0.0, -1.85), (1.05, -1.85 + wave), (0.82, -1.57), (1.05, -1.3 + wave), (0.0, -1.3)], "#d8433b")
+  polygon(
+    pen,
+    [(0.0, -1.85), (1.05, -1.85 + wave), (0.82, -1.57), (1.05, -1.3 + wave), (0.0, -1.3)],
+    "#d8433b",
+  )
   polygon(pen, [(0.16, -1.4), (0.16, -1.57), (0.52, -1.76), (0.68, -1.62), (0.68, -1.4)], "#ffd84d")
   for (x, y) in [(0.32, -1.5), (0.53, -1.57)] { disc(pen, x, y, 0.05, "#d8433b") }
 }

@@ -2,10 +2,10 @@
 import browser
 import ../scene/camera { Point }
 import ../words
-import ./brush { Pen, cream, disc, ink, placed, polygon, stroke, trace_circle }
+import ./brush { Pen, around, cream, disc, ink, placed, polygon, stroke, trace_circle }
 
-pub const good = "#1f6b45"
-pub const bad = "#c0262d"
+const good = "#1f6b45"
+const bad = "#c0262d"
 
 // Text is centered on (x, y). It's set large and scaled down, since browsers round up a tiny font.
 pub fn label(pen: Pen, text: Str, x: F64, y: F64, height: F64, color: Str) {
@@ -27,29 +27,27 @@ pub fn dashed_ring(pen: Pen, radius: F64, width: F64, color: Str, seconds: F64) 
 
 // A dimple's marker has a radius of 1, and says how the chosen room would change the cheer.
 pub fn dimple(pen: Pen, gain: Int, seconds: F64) {
-  disc(pen, 0.0, 0.0, 1.1, "#43230f40")
-  dashed_ring(pen, 0.97, 0.08, "#ffffff", seconds)
-  disc(pen, 0.0, 0.0, 0.8, cream)
-  color = if gain > 0 { good } else if gain < 0 { bad } else { "#7d6a58" }
-  label(pen, words.signed(gain), 0.0, 0.0, if gain.abs() < 10 { 0.8 } else { 0.64 }, color)
+  disc(pen, 0.0, 0.0, 1.0, "#fffaf0a6")
+  dashed_ring(pen, 1.0, 0.07, "#ffffff", seconds)
+  disc(pen, 0.0, 0.0, 0.64, if gain > 0 { good } else if gain < 0 { bad } else { "#7d6a58" })
+  label(pen, words.signed(gain), 0.0, 0.0, if gain.abs() < 10 { 0.62 } else { 0.5 }, "#ffffff")
 }
 
 const rolling = "#17508f"
 
-// The preview of a sale, which shows through any fruit that's in front of it. `centers` follows the
-// chute, and the arrows are numbered in the order that the oranges will move.
-pub fn chute(pen: Pen, centers: [Point], radius: F64, seconds: F64) {
-  for i, center in centers {
-    placed(pen, center.x, center.y, radius, () => {
-      trace_circle(pen, 0.0, 0.0, 1.0)
-      stroke(pen, 0.085, if i == 0 { bad } else { rolling })
-      dashed_ring(pen, 1.0, 0.04, "#ffffff", seconds)
-    })
-  }
+// Circles an orange that will be sold, or one that will roll.
+pub fn ring(pen: Pen, is_sold: Bool, seconds: F64) {
+  trace_circle(pen, 0.0, 0.0, 0.97)
+  stroke(pen, 0.14, if is_sold { bad } else { rolling })
+  dashed_ring(pen, 0.97, 0.05, "#ffffff", seconds)
+}
 
-  for i in 1..centers.size {
-    arrow(pen, centers[i], centers[i - 1], max(0.22 * radius, 8.0), i)
-  }
+// `centers` follows the chute, and the arrows are numbered in the order that the oranges will move.
+// They show faintly through the heap when they're behind it.
+pub fn arrows(pen: Pen, centers: [Point], size: F64, are_behind: Bool) {
+  pen.global_alpha = if are_behind { 0.55 } else { 1.0 }
+  for i in 1..centers.size { arrow(pen, centers[i], centers[i - 1], max(size, 8.0), i) }
+  pen.global_alpha = 1
 }
 
 fn arrow(pen: Pen, from: Point, to: Point, size: F64, number: Int) {
@@ -63,4 +61,10 @@ fn arrow(pen: Pen, from: Point, to: Point, size: F64, number: Int) {
   })
 
   label(pen, "{number}", x, y, 1.25 * size, "#ffffff")
+}
+
+// A tag with the cheer of the room at the origin.
+pub fn worth(pen: Pen, cheer: Int) {
+  disc(pen, 0.75, 0.7, 0.46, ink)
+  label(pen, "{cheer}", 0.75, 0.7, 0.52, cream)
 }

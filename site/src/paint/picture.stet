@@ -2,11 +2,11 @@
 import browser
 import ../rules/spot { Spot }
 import ../scene/camera { Camera, Point }
-import ../scene/layout { Fruit, Hand, Piece }
-import ./brush { Pen, disc, placed }
-import ../scene/space { center_of }
-import ./door
+import ../scene/layout { Fruit, Hand, Piece, Shape }
+import ../scene/space { center_of, outward }
 import ../townsfolk
+import ./brush { Pen, around, disc }
+import ./door
 import ./festival
 import ./hand
 import ./market
@@ -22,6 +22,7 @@ pub data Picture {
   side: Int,
   pieces: List<Piece>,
   chute: List<Spot>,
+  focus: Spot?,
   is_finished: Bool,
   hour: F64,
   seconds: F64,
@@ -31,69 +32,94 @@ pub fn Picture.paint(self, pen: Pen) {
   pen.line_cap = :round
   pen.line_join = :round
   market.street(pen, @width, @height, @hour)
-  if @is_finished { festival.fireworks(pen, @width, @height, @seconds) }
   tray.paint(pen, @camera, @side)
   market.dusk(pen, @width, @height, @hour)
-  @paint_shadows(pen)
-  for (shape, point) in layout.back_to_front(@pieces, @camera) {
-    match shape {
-      :orange(fruit) => @paint_fruit(pen, fruit, point)
-      :dimple(_, gain) => placed(
-        pen,
-        point.x,
-        point.y,
-        @camera.marker_radius(),
-        () => marks.dimple(pen, gain, @seconds),
-      )
-      :hand(arm) => @paint_hand(pen, arm, point)
-      :leaver(room) => placed(
-        pen,
-        point.x,
-        point.y,
-        0.26 * @camera.scale,
-        () => Mouse { number: room.number, seconds: @seconds }.float(pen),
-      )
-      :door(from, to) => door.paint(pen, @camera, @point_of(from), @point_of(to))
-    }
-  }
+  if @is_finished { festival.fireworks(pen, @width, @height, @seconds) }
 
-  marks.chute(pen, @chute.map(at => @point_of(at)), @camera.orange_radius(), @seconds)
+  @paint_shadows(pen)
+  if @is_spread() { @paint_passages(pen) }
+  for (shape, point) in layout.back_to_front(@pieces, @camera) { @paint_shape(pen, shape, point) }
+  @paint_arrows(pen)
+
   market.awning(pen, @width, @height, @hour)
   if @is_finished {
     top = @point_of(Spot(0, 0, @side - 1))
-    placed(pen, top.x, top.y, @camera.orange_radius(), () => festival.flag(pen, @seconds))
+    around(pen, top, @camera.orange_radius(), () => festival.flag(pen, @seconds))
   }
 }
 
 fn Picture.point_of(self, at: Spot) -> Point { @camera.project(center_of(at, @side)) }
 
+fn Picture.is_spread(self) -> Bool { @camera.spread > 0.1 }
+
 fn Picture.paint_shadows(self, pen: Pen) {
   tray.lying_flat(pen, @camera, 0.0, () => {
     for piece in @pieces {
-      if piece.shape is :orange(_) and piece.center.z < 1.5 {
-        disc(pen, piece.center.x, piece.center.y, 1.02, "#3a170559")
+      if piece.shape is :orange(fruit) and piece.center.z < 1.5 {
+        radius = 1.07 * fruit.radius(@camera) / @camera.scale
+        disc(pen, piece.center.x, piece.center.y, radius, "#3a170559")
       }
     }
   })
+}
+
+fn Picture.paint_shape(self, pen: Pen, shape: Shape, point: Point) {
+  match shape {
+    :orange(fruit) => around(pen, point, fruit.radius(@camera), () => @paint_fruit(pen, fruit))
+    :door(a, b) => if not @is_spread() { door.paint(pen, @camera, @point_of(a), @point_of(b)) }
+    :hand(arm) => @paint_hand(pen, arm, point)
+    :dimple(_, gain) => {
+      around(pen, point, @camera.marker_radius(), () => marks.dimple(pen, gain, @seconds))
+    }
+    :leaver(room) => {
+      mouse = Mouse { number: room.number, seconds: @seconds }
+      around(pen, point, 0.26 * @camera.scale, () => mouse.float(pen))
+    }
+  }
+}
+
+fn Picture.paint_fruit(self, pen: Pen, fruit: Fruit) {
+  // A buried orange shows only through chinks, so it's left in shadow. That saves time too.
+  if fruit.is_buried and not @is_spread() { return disc(pen, 0.0, 0.0, 1.0, "#96400c") }
+
+  if fruit.at == @focus { disc(pen, 0.0, 0.0, 1.09, "#ffffff") }
+  if fruit.is_trial { pen.global_alpha = 0.8 }
+  if @is_faded(fruit.at) { pen.global_alpha = 0.25 }
+  pen.rotate(fruit.spin)
+  orange.paint(pen, fruit.room, @camera.angle, @seconds)
+  if @chute.find(fruit.at) is some(position) { marks.ring(pen, position == 0, @seconds) }
+  if @is_spread() and fruit.room.kind != :hall { marks.worth(pen, fruit.cheer) }
+}
+
+// While the player peeks at one room, all but it and its neighbors fade.
+fn Picture.is_faded(self, at: Spot) -> Bool {
+  @is_spread() and @focus is some(chosen) and at != chosen and not chosen.neighbors().has(at)
+}
+
+fn Picture.paint_passages(self, pen: Pen) {
+  for number, piece in @pieces {
+    :door(a, b) = piece.shape else continue
+    (from, to) = (@point_of(a), @point_of(b))
+    if a == @focus or b == @focus {
+      door.busy_passage(pen, @camera, from, to, Mouse { number, seconds: @seconds })
+    } else {
+      door.passage(pen, @camera, from, to)
+    }
+  }
+}
+
+fn Picture.paint_arrows(self, pen: Pen) {
+  sold = @chute.first() else return
+  are_behind = @camera.project(outward(sold, @side)).depth < -0.3
+  marks.arrows(pen, @chute.map(at => @point_of(at)), 0.22 * @camera.scale, are_behind)
 }
 
 fn Picture.paint_hand(self, pen: Pen, arm: Hand, point: Point) {
   // The arm is swung toward the nearer side of the screen, where it hides less of the table.
   shoulder = @camera.project(arm.reach)
   direction = (shoulder.y - @camera.origin.y).atan2(1.8 * (shoulder.x - @camera.origin.x))
-  placed(pen, point.x, point.y, @camera.orange_radius(), () => {
+  wanted = if arm.is_holding { point } else { @point_of(arm.shopper.target) }
+  around(pen, wanted, @camera.orange_radius(), () => {
     hand.paint(pen, townsfolk.of(arm.shopper), direction, arm.is_holding, @seconds)
-  })
-}
-
-fn Picture.paint_fruit(self, pen: Pen, fruit: Fruit, point: Point) {
-  placed(pen, point.x, point.y, @camera.orange_radius(), () => {
-    if fruit.is_trial {
-      marks.dashed_ring(pen, 1.09, 0.07, "#ffffff", @seconds)
-      pen.global_alpha = 0.85
-    }
-
-    pen.rotate(fruit.spin)
-    orange.paint(pen, fruit.room, @camera.angle, @seconds)
   })
 }

@@ -8,36 +8,41 @@ pub data Point { x: F64, y: F64, depth: F64 = 0.0 }
 // `yaw` turns the tray, and `pitch` is how steeply the player looks down. Both are in radians.
 pub data Angle { yaw: F64 = 0.55, pitch: F64 = 0.5 }
 
-pub data Camera { angle: Angle, origin: Point, scale: F64 }
+// As `spread` goes from 0 to 1, the oranges shrink and the layers lift apart, to show what's
+// inside.
+pub data Camera { angle: Angle, origin: Point, scale: F64, spread: F64 = 0.0 }
+
+fn lifted(height: F64, spread: F64) -> F64 { height + 0.4 * spread * max(height - 1.0, 0.0) }
 
 // The awning takes this share of the canvas's height.
 const awning_share = 0.1
 
 // Frames a finished pyramid, so that the picture keeps its size as the heap grows and turns.
-pub fn Camera.new(angle: Angle, side: Int, width: F64, height: F64) -> Camera {
+pub fn Camera.new(angle: Angle, side: Int, width: F64, height: F64, spread: F64 = 0.0) -> Camera {
   corner = tray_reach(side) * 2.0.sqrt()
   below = corner * angle.pitch.sin() + 0.7
-  summit = 1.0 + layer_height * F64(side - 1)
-  above = max(summit * angle.pitch.cos() + 1.9, below + 0.6)
+  summit = lifted(1.0 + layer_height * F64(side - 1), spread)
+  above = max(summit * angle.pitch.cos() + 1.9 - 0.8 * spread, below + 0.6)
   room = height * (1.0 - awning_share)
   scale = min(width / (2.0 * corner + 0.3), room / (above + below))
   y = height - room / 2.0 + (above - below) * scale / 2.0
-  Camera { angle, origin: Point { x: width / 2.0, y }, scale }
+  Camera { angle, origin: Point { x: width / 2.0, y }, scale, spread }
 }
 
 pub fn Camera.project(self, place: Vector) -> Point {
   Angle { yaw, pitch } = @angle
   across = place.x * yaw.cos() - place.y * yaw.sin()
   forward = place.x * yaw.sin() + place.y * yaw.cos()
+  height = lifted(place.z, @spread)
   Point {
     x: @origin.x + @scale * across,
-    y: @origin.y + @scale * (forward * pitch.sin() - place.z * pitch.cos()),
-    depth: forward * pitch.cos() + place.z * pitch.sin(),
+    y: @origin.y + @scale * (forward * pitch.sin() - height * pitch.cos()),
+    depth: forward * pitch.cos() + height * pitch.sin(),
   }
 }
 
 // Oranges are drawn a little small, which leaves room to see the doors between them.
-pub fn Camera.orange_radius(self) -> F64 { 0.95 * @scale }
+pub fn Camera.orange_radius(self) -> F64 { (0.95 - 0.37 * @spread) * @scale }
 
 // A dimple's marker stays large enough to read on a small screen.
-pub fn Camera.marker_radius(self) -> F64 { max(0.46 * @scale, 15.0) }
+pub fn Camera.marker_radius(self) -> F64 { max(0.7 * @orange_radius(), 18.0) }

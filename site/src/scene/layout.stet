@@ -1,4 +1,5 @@
 // What's on the tray at one moment, and the order to paint it in.
+import ../rules/cheer
 import ../rules/game { Game, Move, Shopper }
 import ../rules/heap { Heap }
 import ../rules/room { Room }
@@ -7,7 +8,19 @@ import ./camera { Camera, Point }
 import ./space { Vector, center_of, outward, up }
 
 // A trial orange is one that the player is holding over a dimple.
-pub data Fruit { room: Room, at: Spot, is_trial: Bool = false, spin: F64 = 0.0 }
+pub data Fruit {
+  room: Room,
+  at: Spot,
+  cheer: Int,
+  is_buried: Bool,
+  is_trial: Bool,
+  spin: F64 = 0.0,
+}
+
+// When the heap is spread out, the halls shrink further, to keep out of the way.
+pub fn Fruit.radius(self, camera: Camera) -> F64 {
+  camera.orange_radius() * (if @room.kind == :hall { 1.0 - 0.42 * camera.spread } else { 1.0 })
+}
 
 // `reach` points from the orange that the shopper wants toward the shopper.
 pub data Hand { shopper: Shopper, reach: Vector, is_holding: Bool = false }
@@ -25,7 +38,15 @@ pub fn at_rest(heap: Heap, trial: Spot? = none) -> List<Piece> {
   var pieces = List<Piece>()
   for at, room in heap.rooms {
     center = center_of(at, heap.side)
-    pieces.push(Piece { shape: :orange(Fruit { room, at, is_trial: at == trial }), center })
+    fruit = Fruit {
+      room,
+      at,
+      cheer: cheer.of_room(heap, at),
+      is_buried: cheer.is_buried(heap, at),
+      is_trial: at == trial,
+    }
+
+    pieces.push(Piece { shape: :orange(fruit), center })
 
     // Each door is added just once, by the newer of its rooms.
     for other in heap.doors(at).filter(it => heap.rooms[it].number < room.number) {
@@ -42,15 +63,19 @@ pub fn markers(game: Game, slot: Int) -> List<Piece> {
   now = game.cheer()
   game.heap.dimples().filter_map(at => {
     gain = (try game.after_settling(Move { slot, at })).cheer() - now
-    Piece { shape: :dimple(at, gain), center: center_of(at, game.heap.side) - up(0.3) }
+    Piece { shape: :dimple(at, gain), center: center_of(at, game.heap.side) - up(0.15) }
   })
 }
 
-// The hand is painted just after the orange that it points at, which has the same center.
 pub fn pointing_hand(game: Game) -> List<Piece> {
   shopper = game.shopper else return []
   hand = Hand { shopper, reach: outward(shopper.target, game.heap.side) }
-  [Piece { shape: :hand(hand), center: center_of(shopper.target, game.heap.side) }]
+  [
+    Piece {
+      shape: :hand(hand),
+      center: center_of(shopper.target, game.heap.side) + hand.reach * 2.5,
+    },
+  ]
 }
 
 pub fn back_to_front(pieces: [Piece], camera: Camera) -> List<(Shape, Point)> {
@@ -62,9 +87,8 @@ pub fn spot_under(pieces: [Piece], camera: Camera, x: F64, y: F64) -> Spot? {
   for (shape, point) in reverse back_to_front(pieces, camera) {
     distance = (point.x - x).hypot(point.y - y)
     match shape {
-      :orange(fruit) if distance <= camera.orange_radius() => return fruit.at
-      // A marker is a little easier to hit than it looks.
-      :dimple(at, _) if distance <= 1.35 * camera.marker_radius() => return at
+      :orange(fruit) if distance <= fruit.radius(camera) => return fruit.at
+      :dimple(at, _) if distance <= camera.marker_radius() => return at
       else => {}
     }
   }

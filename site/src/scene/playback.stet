@@ -55,9 +55,10 @@ fn Playback.moved(self, piece: Piece, seconds: F64) -> Piece? {
     :orange(fruit) => @moved_fruit(fruit, piece.center, seconds)
     // Rooms that aren't touching have no door.
     :door(a, b) if @has_left(a, seconds) or @has_left(b, seconds) => none
+    // The hand shares its orange's center, and so is painted just after it.
     :hand(hand) if is_pulling(seconds) => Piece {
       shape: :hand(Hand { ..hand, is_holding: true }),
-      center: piece.center + @pulled(seconds),
+      center: center_of(@chute[0], @settled.heap.side) + @pulled(seconds),
     }
     else => piece
   }

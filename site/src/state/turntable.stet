@@ -1,4 +1,4 @@
-// Which way the tray is turned.
+// Which way the tray is turned, and whether the player is peeking inside the heap.
 import math { pi, tau }
 import ../rules/spot { Spot }
 import ../scene/space { center_of }
@@ -9,7 +9,13 @@ pub var angle = Angle {}
 // A drag turns the tray at once. A button sets this instead, and the tray glides round to it.
 var wanted_yaw = Angle {}.yaw
 
+pub var is_peeking = false
+pub var spread = 0.0
+
+pub fn toggle_peek() { @is_peeking = not @is_peeking }
+
 pub fn reset() {
+  @is_peeking = false
   @angle = Angle {}
   @wanted_yaw = @angle.yaw
 }
@@ -34,7 +40,10 @@ pub fn face(at: Spot, side: Int, slack: F64 = 0.45) {
 }
 
 // Closes this share of the gap to where the tray should be.
-pub fn glide(share: F64) { @angle.yaw = approach(@angle.yaw, @wanted_yaw, share) }
+pub fn glide(share: F64) {
+  @angle.yaw = approach(@angle.yaw, @wanted_yaw, share)
+  @spread = approach(@spread, if @is_peeking { 1.0 } else { 0.0 }, share)
+}
 
 pub fn approach(now: F64, wanted: F64, share: F64) -> F64 {
   if (wanted - now).abs() < 0.002 { wanted } else { now + (wanted - now) * share }

@@ -1,21 +1,6 @@
-import json
-import test_tabs { BrowserTab, css, wait }
-import ../playing { cheer_shown, choose, open_market }
+import test_tabs { css, wait }
+import ../playing { cheer_shown, choose, open_market, partway }
 import ../rules/diary { Diary }
-import ../rules/stall { Stall }
-
-// Opens the page on a day that Granny has played for this many turns.
-pub fn partway(stall: Stall, seed: Int, turns: Int) -> BrowserTab {
-  var played = Diary { stall, seed }
-  for _ in 0..turns {
-    played.moves.push(goals.grannys_move(played.replay()) else break)
-  }
-
-  tab = open_market()
-  tab.store(:local, "diary", json.encode(played))
-  wait(500ms)
-  tab
-}
 
 test "a whole day played as Granny plays it earns three stars, which are remembered"
     with test_tabs {

@@ -17,8 +17,9 @@ pub view Inspector() {
         <p class="muted">"Point at a room to look in on it."</p>
       } else {
         <p>
-          <b>"Pick a room, then a numbered dimple. "</b>
-          "The number is the cheer that it adds right now. Drag to turn the tray."
+          <b>"Pick a room, then a dimple. "</b>
+          "Each bubble says what the room would add there right now. "
+          "Drag to turn the tray, since some may be round the back."
         </p>
       }
     </div>

@@ -17,7 +17,8 @@ canvas.aiming { cursor: pointer }
 
 .tools {
   position: absolute;
-  inset: auto 0.75rem 0.75rem auto;
+  inset: auto 0.625rem 0.625rem;
+  pointer-events: none;
   display: flex;
   gap: 0.375rem;
 }
@@ -25,4 +26,8 @@ canvas.aiming { cursor: pointer }
 .tools button {
   border-radius: 2rem;
   background: var(--card);
+  pointer-events: auto;
 }
+
+.peek { margin-inline-end: auto }
+.tools .peek[aria-pressed="true"] { background: #ffc93c; color: #43230f }

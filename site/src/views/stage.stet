@@ -17,7 +17,7 @@ var hour = scenery.hour
 var idle_seconds = 0.0
 var pointers = gestures.Pointers.new()
 
-live camera = Camera(turntable.angle, day.game.heap.side, @width, @height)
+live camera = Camera(turntable.angle, day.game.heap.side, @width, @height, spread: turntable.spread)
 
 fn animate(canvas: HTMLCanvasElement) {
   pen = canvas.get_context("2d") else return
@@ -69,6 +69,7 @@ fn current_picture() -> Picture {
     side: day.game.heap.side,
     pieces: scenery.pieces,
     chute: scenery.chute,
+    focus: aim.focus,
     is_finished: day.game.is_over() and day.acting is none,
     hour: @hour,
     seconds: @idle_seconds,
@@ -106,6 +107,9 @@ pub view Stage() {
       on.pointercancel={@pointers.cancel(event)}
     ></canvas>
     <div class="tools">
+      <button class="peek" aria-pressed={turntable.is_peeking} on.click={turntable.toggle_peek()}>
+        <Icon name={icons.eye}/>"Peek inside"
+      </button>
       <button class="icon" aria-label="Turn left" on.click={turntable.turn_left()}>
         <Icon name={icons.rotate_cw}/>
       </button>
