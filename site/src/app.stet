@@ -1,5 +1,6 @@
 import icons { Icon }
 import ./state/day
+import ./state/sound
 import ./views/new_day { NewDay }
 import ./views/census { Census }
 import ./views/closing { Closing }
@@ -32,6 +33,14 @@ view Page() {
       </button>
       <button class="ghost" on.click={@is_choosing_stall = true}>
         <Icon name={icons.sunrise}/>"New day"
+      </button>
+      <button
+        class="ghost icon"
+        aria-label="Sound"
+        aria-pressed={sound.is_on}
+        on.click={sound.toggle()}
+      >
+        <Icon name={if sound.is_on { icons.volume_2 } else { icons.volume_x }}/>
       </button>
     </footer>
     if @is_choosing_stall { <NewDay on.close={@is_choosing_stall = false}/> }

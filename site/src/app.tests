@@ -67,3 +67,11 @@ test "peeking inside shows the room that has twelve doors" {
   hover(tab, heart)
   expect inspected(tab)[1] == "Storey 2 · 12 doors"
 }
+
+test "the sound stays off after a reload" {
+  tab = open_market()
+  expect tab.attribute("Sound", "aria-pressed") == "true"
+  tab.click("Sound")
+  tab.reload()
+  expect tab.attribute("Sound", "aria-pressed") == "false"
+}

@@ -2,7 +2,7 @@
 import browser
 import ../scene/camera { Point }
 import ../words
-import ./brush { Pen, around, cream, disc, ink, placed, polygon, stroke, trace_circle }
+import ./brush { Pen, around, cream, disc, ink, oval, placed, polygon, stroke, trace_circle }
 
 const good = "#1f6b45"
 const bad = "#c0262d"
@@ -67,4 +67,11 @@ fn arrow(pen: Pen, from: Point, to: Point, size: F64, number: Int) {
 pub fn worth(pen: Pen, cheer: Int) {
   disc(pen, 0.75, 0.7, 0.46, ink)
   label(pen, "{cheer}", 0.75, 0.7, 0.52, cream)
+}
+
+pub fn popup(pen: Pen, change: Int, age: F64) {
+  height = -1.0 - 2.5 * age.sqrt()
+  pen.global_alpha = 1.0 - age.powi(4)
+  oval(pen, 0.0, height, 1.25, 0.8, cream)
+  label(pen, words.signed(change), 0.0, height, 1.05, if change > 0 { good } else { bad })
 }

@@ -1,5 +1,6 @@
 // One whole frame.
 import browser
+import ../rules/cheer { Change }
 import ../rules/spot { Spot }
 import ../scene/camera { Camera, Point }
 import ../scene/layout { Fruit, Hand, Piece, Shape }
@@ -22,6 +23,8 @@ pub data Picture {
   side: Int,
   pieces: List<Piece>,
   chute: List<Spot>,
+  popups: List<Change>,
+  popup_age: F64,
   focus: Spot?,
   is_finished: Bool,
   hour: F64,
@@ -40,6 +43,7 @@ pub fn Picture.paint(self, pen: Pen) {
   if @is_spread() { @paint_passages(pen) }
   for (shape, point) in layout.back_to_front(@pieces, @camera) { @paint_shape(pen, shape, point) }
   @paint_arrows(pen)
+  @paint_popups(pen)
 
   market.awning(pen, @width, @height, @hour)
   if @is_finished {
@@ -112,6 +116,13 @@ fn Picture.paint_arrows(self, pen: Pen) {
   sold = @chute.first() else return
   are_behind = @camera.project(outward(sold, @side)).depth < -0.3
   marks.arrows(pen, @chute.map(at => @point_of(at)), 0.22 * @camera.scale, are_behind)
+}
+
+fn Picture.paint_popups(self, pen: Pen) {
+  size = 0.55 * @camera.marker_radius()
+  for change in @popups {
+    around(pen, @point_of(change.at), size, () => marks.popup(pen, change.by, @popup_age))
+  }
 }
 
 fn Picture.paint_hand(self, pen: Pen, arm: Hand, point: Point) {

@@ -51,3 +51,16 @@ pub fn of_kind(heap: Heap, kind: Kind) -> Tally {
   spots = heap.rooms.keys().filter(at => heap.rooms[at].kind == kind)
   Tally { rooms: spots.size, cheer: spots.sum(at => of_room(heap, at)) }
 }
+
+pub data Change { at: Spot, by: Int }
+
+// The rooms whose cheer has changed, each at the spot where it is now.
+pub fn changes(before: Heap, after: Heap) -> List<Change> {
+  earlier = Map.of(before.rooms.keys(), at => (before.rooms[at].number, of_room(before, at)))
+  all = after.rooms.map((at, room) => Change {
+    at,
+    by: of_room(after, at) - (earlier.get(room.number) else 0),
+  })
+
+  all.filter(change => change.by != 0)
+}

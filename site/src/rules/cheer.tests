@@ -50,3 +50,11 @@ test "a playroom gains from every tumble" {
   _ = heap.sell(corner)
   expect of_heap(heap) == 13
 }
+
+test "a change follows its room down the heap" {
+  before = full_heap(4, kinds: [(ridge, :playroom), (top, :lookout), (heart, :bedroom)])
+  var after = copy before
+  _ = after.sell(corner)
+  expect changes(before, after)
+    == [Change { at: corner, by: 6 }, Change { at: Spot(0, 0, 2), by: -4 }]
+}

@@ -36,6 +36,25 @@ pub fn Playback.duration(self) -> F64 {
 
 pub fn is_pulling(seconds: F64) -> Bool { seconds >= pull_starts }
 
+pub type Cue = thud(layer: Int) | squeak | till | fanfare
+
+// The sounds that fall after the time `from`, up to and including `to`.
+pub fn Playback.cues(self, from: F64, to: F64) -> List<Cue> {
+  var timed: List<(F64, Cue)> = [
+    (drop_ends / 2.0, :thud(@placed.layer)),
+    (drop_ends, if @settled.is_over() { :fanfare } else { :squeak }),
+  ]
+  for position, at in @chute {
+    if position == 0 {
+      timed.push((pull_starts, :till))
+    } else {
+      timed.push((roll_starts(position) + roll_time, :thud(at.layer - 1)))
+    }
+  }
+
+  timed.filter(it => from < it.0 <= to).map(it => it.1)
+}
+
 pub fn Playback.pieces(self, seconds: F64) -> List<Piece> {
   @still.filter_map(piece => @moved(piece, seconds)) + @leavers(seconds)
 }

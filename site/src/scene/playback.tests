@@ -55,3 +55,11 @@ test "oranges are seen to move from the bottom up, and lose their doors as they 
     expect movers == sale.settled.chute()
   }
 }
+
+test "each sound comes once, however the frames fall" {
+  sale = sales_of_day(8)[0]
+  split = each(drop_ends, pull_starts, 2.0)
+  cues = sale.cues(0.0, split) + sale.cues(split, 9.0)
+  expect cues.count(cue => cue is :thud(_)) == sale.chute.size
+  expect cues.filter(cue => cue is not :thud(_)) == [:squeak, :till]
+}

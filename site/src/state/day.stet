@@ -1,13 +1,16 @@
 // The day that's being played.
 import storage
+import ../rules/cheer
 import ../rules/diary { Diary }
 import ../rules/stall { Stall }
 import ../rules/game { Game, Move }
 import ../rules/goals
 import ../scene/playback { Playback }
+import ./popups
+import ./sound
 import ./turntable
 
-live saved = storage.slot("diary", Diary {}, on.outside_change: stop_acting())
+live saved = storage.slot("diary", Diary {}, on.outside_change: interrupt())
 pub live diary = @saved.value
 live latest = @diary.replay()
 pub live can_undo = not @diary.moves.is_empty()
@@ -25,6 +28,8 @@ pub live game = @acting?.settled else @latest
 
 pub fn play(move: Move) {
   settled = @latest.after_settling(move) else return
+  popups.show(cheer.changes(@latest.heap, settled.heap))
+  sound.prepare()
   reached = settled.cheer()
   stars = goals.stars(@star_goals, reached)
   @saved.change(it => {
@@ -39,7 +44,7 @@ pub fn play(move: Move) {
 }
 
 pub fn undo() {
-  stop_acting()
+  interrupt()
   _ = @saved.change(it => it.moves.pop())
 }
 
@@ -48,18 +53,27 @@ pub fn begin(stall: Stall) { begin_day(stall, Random.below(1_000_000_000)) }
 pub fn start_over() { begin_day(@diary.stall, @diary.seed) }
 
 fn begin_day(stall: Stall, seed: Int) {
-  stop_acting()
+  interrupt()
   turntable.reset()
   @saved.change(it => it = Diary { ..it, stall, seed, moves: [] })
 }
 
 pub fn advance(seconds: F64) {
-  duration = @acting?.duration() else return
+  turn = @acting else return
+  for cue in turn.cues(@acted_seconds, @acted_seconds + seconds) { sound.play(cue) }
   @acted_seconds += seconds
-  if @acted_seconds >= duration { stop_acting() }
+  if @acted_seconds < turn.duration() { return }
+  if not turn.chute.is_empty() { popups.show(cheer.changes(turn.settled.heap, @latest.heap)) }
+  stop_acting()
 }
 
-pub fn stop_acting() {
+// Drops whatever is still being shown of the last turn.
+fn interrupt() {
+  stop_acting()
+  popups.show([])
+}
+
+fn stop_acting() {
   @acting = none
   @acted_seconds = 0.0
 }

@@ -8,6 +8,7 @@ import ../scene/layout
 import ../rules/spot { Spot }
 import ../state/aim
 import ../state/day
+import ../state/popups
 import ../state/scenery
 import ../state/turntable
 
@@ -45,18 +46,14 @@ fn fit(canvas: HTMLCanvasElement) {
   if canvas.height != down { canvas.height = down }
 }
 
-fn advance(seconds: F64) {
-  if Window.matches_media("(prefers-reduced-motion: reduce)") {
-    glide(1.0)
-    day.stop_acting()
-  } else {
-    glide(1.0 - (-7.0 * seconds).exp())
-    day.advance(seconds)
-    @idle_seconds += seconds
-  }
-}
-
-fn glide(share: F64) {
+fn advance(elapsed: F64) {
+  // With reduced motion, the mice keep still, and everything else skips ahead to its end.
+  is_still = Window.matches_media("(prefers-reduced-motion: reduce)")
+  if not is_still { @idle_seconds += elapsed }
+  seconds = if is_still { 60.0 } else { elapsed }
+  day.advance(seconds)
+  popups.advance(seconds)
+  share = 1.0 - (-7.0 * seconds).exp()
   turntable.glide(share)
   @hour = turntable.approach(@hour, scenery.hour, share)
 }
@@ -69,6 +66,8 @@ fn current_picture() -> Picture {
     side: day.game.heap.side,
     pieces: scenery.pieces,
     chute: scenery.chute,
+    popups: popups.changes,
+    popup_age: popups.age,
     focus: aim.focus,
     is_finished: day.game.is_over() and day.acting is none,
     hour: @hour,
