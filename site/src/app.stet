@@ -1,10 +1,12 @@
 import icons { Icon }
 import ./state/day
+import ./state/keys
 import ./state/sound
 import ./views/new_day { NewDay }
 import ./views/census { Census }
 import ./views/closing { Closing }
 import ./views/crate { Crate }
+import ./views/help { Help }
 import ./views/inspector { Inspector }
 import ./views/score { Score }
 import ./views/shopper { ShopperNote }
@@ -12,8 +14,9 @@ import ./views/stage { Stage }
 
 view Page() {
   var is_choosing_stall = false
+  var shows_help = false
 
-  <main class="market">
+  <main class="market" on.keydown={keys.press(event)}>
     <header class="sign">
       <h1>"Mice " <i>"in the"</i> " Oranges"</h1>
       <Score/>
@@ -34,6 +37,9 @@ view Page() {
       <button class="ghost" on.click={@is_choosing_stall = true}>
         <Icon name={icons.sunrise}/>"New day"
       </button>
+      <button class="ghost" on.click={@shows_help = true}>
+        <Icon name={icons.book_open}/>"Help"
+      </button>
       <button
         class="ghost icon"
         aria-label="Sound"
@@ -44,5 +50,6 @@ view Page() {
       </button>
     </footer>
     if @is_choosing_stall { <NewDay on.close={@is_choosing_stall = false}/> }
+    if @shows_help { <Help on.close={@shows_help = false}/> }
   </main>
 }

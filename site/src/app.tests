@@ -75,3 +75,29 @@ test "the sound stays off after a reload" {
   tab.reload()
   expect tab.attribute("Sound", "aria-pressed") == "false"
 }
+
+test "a turn can be played and undone from the keyboard" {
+  tab = open_market()
+  for key in ["3", "up", "up", "up", "enter", "enter"] { tab.press(key) }
+  wait(1s)
+  expect wallpaper_at(tab, Spot(3, 3, 0)) == wallpaper(:lookout)
+  expect tab.is_visible("12 places to fill")
+  tab.press("ctrl+z")
+  expect tab.is_visible("13 places to fill")
+}
+
+test "keys don't reach the game while the help is open" {
+  tab = open_market()
+  tab.click("Help")
+  expect tab.is_visible("How to play")
+  for key in ["p", "escape"] { tab.press(key) }
+  expect not tab.is_visible("How to play")
+    and tab.attribute("Peek inside", "aria-pressed") == "false"
+}
+
+test "random use breaks nothing" {
+  set_time_limit(5m)
+  tab = open_market()
+  tab.resize(390, 800)
+  tab.run_random_steps(40)
+}

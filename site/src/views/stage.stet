@@ -96,8 +96,10 @@ pub view Stage() {
     <canvas
       id="heap"
       class.aiming={aim.trial is not none}
-      role="img"
-      aria-label="The heap of oranges"
+      role="application"
+      tabindex="0"
+      aria-label="The heap of oranges. Up and Down choose a dimple, and Enter settles a room there."
+      on.keydown.enter={aim.settle()}
       on.mount={await animate(element)}
       on.pointerdown={@pointers.press(event)}
       on.pointermove={move_pointer(event)}

@@ -1,0 +1,38 @@
+// The keyboard's shortcuts.
+import widgets/shortcuts { Command }
+import ./aim
+import ./day
+import ./turntable
+
+pub type Order = choose(slot: Int) | step(direction: Int) | turn_left | turn_right | peek | undo
+
+pub live commands: List<Command<Order>> = [
+  Command { id: Order.choose(0), label: "First room", keys: "1" },
+  Command { id: Order.choose(1), label: "Second room", keys: "2" },
+  Command { id: Order.choose(2), label: "Third room", keys: "3" },
+  Command { id: Order.step(1), label: "Next dimple (Enter settles there)", keys: "up" },
+  Command { id: Order.step(-1), label: "Previous dimple", keys: "down" },
+  Command { id: Order.turn_left, label: "Turn left", keys: "left" },
+  Command { id: Order.turn_right, label: "Turn right", keys: "right" },
+  Command { id: Order.peek, label: "Peek inside", keys: "p" },
+  Command { id: Order.undo, label: "Undo", keys: "mod+z" },
+]
+
+var listener = shortcuts.Listener()
+
+pub fn press(event: KeyEvent) {
+  order = @listener.press(event, @commands) else return
+  match order {
+    :choose(slot) => aim.choose(slot)
+    :step(direction) => {
+      aim.step(direction)
+
+      // Enter belongs to whatever has the focus, so it goes to the canvas, where Enter settles.
+      Window.focus("heap")
+    }
+    :turn_left => turntable.turn_left()
+    :turn_right => turntable.turn_right()
+    :peek => turntable.toggle_peek()
+    :undo => day.undo()
+  }
+}
