@@ -13,6 +13,8 @@
 
 h1, h2 { margin: 0; font-family: var(--font-heading) }
 p { margin: 0 }
+dialog { background: var(--paper) }
+dialog h2 { color: var(--rind); font-size: 1.5rem }
 
 .market {
   display: grid;
@@ -79,7 +81,7 @@ p { margin: 0 }
 .loss { color: light-dark(#b3242b, #ff9a94); font-weight: 600 }
 
 @media (max-width: 1150px) {
-  .counter { min-height: 5.5rem; padding: 0.625rem }
+  .counter { min-height: 7.5rem; padding: 0.625rem; background: #86522a }
 }
 
 @media (max-width: 860px) {
@@ -92,5 +94,6 @@ p { margin: 0 }
 
   .sign { gap: 0.25rem; padding: 0.5rem 0.875rem }
   .sign h1 { font-size: 1.35rem }
+  .sign > p { display: none }
   .notes { padding: 0.625rem }
 }

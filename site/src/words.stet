@@ -21,7 +21,7 @@ pub table wish(kind: Kind) -> Str {
   :lookout  => "Needs open air"
   :pantry   => "Feeds the bedrooms"
   :playroom => "Loves to roll"
-  :parlor   => "Likes mixed company"
+  :parlor   => "Likes company"
   :kitchen  => "Wants to be bought"
 }
 
@@ -33,7 +33,7 @@ pub fn scoring(kind: Kind) -> Text {
     :pantry => "{cheer.per_bedroom_fed} for each bedroom next door."
     :playroom => "1, and {cheer.per_tumble} more each time it rolls down."
     :parlor => "{cheer.per_kind_of_guest} for each kind of room next door, except halls."
-    :kitchen => "1, or {marmalade_price} once sold. On the tray's rim, it lures shoppers."
+    :kitchen => "1, or {marmalade_price} once sold. On the rim, it lures the next shopper."
   }
 }
 
@@ -60,4 +60,12 @@ pub fn reason(heap: Heap, at: Spot) -> Text {
 
 pub fn stars(earned: Int) -> Text {
   [1, 2, 3].map(n => if n <= earned { "★" } else { "☆" }).join("")
+}
+
+pub fn countdown(turns_left: Int) -> Text {
+  match turns_left {
+    0 => "Buying now"
+    1 => "Buys after this turn"
+    else => "Buys in {turns_left} turns"
+  }
 }

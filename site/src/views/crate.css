@@ -9,6 +9,7 @@
 button {
   display: flex;
   align-items: center;
+  justify-content: start;
   gap: 0.75rem;
   padding: 0.5rem 0.75rem;
   border-radius: 1rem;
@@ -33,7 +34,11 @@ strong { font: 700 1.15rem var(--font-heading) }
 em { color: var(--rind); font-style: normal; font-weight: 600 }
 small { margin-top: 0.2rem; color: inherit; font-size: 0.8rem; line-height: 1.25 }
 
+.rule { display: none; grid-column: 1 / -1; color: #fff6df; font-size: 0.75rem; text-align: center }
+
+/* When the cards have no room for their rules, the chosen one's goes below them. */
 @media (max-width: 1150px) {
+  .rule { display: block }
   .crate { --portrait: 3.25rem; gap: 0.5rem }
   small { display: none }
   em { font-size: 0.75rem }

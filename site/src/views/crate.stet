@@ -16,5 +16,6 @@ pub view Crate() {
         </span>
       </button>
     }
+    <p class="rule">{words.scoring(day.game.crate[aim.slot])}</p>
   </div>
 }

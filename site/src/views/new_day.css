@@ -1,4 +1,4 @@
-.stall { display: flex; align-items: center; gap: 1rem; text-align: start }
+.stall { display: flex; align-items: center; justify-content: start; gap: 1rem; width: 100%; text-align: start }
 .stall:hover { border-color: var(--rind) }
 .stall > span { display: grid }
 strong { font: 700 1.2rem var(--font-heading) }

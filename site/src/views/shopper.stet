@@ -13,7 +13,7 @@ pub view ShopperNote() {
       <header>
         <h2>{person.title}</h2>
         <span class="badge" class.danger={shopper.turns_left <= 1}>
-          {countdown(shopper.turns_left)}
+          {words.countdown(shopper.turns_left)}
         </span>
       </header>
       <q class="muted">{person.remark}</q>
@@ -29,14 +29,6 @@ pub view ShopperNote() {
       <p class="muted">"Every room stays where it is."</p>
     }
   </section>
-}
-
-fn countdown(turns_left: Int) -> Text {
-  match turns_left {
-    0 => "Buying now"
-    1 => "Buys after this turn"
-    else => "Buys in {turns_left} turns"
-  }
 }
 
 view Steps(outlook: Game) {

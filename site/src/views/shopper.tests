@@ -52,3 +52,12 @@ test "with reduced motion, a sale is over at once" {
   wait(300ms)
   expect cheer_shown(tab) == "24"
 }
+
+test "a phone shows the countdown and the chosen room's rule without scrolling" {
+  tab = open_market()
+  tab.resize(390, 700)
+  choose(tab, 2)
+  expect tab.texts(css(".reminder, .rule"))
+    == ["Mrs. Plum · Buys in 3 turns", "Its storey, times the empty places on top of it."]
+  expect tab.bounding_boxes(css(".reminder, .rule")).all(box => box.y + box.height < 700.0)
+}

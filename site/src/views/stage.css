@@ -31,3 +31,19 @@ canvas.aiming { cursor: pointer }
 
 .peek { margin-inline-end: auto }
 .tools .peek[aria-pressed="true"] { background: #ffc93c; color: #43230f }
+
+.reminder {
+  position: absolute;
+  inset: 0.25rem auto auto 0.625rem;
+  padding: 0.125rem 0.625rem;
+  border-radius: 1rem;
+  background: #43230f;
+  color: #fff6df;
+  font-size: 0.75rem;
+  pointer-events: none;
+}
+
+/* On a wide screen, the shopper's own note is in view. */
+@media (min-width: 861px) {
+  .reminder { display: none }
+}

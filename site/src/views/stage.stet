@@ -11,6 +11,8 @@ import ../state/day
 import ../state/popups
 import ../state/scenery
 import ../state/turntable
+import ../townsfolk
+import ../words
 
 var width = 800.0
 var height = 600.0
@@ -107,6 +109,9 @@ pub view Stage() {
       on.pointerleave={if not event.touch and not event.pen { aim.point_at(none) }}
       on.pointercancel={@pointers.cancel(event)}
     ></canvas>
+    if day.game.shopper is some(shopper) {
+      <p class="reminder" aria-hidden="true">"{townsfolk.of(shopper).title} · {words.countdown(shopper.turns_left)}"</p>
+    }
     <div class="tools">
       <button class="peek" aria-pressed={turntable.is_peeking} on.click={turntable.toggle_peek()}>
         <Icon name={icons.eye}/>"Peek inside"
