@@ -19,7 +19,9 @@ view Page() {
   <main class="market" on.keydown={keys.press(event)}>
     <header class="sign">
       <h1>"Mice " <i>"in the"</i> " Oranges"</h1>
-      <p class="muted">"Finish the pyramid, and make its mice as cheerful as you can, while shoppers buy from the bottom."</p>
+      <p class="muted">
+        "Finish the pyramid, and make its mice as cheerful as you can, while shoppers buy from the bottom."
+      </p>
       <Score/>
     </header>
     <Stage/>

@@ -70,7 +70,9 @@ fn Picture.paint_shadows(self, pen: Pen) {
 fn Picture.paint_shape(self, pen: Pen, shape: Shape, point: Point) {
   match shape {
     :orange(fruit) => around(pen, point, fruit.radius(@camera), () => @paint_fruit(pen, fruit))
-    :door(a, b) => if not @is_spread() { door.paint(pen, @camera, @point_of(a), @point_of(b)) }
+    :door(a, b, is_buried) => if not is_buried and not @is_spread() {
+      door.paint(pen, @camera, @point_of(a), @point_of(b))
+    }
     :hand(arm) => @paint_hand(pen, arm, point)
     :dimple(_, gain) => {
       around(pen, point, @camera.marker_radius(), () => marks.dimple(pen, gain, @seconds))
@@ -102,7 +104,7 @@ fn Picture.is_faded(self, at: Spot) -> Bool {
 
 fn Picture.paint_passages(self, pen: Pen) {
   for number, piece in @pieces {
-    :door(a, b) = piece.shape else continue
+    :door(a, b, _) = piece.shape else continue
     (from, to) = (@point_of(a), @point_of(b))
     if a == @focus or b == @focus {
       door.busy_passage(pen, @camera, from, to, Mouse { number, seconds: @seconds })

@@ -27,7 +27,7 @@ pub data Hand { shopper: Shopper, reach: Vector, is_holding: Bool = false }
 
 pub type Shape =
   | orange(Fruit)
-  | door(Spot, Spot)
+  | door(a: Spot, b: Spot, is_buried: Bool)
   | dimple(at: Spot, gain: Int)
   | hand(Hand)
   | leaver(Room)
@@ -51,7 +51,8 @@ pub fn at_rest(heap: Heap, trial: Spot? = none) -> List<Piece> {
     // Each door is added just once, by the newer of its rooms.
     for other in heap.doors(at).filter(it => heap.rooms[it].number < room.number) {
       doorway = center.toward(center_of(other, heap.side), 0.5)
-      pieces.push(Piece { shape: :door(at, other), center: doorway })
+      is_buried = fruit.is_buried or cheer.is_buried(heap, other)
+      pieces.push(Piece { shape: :door(at, other, is_buried), center: doorway })
     }
   }
 

@@ -73,7 +73,7 @@ fn Playback.moved(self, piece: Piece, seconds: F64) -> Piece? {
   match piece.shape {
     :orange(fruit) => @moved_fruit(fruit, piece.center, seconds)
     // Rooms that aren't touching have no door.
-    :door(a, b) if @has_left(a, seconds) or @has_left(b, seconds) => none
+    :door(a, b, _) if @has_left(a, seconds) or @has_left(b, seconds) => none
     // The hand shares its orange's center, and so is painted just after it.
     :hand(hand) if is_pulling(seconds) => Piece {
       shape: :hand(Hand { ..hand, is_holding: true }),

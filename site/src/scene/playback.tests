@@ -47,7 +47,7 @@ test "oranges are seen to move from the bottom up, and lose their doors as they 
       }
 
       expect not pieces.any(
-        piece => piece.shape is :door(a, b) and (movers.has(a) or movers.has(b))
+        piece => piece.shape is :door(a, b, _) and (movers.has(a) or movers.has(b))
       )
       seconds += 0.1
     }

@@ -14,6 +14,9 @@ import ../state/turntable
 import ../townsfolk
 import ../words
 
+// While only the mice are moving, the canvas is painted just this often, to spare the battery.
+const idle_frame_rate = 20.0
+
 var width = 800.0
 var height = 600.0
 var hour = scenery.hour
@@ -24,11 +27,16 @@ live camera = Camera(turntable.angle, day.game.heap.side, @width, @height, sprea
 
 fn animate(canvas: HTMLCanvasElement) {
   pen = canvas.get_context("2d") else return
+  var painted: Picture? = none
   var last_frame = await Window.next_frame()
   loop {
-    fit(canvas)
-    pen.set_transform(F64(canvas.width) / @width, 0, 0, F64(canvas.height) / @height, 0, 0)
-    current_picture().paint(pen)
+    was_wiped = fit(canvas)
+    wanted = current_picture()
+    if was_wiped or wanted != painted {
+      pen.set_transform(F64(canvas.width) / @width, 0, 0, F64(canvas.height) / @height, 0, 0)
+      wanted.paint(pen)
+      painted = wanted
+    }
 
     // A hidden tab gets no frames, so a long gap counts as a short one.
     now = await Window.next_frame()
@@ -37,15 +45,18 @@ fn animate(canvas: HTMLCanvasElement) {
   }
 }
 
-// Gives the canvas a pixel for each of the screen's, up to two for a CSS pixel.
-fn fit(canvas: HTMLCanvasElement) {
+// Gives the canvas a pixel for each of the screen's, up to two for a CSS pixel. Returns true if
+// that changed its size, which wipes it.
+fn fit(canvas: HTMLCanvasElement) -> Bool {
   @width = max(F64(canvas.client_width), 1.0)
   @height = max(F64(canvas.client_height), 1.0)
   density = min(window.device_pixel_ratio, 2.0)
   across = (@width * density).to_int_clamped(1, 8192)
   down = (@height * density).to_int_clamped(1, 8192)
-  if canvas.width != across { canvas.width = across }
-  if canvas.height != down { canvas.height = down }
+  if canvas.width == across and canvas.height == down { return false }
+  canvas.width = across
+  canvas.height = down
+  true
 }
 
 fn advance(elapsed: F64) {
@@ -73,7 +84,7 @@ fn current_picture() -> Picture {
     focus: aim.focus,
     is_finished: day.game.is_over() and day.acting is none,
     hour: @hour,
-    seconds: @idle_seconds,
+    seconds: (@idle_seconds * idle_frame_rate).floor() / idle_frame_rate,
   }
 }
 
@@ -110,7 +121,9 @@ pub view Stage() {
       on.pointercancel={@pointers.cancel(event)}
     ></canvas>
     if day.game.shopper is some(shopper) {
-      <p class="reminder" aria-hidden="true">"{townsfolk.of(shopper).title} · {words.countdown(shopper.turns_left)}"</p>
+      <p class="reminder" aria-hidden="true">
+        "{townsfolk.of(shopper).title} · {words.countdown(shopper.turns_left)}"
+      </p>
     }
     <div class="tools">
       <button class="peek" aria-pressed={turntable.is_peeking} on.click={turntable.toggle_peek()}>
