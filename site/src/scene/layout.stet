@@ -5,7 +5,7 @@ import ../rules/heap { Heap }
 import ../rules/room { Room }
 import ../rules/spot { Spot }
 import ./camera { Camera, Point }
-import ./space { Vector, center_of, outward, up }
+import ./space { Vector, center_of, outward }
 
 // A trial orange is one that the player is holding over a dimple.
 pub data Fruit {
@@ -64,7 +64,7 @@ pub fn markers(game: Game, slot: Int) -> List<Piece> {
   now = game.cheer()
   game.heap.dimples().filter_map(at => {
     gain = (try game.after_settling(Move { slot, at })).cheer() - now
-    Piece { shape: :dimple(at, gain), center: center_of(at, game.heap.side) - up(0.15) }
+    Piece { shape: :dimple(at, gain), center: center_of(at, game.heap.side) }
   })
 }
 
@@ -89,6 +89,8 @@ pub fn spot_under(pieces: [Piece], camera: Camera, x: F64, y: F64) -> Spot? {
     distance = (point.x - x).hypot(point.y - y)
     match shape {
       :orange(fruit) if distance <= fruit.radius(camera) => return fruit.at
+      // A trial orange replaces a marker, and has to be at least as easy to hit.
+      :orange(fruit) if fruit.is_trial and distance <= camera.marker_radius() => return fruit.at
       :dimple(at, _) if distance <= camera.marker_radius() => return at
       else => {}
     }

@@ -25,3 +25,14 @@ test "the pointer finds the orange in front, and not one that it hides" {
   hidden = camera.project(center_of(Spot(0, 0, 0), 2))
   expect spot_under(at_rest(full_heap(2)), camera, hidden.x, hidden.y) == Spot(0, 1, 0)
 }
+
+test "a second tap hits the trial orange wherever the first hit its marker" {
+  // When a phone peeks into the largest heap, a marker is larger than an orange.
+  view = Camera(camera.Angle {}, 6, 390.0, 360.0, spread: 1.0)
+  (game, at) = (Game(:arcade, 1), Spot(5, 5, 0))
+  tried = game.after_settling(Move { slot: 0, at }) else panic("that isn't a dimple")
+  point = view.project(center_of(at, 6))
+  y = point.y + view.marker_radius() - 0.5
+  expect spot_under(markers(game, 0), view, point.x, y) == at
+  expect spot_under(at_rest(tried.heap, trial: at), view, point.x, y) == at
+}
