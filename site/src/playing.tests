@@ -80,10 +80,15 @@ pub fn inspected(tab: BrowserTab) -> List<Text> { tab.texts(css(".about h2, .abo
 
 pub fn crate(tab: BrowserTab) -> List<Text> { tab.texts(css(".crate strong")) }
 
-// The color of the wall in the window of the room at this spot, on the barrow.
-pub fn wallpaper_at(tab: BrowserTab, at: Spot, angle: Angle = Angle {}) -> Text {
+// The color at this offset from the center of a spot on the barrow, in radii.
+pub fn color_near(tab: BrowserTab, at: Spot, across: F64, down: F64, angle: Angle = Angle {}) -> Text {
   view = camera_of(tab, angle)
-  point = view.project(center_of(at, 4))
-  color = tab.color_at(canvas(), point.x, point.y - 0.605 * view.orange_radius())
+  (point, radius) = (view.project(center_of(at, 4)), view.orange_radius())
+  color = tab.color_at(canvas(), point.x + across * radius, point.y + down * radius)
   "#{color.r.hex(2)}{color.g.hex(2)}{color.b.hex(2)}"
+}
+
+// The color of the wall in a room's window.
+pub fn wallpaper_at(tab: BrowserTab, at: Spot, angle: Angle = Angle {}) -> Text {
+  color_near(tab, at, 0.0, -0.605, angle: angle)
 }

@@ -1,7 +1,8 @@
 import test_tabs { BrowserTab, css, wait }
 import ../paint/interior { wallpaper }
 import ../playing {
-  cheer_shown, choose, click_here, crate, hover, inspected, open_market, settle, wallpaper_at,
+  cheer_shown, choose, click_here, color_near, crate, hover, inspected, open_market, settle,
+  wallpaper_at,
 }
 import ../rules/spot { Spot }
 
@@ -60,4 +61,20 @@ test "a phone shows the countdown and the chosen room's rule without scrolling" 
   expect tab.texts(css(".reminder, .rule"))
     == ["Mrs. Plum · Buys in 3 turns", "Its storey, times the empty places on top of it."]
   expect tab.bounding_boxes(css(".reminder, .rule")).all(box => box.y + box.height < 700.0)
+}
+
+test "the canvas marks the sold orange in red, and the one that will roll in blue" {
+  (red, blue) = ("#c0262d", "#17508f")
+  (sold, hall) = (Spot(3, 1, 0), Spot(2, 0, 1))
+  tab = open_market()
+  expect color_near(tab, sold, 0.8, -0.46) == red
+  expect color_near(tab, hall, 0.8, -0.46) == blue
+  expect color_near(tab, sold, -0.11, -0.68) == blue  // This is the head of the arrow.
+
+  // A newer orange takes the hall's place in the preview.
+  settle(tab, 1, Spot(3, 2, 0))
+  hover(tab, Spot(2, 1, 1))
+  expect color_near(tab, hall, 0.8, -0.46) != blue
+  expect color_near(tab, sold, -0.11, -0.68) != blue
+  expect color_near(tab, sold, -0.47, -0.37) == blue
 }
