@@ -81,7 +81,13 @@ pub fn inspected(tab: BrowserTab) -> List<Text> { tab.texts(css(".about h2, .abo
 pub fn crate(tab: BrowserTab) -> List<Text> { tab.texts(css(".crate strong")) }
 
 // The color at this offset from the center of a spot on the barrow, in radii.
-pub fn color_near(tab: BrowserTab, at: Spot, across: F64, down: F64, angle: Angle = Angle {}) -> Text {
+pub fn color_near(
+  tab: BrowserTab,
+  at: Spot,
+  across: F64,
+  down: F64,
+  angle: Angle = Angle {},
+) -> Text {
   view = camera_of(tab, angle)
   (point, radius) = (view.project(center_of(at, 4)), view.orange_radius())
   color = tab.color_at(canvas(), point.x + across * radius, point.y + down * radius)

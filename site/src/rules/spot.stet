@@ -72,6 +72,13 @@ pub fn Spot.neighbors(self) -> List<Spot> {
   @below() + @beside() + @above()
 }
 
+// The heap's claims speak of `below`, so this ties it to the geometry.
+pub proof fn dimples_are_complete(at: Spot, other: Spot) {
+  claim at.below().has(other) == (are_touching(at, other) and other.layer < at.layer)
+
+  touching_spots_are_adjacent(at, other)
+}
+
 // Whether this is part of the pyramid on a tray that's `side` oranges wide.
 pub fn Spot.fits(self, side: Int) -> Bool {
   0 <= @layer < side and 0 <= @column < side - @layer and 0 <= @row < side - @layer
@@ -87,6 +94,13 @@ pub fn Spot.is_on_rim(self, side: Int) -> Bool {
 pub fn Spot.bears_on(self, base: Spot) -> Bool {
   rise = @layer - base.layer
   0 <= base.column - @column <= rise and 0 <= base.row - @row <= rise
+}
+
+// In a pyramid, weight passes down through dimples, and in no other way.
+pub proof fn weight_follows_dimples(at: Spot, base: Spot, side: u8) {
+  require at.fits(side) and base.fits(side)
+  claim at.bears_on(base) == (at == base or at.below().any(under => under.bears_on(base)))
+  claim if at.layer < base.layer { not at.bears_on(base) }
 }
 
 // The next spot on the straightest way down to `base`.
