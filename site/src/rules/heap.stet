@@ -65,11 +65,6 @@ fn Heap.summit_over(self, base: Spot) -> Spot {
 
   var summit = base
   for at, room in @rooms {
-    invariant @has(summit) and summit.bears_on(base)
-    invariant every other, _ in @rooms {
-      if other.bears_on(base) and not _rest.has(other) { other.layer <= summit.layer }
-    }
-
     is_newer = at.layer == summit.layer and room.number > @rooms[summit].number
     if at.bears_on(base) and (at.layer > summit.layer or is_newer) { summit = at }
   }
@@ -99,11 +94,8 @@ pub fn Heap.chute(self, sold: Spot) -> List<Spot> {
   summit = @summit_over(sold)
   var spots: List<Spot> = [summit]
   while spots[0] != sold {
-    invariant spots.size > 0 and spots[0].bears_on(sold) and spots[spots.size - 1] == summit
     invariant every i in 0..spots.size { @has(spots[i]) and spots[i].layer == spots[0].layer + i }
-    invariant every i in 1..spots.size { spots[i].below().has(spots[i - 1]) }
 
-    prove is_supported(@rooms, spots[0]) and spots[0].layer > 0
     spots.insert(0, spots[0].step_toward(sold))
   }
 

@@ -6,6 +6,7 @@ pub data Spot { column: Int, row: Int, layer: Int }
 
 pub fn Spot.new(column: Int, row: Int, layer: Int) -> Spot { Spot { column, row, layer } }
 
+// The claim lists the small squares, which spares the prover from reasoning about products.
 spec fn square(n: Int) -> Int {
   claim if n.abs() <= 1 {
     result == n.abs()
@@ -31,19 +32,6 @@ pub spec fn are_touching(a: Spot, b: Spot) -> Bool { distance_squared(a, b) == 4
 
 pub proof fn oranges_never_overlap(a: Spot, b: Spot) { claim a == b or distance_squared(a, b) >= 4 }
 
-// This restates touching without the squares, which the prover finds hard.
-spec fn are_adjacent(a: Spot, b: Spot) -> Bool {
-  columns = b.column - a.column
-  rows = b.row - a.row
-  drop = a.layer - b.layer
-  if drop == 0 { return columns.abs() + rows.abs() == 1 }
-  drop.abs() == 1 and (columns == 0 or columns == drop) and (rows == 0 or rows == drop)
-}
-
-proof fn touching_spots_are_adjacent(a: Spot, b: Spot) {
-  claim are_touching(a, b) == are_adjacent(a, b)
-}
-
 fn Spot.shifted(self, columns: Int, rows: Int, layers: Int) -> Spot {
   Spot(@column + columns, @row + rows, @layer + layers)
 }
@@ -65,18 +53,12 @@ pub fn Spot.neighbors(self) -> List<Spot> {
   claim result.size == 12
   claim every other: Spot { result.has(other) == are_touching(self, other) }
 
-  prove every other: Spot { are_touching(self, other) == are_adjacent(self, other) } by {
-    touching_spots_are_adjacent(self, other)
-  }
-
   @below() + @beside() + @above()
 }
 
 // The heap's claims speak of `below`, so this ties it to the geometry.
 pub proof fn dimples_are_complete(at: Spot, other: Spot) {
   claim at.below().has(other) == (are_touching(at, other) and other.layer < at.layer)
-
-  touching_spots_are_adjacent(at, other)
 }
 
 // Whether this is part of the pyramid on a tray that's `side` oranges wide.
