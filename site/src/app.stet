@@ -2,12 +2,12 @@ import icons { Icon }
 import ./state/day
 import ./state/keys
 import ./state/sound
-import ./views/new_day { NewDay }
 import ./views/census { Census }
 import ./views/closing { Closing }
 import ./views/crate { Crate }
 import ./views/help { Help }
 import ./views/inspector { Inspector }
+import ./views/new_day { NewDay }
 import ./views/score { Score }
 import ./views/shopper { ShopperNote }
 import ./views/stage { Stage }

@@ -1,8 +1,7 @@
 import test_tabs { wait }
 import ./paint/interior { wallpaper }
 import ./playing {
-  canvas, choose, click_here, crate, hover, inspected, partway, point_of, settle, open_market,
-  wallpaper_at,
+  canvas, click_here, crate, hover, inspected, open_market, partway, point_of, settle, wallpaper_at,
 }
 import ./rules/spot { Spot }
 import ./scene/camera { Angle }

@@ -2,7 +2,7 @@
 import browser
 import ../scene/camera { Point }
 import ../words
-import ./brush { Pen, around, cream, disc, ink, oval, placed, polygon, stroke, trace_circle }
+import ./brush { Pen, cream, disc, ink, oval, placed, polygon, stroke, trace_circle }
 
 const good = "#1f6b45"
 const bad = "#c0262d"

@@ -4,7 +4,7 @@ import math { tau }
 import ../rules/room { Room }
 import ../scene/camera { Angle, Camera, Point }
 import ../scene/space { Vector }
-import ./brush { Pen, disc, line, oval, placed, scatter, stroke, trace_circle }
+import ./brush { Pen, disc, line, placed, scatter, stroke, trace_circle }
 import ./interior
 import ./mouse { Mouse }
 

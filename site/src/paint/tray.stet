@@ -2,7 +2,7 @@
 import browser
 import ../scene/camera { Camera }
 import ../scene/space { tray_reach, up }
-import ./brush { Pen, block, disc, placed, stroke, trace_circle }
+import ./brush { Pen, block, disc, placed, stroke }
 
 // Runs `paint` flat on the level `height`, in the table's own units and directions.
 pub fn lying_flat(pen: Pen, camera: Camera, height: F64, paint: fn()) {

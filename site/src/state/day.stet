@@ -2,9 +2,9 @@
 import storage
 import ../rules/cheer
 import ../rules/diary { Diary }
-import ../rules/stall { Stall }
 import ../rules/game { Game, Move }
 import ../rules/goals
+import ../rules/stall { Stall }
 import ../scene/playback { Playback }
 import ./popups
 import ./sound

@@ -1,8 +1,8 @@
 // Which way the tray is turned, and whether the player is peeking inside the heap.
 import math { pi, tau }
 import ../rules/spot { Spot }
-import ../scene/space { center_of }
 import ../scene/camera { Angle }
+import ../scene/space { center_of }
 
 pub var angle = Angle {}
 

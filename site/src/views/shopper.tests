@@ -1,8 +1,7 @@
 import test_tabs { BrowserTab, css, wait }
 import ../paint/interior { wallpaper }
 import ../playing {
-  cheer_shown, choose, click_here, color_near, crate, hover, inspected, open_market, settle,
-  wallpaper_at,
+  cheer_shown, choose, click_here, color_near, hover, open_market, settle, wallpaper_at,
 }
 import ../rules/spot { Spot }
 

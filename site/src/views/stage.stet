@@ -3,9 +3,9 @@ import browser
 import icons { Icon }
 import extra/gestures
 import ../paint/picture { Picture }
+import ../rules/spot { Spot }
 import ../scene/camera { Camera }
 import ../scene/layout
-import ../rules/spot { Spot }
 import ../state/aim
 import ../state/day
 import ../state/popups
