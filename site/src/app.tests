@@ -1,7 +1,8 @@
 import test_tabs { wait }
 import ./paint/interior { wallpaper }
 import ./playing {
-  canvas, click_here, crate, hover, inspected, open_market, partway, point_of, settle, wallpaper_at,
+  canvas, choose, click_here, color_near, crate, hover, inspected, open_market, partway, point_of,
+  settle, wallpaper_at,
 }
 import ./rules/spot { Spot }
 import ./scene/camera { Angle }
@@ -99,4 +100,23 @@ test "random use breaks nothing" {
   tab = open_market()
   tab.resize(390, 800)
   tab.run_random_steps(40)
+}
+
+test "a dimple's bubble follows the room that's chosen" {
+  (gray, green) = ("#7d6a58", "#1f6b45")
+  tab = open_market()
+
+  // In the near corner, a pantry adds nothing, and a lookout adds 4.
+  expect color_near(tab, Spot(3, 3, 0), 0.0, 0.35) == gray
+  choose(tab, 2)
+  wait(300ms)
+  expect color_near(tab, Spot(3, 3, 0), 0.0, 0.35) == green
+}
+
+test "the buttons turn the tray" {
+  (button, yaw) = each(("Turn left", 1.335), ("Turn right", -0.235), ("Show me", 1.493))
+  tab = open_market()
+  tab.click(button)
+  wait(1500ms)
+  expect wallpaper_at(tab, Spot(0, 2, 1), angle: Angle { yaw }) == wallpaper(:bedroom)
 }
