@@ -1,4 +1,5 @@
 import icons { Icon }
+import widgets/tooltips
 import ./state/day
 import ./state/keys
 import ./state/sound
@@ -46,6 +47,7 @@ view Page() {
       <button
         class="ghost icon"
         aria-label="Sound"
+        data-tip="Sound"
         aria-pressed={sound.is_on}
         on.click={sound.toggle()}
       >
@@ -54,5 +56,6 @@ view Page() {
     </footer>
     if @is_choosing_stall { <NewDay on.close={@is_choosing_stall = false}/> }
     if @shows_help { <Help on.close={@shows_help = false}/> }
+    <tooltips.Tooltips/>
   </main>
 }

@@ -1,4 +1,4 @@
-import test_tabs { wait }
+import test_tabs { role, wait }
 import ./paint/interior { wallpaper }
 import ./playing {
   canvas, choose, click_here, color_near, crate, hover, inspected, open_market, partway, point_of,
@@ -119,4 +119,11 @@ test "the buttons turn the tray" {
   tab.click(button)
   wait(1500ms)
   expect wallpaper_at(tab, Spot(0, 2, 1), angle: Angle { yaw }) == wallpaper(:bedroom)
+}
+
+test "a button that has only an icon has a tooltip" {
+  tab = open_market()
+  tab.hover("Next dimple")
+  wait(500ms)
+  expect tab.texts(role(:tooltip)) == ["Next dimple"]
 }

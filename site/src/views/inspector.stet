@@ -25,10 +25,15 @@ pub view Inspector() {
     </div>
     if not day.game.is_over() {
       <footer>
-        <button class="icon" aria-label="Previous dimple" on.click={aim.step(-1)}>
+        <button
+          class="icon"
+          aria-label="Previous dimple"
+          data-tip="Previous dimple"
+          on.click={aim.step(-1)}
+        >
           <Icon name={icons.chevron_left}/>
         </button>
-        <button class="icon" aria-label="Next dimple" on.click={aim.step(1)}>
+        <button class="icon" aria-label="Next dimple" data-tip="Next dimple" on.click={aim.step(1)}>
           <Icon name={icons.chevron_right}/>
         </button>
         <button id="settle" class="primary" disabled={aim.trial is none} on.click={aim.settle()}>

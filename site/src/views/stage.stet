@@ -129,10 +129,20 @@ pub view Stage() {
       <button class="peek" aria-pressed={turntable.is_peeking} on.click={turntable.toggle_peek()}>
         <Icon name={icons.eye}/>"Peek inside"
       </button>
-      <button class="icon" aria-label="Turn left" on.click={turntable.turn_left()}>
+      <button
+        class="icon"
+        aria-label="Turn left"
+        data-tip="Turn left"
+        on.click={turntable.turn_left()}
+      >
         <Icon name={icons.rotate_cw}/>
       </button>
-      <button class="icon" aria-label="Turn right" on.click={turntable.turn_right()}>
+      <button
+        class="icon"
+        aria-label="Turn right"
+        data-tip="Turn right"
+        on.click={turntable.turn_right()}
+      >
         <Icon name={icons.rotate_ccw}/>
       </button>
     </div>
