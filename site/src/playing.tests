@@ -38,8 +38,12 @@ pub fn partway(stall: Stall, seed: Int, turns: Int) -> BrowserTab {
     played.moves.push(goals.grannys_move(played.replay()) else break)
   }
 
+  open_saved(json.encode(played))
+}
+
+pub fn open_saved(text: Str) -> BrowserTab {
   tab = open_market()
-  tab.store(:local, "diary", json.encode(played))
+  tab.store(:local, "diary", text)
   wait(500ms)
   tab
 }

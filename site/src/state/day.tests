@@ -1,5 +1,6 @@
 import test_tabs { css, wait }
-import ../playing { cheer_shown, click_here, crate, hover, open_market, settle }
+import ../playing { cheer_shown, click_here, crate, hover, open_market, open_saved, settle }
+import ../rules/old_saves { arcade_day, barrow_day, square_day }
 import ../rules/spot { Spot }
 
 with test_tabs
@@ -12,6 +13,15 @@ test "a day outlasts a reload, and so does Undo" {
   expect cheer_shown(tab) == "19"
   tab.click("Undo")
   expect cheer_shown(tab) == "15" and crate(tab) == ["Pantry", "Bedroom", "Lookout"]
+}
+
+test "the page opens an old save as the day that it was" {
+  set_time_limit(3m)
+  (save, cheer) = each((barrow_day, "157"), (square_day, "226"), (arcade_day, "425"))
+  tab = open_saved(save.text())
+  tab.reload()
+  expect cheer_shown(tab) == cheer and tab.is_visible("0 places to fill")
+  expect tab.texts(css(".goal"))[2] == cheer
 }
 
 test "Undo in the middle of a sale calls it off" {
