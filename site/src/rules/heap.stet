@@ -1,6 +1,6 @@
 // The heap of oranges, and the only ways to change it.
 import ./room { Room }
-import ./spot { Spot, are_touching, pyramid }
+import ./spot { Spot, are_touching, is_straightest, pyramid }
 
 pub type Heap { pub readonly side: Int, pub readonly rooms: Map<Spot, Room> }
   // Every orange sits on the tray, or on a complete dimple of four others.
@@ -63,6 +63,10 @@ fn Heap.summit_over(self, base: Spot) -> Spot {
     if other.bears_on(base) { other.layer <= result.layer }
   }
 
+  claim every other, room in @rooms {
+    if other.bears_on(base) and other.layer == result.layer { room.number <= @rooms[result].number }
+  }
+
   var summit = base
   for at, room in @rooms {
     is_newer = at.layer == summit.layer and room.number > @rooms[summit].number
@@ -90,6 +94,15 @@ pub fn Heap.chute(self, sold: Spot) -> List<Spot> {
   claim every other, _ in @rooms {
     if other.bears_on(sold) { other.layer <= result[result.size - 1].layer }
   }
+
+  // Of those that are just as high, none is newer.
+  spec last = result[result.size - 1]
+  claim every other, room in @rooms {
+    if other.bears_on(sold) and other.layer == last.layer { room.number <= @rooms[last].number }
+  }
+
+  // Several lines may lead down from that orange, and this is the straightest.
+  claim every i in 1..result.size { is_straightest(result[i - 1], result[i], sold) }
 
   summit = @summit_over(sold)
   var spots: List<Spot> = [summit]

@@ -49,6 +49,30 @@ test "of two equally high oranges, the newer rolls" {
   expect heap_of(3, tray + [right, left]).chute(sold) == [sold, left]
 }
 
+test "of several lines to the top, the straightest rolls, and a tie goes to the far corner" {
+  columns = each(
+    [0, 0, 0, 0, 0, 0],
+    [1, 0, 0, 0, 0, 0],
+    [2, 1, 1, 0, 0, 0],
+    [3, 2, 2, 1, 1, 0],
+    [4, 3, 3, 2, 1, 0],
+    [5, 4, 3, 2, 1, 0],
+  )
+
+  // The same line rolls on each of the pyramid's four faces.
+  face = each(0..4)
+  line = List.filled_by(6, layer => {
+    edge = if face < 2 { 0 } else { 5 - layer }
+    if face % 2 == 0 {
+      Spot(columns[layer], edge, layer)
+    } else {
+      Spot(edge, columns[layer], layer)
+    }
+  })
+
+  expect full_heap(6).chute(line[0]) == line
+}
+
 // The oranges that would come down if nothing filled the gap, found without `bears_on`.
 fn undermined(heap: Heap, sold: Spot) -> List<Spot> {
   var fallen: List<Spot> = [sold]
