@@ -18,7 +18,19 @@ pub data Diary {
 
 pub Diary is Json
 
+// Each move is a whole turn on the game that the earlier ones left, unless it isn't allowed there.
+spec fn played(morning: Game, moves: [Move]) -> Game {
+  last = moves.last() else return morning
+  before = played(morning, moves[..moves.size - 1])
+  before.after_turn(last) else before
+}
+
 pub fn Diary.replay(self) -> Game {
+  // The page makes a move by adding it to the diary, so this brings the claims on a turn to the
+  // page.
+  claim identical(result, played(Game(@stall, @seed), @moves))
+  claim not result.is_sale_due()
+
   var game = Game(@stall, @seed)
   for move in @moves { game = game.after_turn(move) else continue }
 

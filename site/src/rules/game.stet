@@ -85,12 +85,60 @@ pub fn Game.cheer(self) -> Int { cheer.of_heap(@heap) + marmalade_price * @jars_
 
 // The preview of the waiting shopper's purchase, which is empty if nobody is waiting.
 pub fn Game.chute(self) -> List<Spot> {
+  claim if @shopper is some(waiting) {
+    result == @heap.chute(waiting.target)
+  } else {
+    result.is_empty()
+  }
+
   shopper = @shopper else return []
   @heap.chute(shopper.target)
 }
 
-// The first half of a turn. It's none if the move isn't allowed.
+// A move needs a slot of the crate and a dimple, and has to wait for a sale that's due.
+spec fn is_allowed(game: Game, move: Move) -> Bool {
+  game.shopper?.turns_left != 0
+    and 0 <= move.slot < game.crate.size
+    and game.heap.is_dimple(move.at)
+}
+
+// The chosen room is at the chosen spot, no other has changed, and nothing was sold.
+spec fn only_adds_room(before: Game, move: Move, after: Game) -> Bool {
+  after.heap.rooms.get(move.at) is some(room)
+    and room.kind == before.crate.get(move.slot)
+    and room.tumbles == 0
+    and after.sold == before.sold
+    and every at: Spot {
+      at == move.at or after.heap.rooms.get(at) == before.heap.rooms.get(at)
+    }
+}
+
+// The preview's first room was sold, each of the others rolled into the place before its own, the
+// last place is empty, and no other room has changed.
+spec fn follows_preview(before: Game, preview: [Spot], after: Game) -> Bool {
+  preview.size > 0
+    and after.sold == before.sold + [before.heap.rooms[preview[0]]]
+    and every i in 1..preview.size {
+      after.heap.rooms.get(preview[i - 1]) == before.heap.rooms[preview[i]].tumbled()
+    }
+    and not after.heap.has(preview[preview.size - 1])
+    and every at: Spot {
+      preview.has(at) or after.heap.rooms.get(at) == before.heap.rooms.get(at)
+    }
+}
+
+// The first half of a turn, which is also what the page previews while an orange is in hand. It's
+// none if the move isn't allowed.
 pub fn Game.after_settling(self, move: Move) -> Game? {
+  claim (result is not none) == is_allowed(self, move)
+  claim if result is some(settled) { only_adds_room(self, move, settled) }
+
+  // The shopper goes on pointing at the same orange, with one turn less to wait.
+  claim if result is some(settled) { settled.shopper?.target == @shopper?.target }
+  claim if result is some(settled) and @shopper is some(waiting) {
+    settled.shopper is some(later) and later.turns_left == waiting.turns_left - 1
+  }
+
   if @is_sale_due() { return none }
   room = Room { number: @heap.rooms.size + @sold.size, kind: try @crate.get(move.slot) }
   var next = copy self
@@ -113,6 +161,8 @@ pub fn Game.after_sale(self) -> Game {
     preview.has(at) or result.heap.rooms.get(at) == @heap.rooms.get(at)
   }
 
+  claim result.sold == if preview.is_empty() { @sold } else { @sold + [@heap.rooms[preview[0]]] }
+
   shopper = @shopper else return self
   var next = Game { ..self, shopper: none }
   next.sold.push(next.heap.sell(shopper.target))
@@ -122,6 +172,36 @@ pub fn Game.after_sale(self) -> Game {
 
 // A whole turn, with the sale if one falls due. It's none if the move isn't allowed.
 pub fn Game.after_turn(self, move: Move) -> Game? {
+  claim (result is not none) == is_allowed(self, move)
+
+  // On a shopper's last turn, it ends as the preview showed with the orange in hand.
+  spec has_sale = @shopper?.turns_left == 1
+  claim if has_sale and result is some(next) {
+    @after_settling(move) is some(in_hand) and follows_preview(in_hand, in_hand.chute(), next)
+  }
+
+  claim if has_sale and result is some(next) {
+    @after_settling(move) is some(in_hand) and next.cheer() == in_hand.after_sale().cheer()
+  }
+
+  // Any other turn moves no other room.
+  claim if not has_sale and result is some(next) { only_adds_room(self, move, next) }
+
+  // Whatever the move, the only room that can be sold is the one that the hand was pointing at.
+  claim if result is some(next) and next.sold != @sold {
+    @shopper is some(waiting) and next.sold == @sold + [@heap.rooms[waiting.target]]
+  }
+
+  // Until then, the hand stays where it is, and the countdown goes down by one.
+  claim if not has_sale and result is some(next) and @shopper is some(waiting) {
+    next.shopper is some(later)
+      and later.target == waiting.target
+      and later.turns_left == waiting.turns_left - 1
+  }
+
+  // No sale is left hanging, which would refuse every later move.
+  claim if result is some(next) { next.shopper?.turns_left != 0 }
+
   settled = try @after_settling(move)
   if settled.is_sale_due() { settled.after_sale() } else { settled }
 }

@@ -11,4 +11,9 @@ pub data Room {
   tumbles: Int = 0,
 }
 
-pub fn Room.tumbled(self) -> Room { Room { ..self, tumbles: @tumbles + 1 } }
+pub fn Room.tumbled(self) -> Room {
+  // The claims about a sale rest on this, since they say that each room that rolls has tumbled.
+  claim result.number == @number and result.kind == @kind and result.tumbles == @tumbles + 1
+
+  Room { ..self, tumbles: @tumbles + 1 }
+}

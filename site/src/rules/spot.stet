@@ -85,13 +85,14 @@ pub proof fn weight_follows_dimples(at: Spot, base: Spot, side: u8) {
   claim if at.layer < base.layer { not at.bears_on(base) }
 }
 
-// Of the four spots under `at`, this one is the nearest to `base`. If several are equally near, it's
-// the one toward the tray's far corner, where the columns and the rows begin.
+// Of the four spots under `at`, this one is the nearest to `base`. If several are equally near,
+// it's the one toward the tray's far corner, where the columns and the rows begin.
 pub spec fn is_straightest(step: Spot, at: Spot, base: Spot) -> Bool {
   every other in at.below() {
     distance_squared(step, base) < distance_squared(other, base)
       or (distance_squared(step, base) == distance_squared(other, base)
-        and step.column <= other.column and step.row <= other.row)
+        and step.column <= other.column
+        and step.row <= other.row)
   }
 }
 
