@@ -1,7 +1,7 @@
 // A day at the market: the turns, the crate and the shoppers.
 import random { Rng }
 import ./cheer
-import ./heap { Heap }
+import ./heap { Heap, are_numbered_below, have_distinct_numbers }
 import ./room { Kind, Room }
 import ./spot { Spot }
 import ./stall { Stall }
@@ -25,6 +25,14 @@ pub type Game {
 }
   // A shopper always points at an orange, and it's one on the bottom.
   claim if @shopper is some(shopper) { @heap.has(shopper.target) and shopper.target.layer == 0 }
+  // A hand can reach it there, and they'll buy it before the pyramid can be finished.
+  claim if @shopper is some(shopper) {
+    shopper.target.is_on_rim(@heap.side) and 0 <= shopper.turns_left < @heap.missing()
+  }
+  // Each room has its own number, and the next to be settled gets a higher one than any. The
+  // choice of the newest orange relies on that, and so does drawing each door once.
+  claim have_distinct_numbers(@heap.rooms)
+  claim are_numbered_below(@heap.rooms, @heap.rooms.size + @sold.size)
 
 // The same seed and the same moves always give the same day.
 pub fn Game.new(stall: Stall, seed: Int) -> Game {
@@ -43,9 +51,14 @@ pub fn Game.new(stall: Stall, seed: Int) -> Game {
 // The grocer piles the first fruit toward the far corner, which leaves the dimples in plain view.
 // A few mice have already moved in.
 fn morning_heap(stall: Stall, edit rng: Rng) -> Heap {
+  claim have_distinct_numbers(result.rooms) and are_numbered_below(result.rooms, result.rooms.size)
+
   early_birds: List<Kind> = [:lookout, :bedroom, :hall, :pantry, :hall, :bedroom]
   var heap = Heap(stall.side)
   for number in 0..stall.stocked {
+    invariant heap.rooms.size == number
+    invariant have_distinct_numbers(heap.rooms) and are_numbered_below(heap.rooms, number)
+
     dimples = heap.dimples().sorted_by(at => at.column + at.row + 2 * at.layer)
     kind = early_birds.get(stall.stocked - 1 - number) else Kind.hall
     _ = heap.settle(dimples[rng.below(min(3, dimples.size))], Room { number, kind })
@@ -107,6 +120,7 @@ spec fn only_adds_room(before: Game, move: Move, after: Game) -> Bool {
   after.heap.rooms.get(move.at) is some(room)
     and room.kind == before.crate.get(move.slot)
     and room.tumbles == 0
+    and every _, older in before.heap.rooms { older.number < room.number }
     and after.sold == before.sold
     and every at: Spot {
       at == move.at or after.heap.rooms.get(at) == before.heap.rooms.get(at)
@@ -143,9 +157,9 @@ pub fn Game.after_settling(self, move: Move) -> Game? {
   room = Room { number: @heap.rooms.size + @sold.size, kind: try @crate.get(move.slot) }
   var next = copy self
   if not next.heap.settle(move.at, room) { return none }
+  if edit next.shopper is some(shopper) { shopper.turns_left -= 1 }
   dealt = next.deal()
   next.crate[move.slot] = dealt
-  if edit next.shopper is some(shopper) { shopper.turns_left -= 1 }
   next
 }
 

@@ -10,6 +10,16 @@ spec fn is_supported(rooms: Map<Spot, Room>, at: Spot) -> Bool {
   at.layer == 0 or every under in at.below() { rooms.has(under) }
 }
 
+pub spec fn have_distinct_numbers(rooms: Map<Spot, Room>) -> Bool {
+  every at, room in rooms {
+    every elsewhere, other in rooms { elsewhere == at or other.number != room.number }
+  }
+}
+
+pub spec fn are_numbered_below(rooms: Map<Spot, Room>, limit: Int) -> Bool {
+  every _, room in rooms { room.number < limit }
+}
+
 pub fn Heap.new(side: Int) -> Heap { Heap { side, rooms: Map() } }
 
 pub fn Heap.has(self, at: Spot) -> Bool { @rooms.has(at) }
@@ -19,7 +29,14 @@ pub fn Heap.is_dimple(self, at: Spot) -> Bool {
   at.fits(@side) and not @has(at) and (at.layer == 0 or at.below().all(under => @has(under)))
 }
 
-pub fn Heap.dimples(self) -> List<Spot> { pyramid(@side).filter(at => @is_dimple(at)) }
+pub fn Heap.dimples(self) -> List<Spot> {
+  // The page offers every place where an orange can be settled, and no other.
+  claim every at: Spot {
+    result.has(at) == (at.fits(@side) and not @rooms.has(at) and is_supported(@rooms, at))
+  }
+
+  pyramid(@side).filter(at => @is_dimple(at))
+}
 
 // How many more oranges would finish the pyramid.
 pub fn Heap.missing(self) -> Int { pyramid(@side).size - @rooms.size }
@@ -29,6 +46,7 @@ pub fn Heap.settle(edit self, at: Spot, room: Room) -> Bool {
   claim result == (at.fits(@side) and not old @rooms.has(at) and is_supported(old @rooms, at))
   claim if result { @rooms.get(at) == room } else { identical(self, old self) }
   claim every other: Spot { other == at or @rooms.get(other) == old @rooms.get(other) }
+  claim if result { @rooms.size == old @rooms.size + 1 and @side == old @side }
 
   if not @is_dimple(at) { return false }
   @rooms[at] = room
@@ -134,6 +152,12 @@ pub fn Heap.sell(edit self, sold: Spot) -> Room {
   // A shopper never costs the village more than one room.
   claim @rooms.size == old @rooms.size - 1
 
+  // No room is copied or made up on the way.
+  claim if have_distinct_numbers(old @rooms) { have_distinct_numbers(@rooms) }
+  claim every _, room in @rooms {
+    any _, earlier in old @rooms { earlier.number == room.number }
+  }
+
   chute = @chute(sold)
   before = copy @rooms
   for i in 1..chute.size {
@@ -141,6 +165,7 @@ pub fn Heap.sell(edit self, sold: Spot) -> Room {
     invariant every at: Spot { @rooms.has(at) == before.has(at) }
     invariant every at: Spot { chute.has(at) or @rooms.get(at) == before.get(at) }
     invariant every j in 1..i { @rooms.get(chute[j - 1]) == before[chute[j]].tumbled() }
+    invariant every j in 1..i { @rooms[chute[j - 1]].number == before[chute[j]].number }
 
     @rooms[chute[i - 1]] = before[chute[i]].tumbled()
   }
@@ -157,5 +182,30 @@ pub fn Heap.sell(edit self, sold: Spot) -> Room {
     prove before.has(at) and is_supported(before, at) and not at.below().has(top)
   }
 
+  // Each room comes from a different spot.
+  prove every at, room in @rooms {
+    before.get(came_from(at, sold, chute)) is some(earlier) and earlier.number == room.number
+  } by {
+    if chute.has(at) {
+      above = at.layer - sold.layer + 1
+      prove 1 <= above < chute.size and chute[above - 1] == at
+      prove @rooms[chute[above - 1]].number == before[chute[above]].number
+    } else {
+      prove came_from(at, sold, chute) == at
+    }
+  }
+
+  prove every at, _ in @rooms {
+    every other, _ in @rooms {
+      at == other or came_from(at, sold, chute) != came_from(other, sold, chute)
+    }
+  }
+
   before[sold]
+}
+
+// Where the room that's at this spot after a sale was before it.
+spec fn came_from(at: Spot, sold: Spot, chute: [Spot]) -> Spot {
+  position = at.layer - sold.layer
+  if 0 <= position < chute.size - 1 and chute[position] == at { chute[position + 1] } else { at }
 }

@@ -110,12 +110,31 @@ pub fn Spot.step_toward(self, base: Spot) -> Spot {
 
 // Every spot of a pyramid, from the tray up.
 pub fn pyramid(side: Int) -> List<Spot> {
+  claim every at: Spot { result.has(at) == at.fits(side) }
+
   var spots = List<Spot>()
   for layer in 0..side {
+    invariant lists_all_before(spots, side, layer, 0, 0)
+
     for row in 0..side - layer {
-      for column in 0..side - layer { spots.push(Spot(column, row, layer)) }
+      invariant lists_all_before(spots, side, layer, row, 0)
+
+      for column in 0..side - layer {
+        invariant lists_all_before(spots, side, layer, row, column)
+
+        spots.push(Spot(column, row, layer))
+      }
     }
   }
 
   spots
+}
+
+spec fn lists_all_before(spots: [Spot], side: Int, layer: Int, row: Int, column: Int) -> Bool {
+  every at: Spot {
+    spots.has(at)
+      == (at.fits(side)
+        and (at.layer < layer
+          or (at.layer == layer and (at.row < row or (at.row == row and at.column < column)))))
+  }
 }
