@@ -48,14 +48,20 @@ pub fn open_saved(text: Str) -> BrowserTab {
   tab
 }
 
-fn camera_of(tab: BrowserTab, angle: Angle) -> Camera {
+pub fn saved_diary(tab: BrowserTab) -> Diary {
+  json.decode<Diary>(tab.stored(:local, "diary") else return Diary {})
+}
+
+fn side_of(tab: BrowserTab) -> Int { saved_diary(tab).stall.side }
+
+pub fn camera_of(tab: BrowserTab, angle: Angle) -> Camera {
   is_peeking = tab.attribute("Peek inside", "aria-pressed") == "true"
   box = tab.bounding_box(canvas())
-  Camera(angle, 4, box.width, box.height, spread: if is_peeking { 1.0 } else { 0.0 })
+  Camera(angle, side_of(tab), box.width, box.height, spread: if is_peeking { 1.0 } else { 0.0 })
 }
 
 pub fn point_of(tab: BrowserTab, at: Spot, angle: Angle = Angle {}) -> Point {
-  camera_of(tab, angle).project(center_of(at, 4))
+  camera_of(tab, angle).project(center_of(at, side_of(tab)))
 }
 
 pub fn hover(tab: BrowserTab, at: Spot, angle: Angle = Angle {}) {
@@ -84,7 +90,12 @@ pub fn inspected(tab: BrowserTab) -> List<Text> { tab.texts(css(".about h2, .abo
 
 pub fn crate(tab: BrowserTab) -> List<Text> { tab.texts(css(".crate strong")) }
 
-// The color at this offset from the center of a spot on the barrow, in radii.
+pub fn color_at(tab: BrowserTab, x: F64, y: F64) -> Text {
+  color = tab.color_at(canvas(), x, y)
+  "#{color.r.hex(2)}{color.g.hex(2)}{color.b.hex(2)}"
+}
+
+// The color at this offset from the center of a spot, in radii.
 pub fn color_near(
   tab: BrowserTab,
   at: Spot,
@@ -93,9 +104,8 @@ pub fn color_near(
   angle: Angle = Angle {},
 ) -> Text {
   view = camera_of(tab, angle)
-  (point, radius) = (view.project(center_of(at, 4)), view.orange_radius())
-  color = tab.color_at(canvas(), point.x + across * radius, point.y + down * radius)
-  "#{color.r.hex(2)}{color.g.hex(2)}{color.b.hex(2)}"
+  (point, radius) = (view.project(center_of(at, side_of(tab))), view.orange_radius())
+  color_at(tab, point.x + across * radius, point.y + down * radius)
 }
 
 // The color of the wall in a room's window.
