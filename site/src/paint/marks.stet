@@ -45,12 +45,19 @@ pub fn ring(pen: Pen, is_sold: Bool, seconds: F64) {
 // `centers` follows the chute, and the arrows are numbered in the order that the oranges will move.
 // They show faintly through the heap when they're behind it.
 pub fn arrows(pen: Pen, centers: [Point], size: F64, are_behind: Bool) {
+  // A test can't read a digit from the canvas, so the numbering is claimed.
+  claim before arrow(_, from, to, _, number) {
+    identical(from, centers[number]) and identical(to, centers[number - 1])
+  }
+
   pen.global_alpha = if are_behind { 0.55 } else { 1.0 }
   for i in 1..centers.size { arrow(pen, centers[i], centers[i - 1], max(size, 8.0), i) }
   pen.global_alpha = 1
 }
 
 fn arrow(pen: Pen, from: Point, to: Point, size: F64, number: Int) {
+  claim before label(_, text, _, _, _, _) { text == "{number}" }
+
   (x, y) = ((from.x + to.x) / 2.0, (from.y + to.y) / 2.0)
   placed(pen, x, y, size, () => {
     pen.rotate((to.y - from.y).atan2(to.x - from.x))

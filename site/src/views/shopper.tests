@@ -1,11 +1,17 @@
 import test_tabs { BrowserTab, css, wait }
 import ../paint/interior { wallpaper }
 import ../playing {
-  cheer_shown, choose, click_here, color_near, hover, open_market, settle, wallpaper_at,
+  camera_of, cheer_shown, choose, click_here, color_at, color_near, hover, open_market, open_saved,
+  point_of, settle, wallpaper_at,
 }
+import ../rules/old_saves { arcade_day, square_day }
 import ../rules/spot { Spot }
+import ../scene/camera { Angle }
 
 with test_tabs
+
+const red = "#c0262d"
+const blue = "#17508f"
 
 fn steps(tab: BrowserTab) -> List<Text> { tab.texts(css(".shopper li span")) }
 
@@ -63,7 +69,6 @@ test "a phone shows the countdown and the chosen room's rule without scrolling" 
 }
 
 test "the canvas marks the sold orange in red, and the one that will roll in blue" {
-  (red, blue) = ("#c0262d", "#17508f")
   (sold, hall) = (Spot(3, 1, 0), Spot(2, 0, 1))
   tab = open_market()
   expect color_near(tab, sold, 0.8, -0.46) == red
@@ -76,4 +81,82 @@ test "the canvas marks the sold orange in red, and the one that will roll in blu
   expect color_near(tab, hall, 0.8, -0.46) != blue
   expect color_near(tab, sold, -0.11, -0.68) != blue
   expect color_near(tab, sold, -0.47, -0.37) == blue
+}
+
+// Late in the arcade's day, these roll down a face that three presses of Turn right bring round.
+const long_line = [Spot(0, 4, 0), Spot(0, 3, 1), Spot(0, 2, 2), Spot(0, 1, 3), Spot(0, 0, 4)]
+const turned = Angle { yaw: -1.806 }
+
+fn before_long_sale() -> BrowserTab {
+  tab = open_saved(arcade_day.text(turns: 43))
+  tab.set_reduced_motion(true)
+  for _ in 0..3 { tab.click("Turn right") }
+  wait(300ms)
+  tab
+}
+
+test "a sale with four rolls is listed from the bottom up, and ends as it was listed" {
+  set_time_limit(3m)
+  tab = before_long_sale()
+
+  // A kitchen goes on the opposite face, where it takes no part.
+  tab.click("Next dimple")
+  expect tab.texts(css(".shopper li i")) == ["×", "1", "2", "3", "4"]
+  expect steps(tab) == [
+    "Hall is sold",
+    "Hall rolls down to storey 1",
+    "Lookout rolls down to storey 2",
+    "Bedroom rolls down to storey 3",
+    "Playroom rolls down to storey 4",
+  ]
+  promised = tab.texts(css("#outcome"))[0]
+
+  tab.click(css("#settle"))
+  wait(500ms)
+  expect promised.ends_with("→ {cheer_shown(tab)} cheer")
+
+  // The tray has turned by itself to show the sale, and a reload puts it back.
+  tab.reload()
+  for _ in 0..3 { tab.click("Turn right") }
+  wait(500ms)
+  expect long_line[1..4].map(at => wallpaper_at(tab, at, angle: turned))
+    == [wallpaper(:lookout), wallpaper(:bedroom), wallpaper(:playroom)]
+}
+
+test "each of four rolls has a ring, and an arrow that points to where it will go" {
+  set_time_limit(3m)
+  tab = before_long_sale()
+  expect long_line.map(at => color_near(tab, at, 0.8, -0.46, angle: turned))
+    == [red, blue, blue, blue, blue]
+
+  // From its middle, an arrow's head reaches this far, and its tail doesn't.
+  reach = 0.37 * camera_of(tab, turned).scale
+  centers = long_line.map(at => point_of(tab, at, angle: turned))
+  for i in 1..centers.size {
+    (from, to) = (centers[i], centers[i - 1])
+    (x, y) = ((from.x + to.x) / 2.0, (from.y + to.y) / 2.0)
+    way = (to.y - from.y).atan2(to.x - from.x)
+    expect color_at(tab, x + reach * way.cos(), y + reach * way.sin()) == blue
+    expect color_at(tab, x - reach * way.cos(), y - reach * way.sin()) != blue
+  }
+}
+
+test "an orange in hand that would be the highest is listed last, and rolls" {
+  set_time_limit(3m)
+  tab = open_saved(square_day.text(turns: 27))
+  lower: List<Text> = [
+    "Bedroom is sold",
+    "Pantry rolls down to storey 1",
+    "Bedroom rolls down to storey 2",
+  ]
+  expect steps(tab) == lower
+  choose(tab, 2)
+  hover(tab, Spot(1, 1, 3))
+  expect steps(tab) == lower + ["Pantry rolls down to storey 3"]
+
+  for at in [Spot(1, 1, 3), Spot(0, 0, 3), Spot(1, 0, 3)] { settle(tab, 2, at) }
+  expect tab.is_visible("Buying now")
+  wait(5s)
+  expect [Spot(3, 4, 0), Spot(2, 3, 1), Spot(2, 2, 2)].map(at => wallpaper_at(tab, at))
+    == [wallpaper(:pantry), wallpaper(:bedroom), wallpaper(:pantry)]
 }
