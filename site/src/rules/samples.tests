@@ -1,7 +1,10 @@
-// Heaps for tests to start from.
+// Heaps and days for tests to start from.
+import random
+import ./game { Game, Move }
 import ./heap { Heap }
 import ./room { Kind, Room }
 import ./spot { Spot, pyramid }
+import ./stall { Stall }
 
 // Settles an orange at each spot in turn. Those that `kinds` doesn't name are halls.
 pub fn heap_of(side: Int, spots: [Spot], kinds: List<(Spot, Kind)> = []) -> Heap {
@@ -34,4 +37,20 @@ pub fn ragged_heap(choices: [u8]) -> Heap {
   }
 
   built
+}
+
+// `settled` is the game between the two halves of the turn.
+pub data Turn { before: Game, move: Move, settled: Game, after: Game }
+
+// Every turn of a day that's played at random.
+pub fn random_day(stall: Stall, seed: Int) -> List<Turn> {
+  var before = Game(stall, seed), player = random.new(seed), turns = List<Turn>()
+  loop {
+    at = player.choice(before.heap.dimples()) else return turns
+    move = Move { slot: player.below(3), at }
+    settled = before.after_settling(move) else panic("a dimple was refused")
+    after = before.after_turn(move) else panic("a dimple was refused")
+    turns.push(Turn { before, move, settled, after })
+    before = after
+  }
 }

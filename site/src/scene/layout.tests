@@ -1,9 +1,30 @@
-import ../rules/samples { full_heap }
+import ../rules/samples { full_heap, random_day }
+import ../rules/stall { Stall }
 
 test "a pyramid of five has eight doors, each midway between its rooms" {
   doors = at_rest(full_heap(2)).filter(piece => piece.shape is :door(_, _, _))
   expect doors.size == 8
   expect doors[0].center == Vector { x: 0.0, y: -1.0, z: 1.0 }
+}
+
+test "all day, two oranges have one door between them if they touch, and none otherwise" {
+  for turn in random_day(each(Stall.barrow, Stall.square, Stall.arcade), each(1..=3)) {
+    var oranges = Map<Spot, Vector>(), doors = List<(Spot, Spot)>()
+    for piece in at_rest(turn.after.heap) {
+      if piece.shape is :orange(fruit) { oranges[fruit.at] = piece.center }
+      if piece.shape is :door(a, b, _) { doors.extend([(a, b), (b, a)]) }
+    }
+
+    var touching = Set<(Spot, Spot)>()
+    for a, here in oranges {
+      for b, there in oranges {
+        if (here - there).length().is_near(2.0, 0.000001) { touching.add((a, b)) }
+      }
+    }
+
+    expect oranges.keys() == turn.after.heap.rooms.keys()
+    expect Set.of(doors) == touching and doors.size == touching.size
+  }
 }
 
 test "a marker counts what a room does for its neighbors too" {

@@ -1,4 +1,6 @@
 import ../rules/goals
+import ../rules/samples { random_day }
+import ../rules/stall { Stall }
 
 // Where each orange is drawn, to a thousandth of a radius, in the order of the rooms' numbers.
 fn places(pieces: [Piece]) -> List<(Int, List<Int>)> {
@@ -53,6 +55,58 @@ test "oranges are seen to move from the bottom up, and lose their doors as they 
     }
 
     expect movers == sale.settled.chute()
+  }
+}
+
+// The oranges that aren't where they were in the earlier frame, by the spots that they started at.
+fn in_motion(earlier: [Piece], later: [Piece]) -> List<Spot> {
+  centers = Map.of(earlier.filter_map(orange_of), it => it)
+  later.filter_map(orange_of).filter(it => it.1 != centers[it.0]).map(it => it.0)
+}
+
+fn orange_of(piece: Piece) -> (Spot, Vector)? {
+  :orange(fruit) = piece.shape else return none
+  (fruit.at, piece.center)
+}
+
+test "on every stall, the fruit rolls one at a time, the highest last, to where the turn ends" {
+  (stall, longest) = each((Stall.barrow, 2), (Stall.square, 3), (Stall.arcade, 4))
+  var most_rolls = 0
+  for turn in [1, 2, 3].flat_map(seed => random_day(stall, seed)) {
+    acted = Playback(turn.settled, turn.move.at)
+    var rolled = List<Spot>(), seconds = drop_ends
+    while seconds < acted.duration() {
+      moving = in_motion(acted.pieces(seconds), acted.pieces(seconds + 0.001))
+      rolling = moving.filter(at => at.layer > 0)
+      expect rolling.size <= 1
+      if rolling.first() is some(at) and rolled.last() != at { rolled.push(at) }
+      seconds += 0.1
+    }
+
+    has_sale = turn.after.sold.size > turn.before.sold.size
+    expect rolled == turn.settled.chute().filter(at => has_sale and at.layer > 0)
+    drawn = places(acted.pieces(acted.duration()))
+    expect drawn.filter(it => it.0 != turn.after.sold.last()?.number)
+      == places(layout.at_rest(turn.after.heap))
+    most_rolls = max(most_rolls, rolled.size)
+  }
+
+  expect most_rolls == longest
+}
+
+test "while a turn is acted out, a door shows exactly if both of its rooms are in their places" {
+  for turn in random_day(:square, 1) {
+    acted = Playback(turn.settled, turn.move.at)
+    doors = layout.at_rest(turn.settled.heap).filter(piece => piece.shape is :door(_, _, _))
+    var seconds = 0.03
+    while seconds < acted.duration() {
+      pieces = acted.pieces(seconds)
+      away = pieces.filter_map(orange_of).filter(it => it.1 != center_of(it.0, 5)).map(it => it.0)
+      expect pieces.filter(piece => piece.shape is :door(_, _, _)) == doors.filter(
+        piece => piece.shape is :door(a, b, _) and not away.has(a) and not away.has(b)
+      )
+      seconds += 0.1
+    }
   }
 }
 
