@@ -48,8 +48,9 @@ pub fn open_saved(text: Str) -> BrowserTab {
   tab
 }
 
+// Like the page, this falls back on the first day if nothing readable is saved.
 pub fn saved_diary(tab: BrowserTab) -> Diary {
-  json.decode<Diary>(tab.stored(:local, "diary") else return Diary {})
+  json.try_decode<Diary>(tab.stored(:local, "diary") else "") else Diary {}
 }
 
 fn side_of(tab: BrowserTab) -> Int { saved_diary(tab).stall.side }

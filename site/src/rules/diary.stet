@@ -37,6 +37,11 @@ pub fn Diary.replay(self) -> Game {
   game
 }
 
+// Whether both are at the same point of the same day, whatever their records are.
+pub fn Diary.has_same_game(self, other: Diary) -> Bool {
+  @stall == other.stall and @seed == other.seed and @moves == other.moves
+}
+
 pub fn Diary.best_at(self, stall: Stall) -> Best? {
   @bests.first_where(best => best.stall == stall)
 }

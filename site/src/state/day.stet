@@ -28,15 +28,23 @@ pub live game = @acting?.settled else @latest
 
 pub fn play(move: Move) {
   settled = @latest.after_settling(move) else return
-  popups.show(cheer.changes(@latest.heap, settled.heap))
-  sound.prepare()
+  changes = cheer.changes(@latest.heap, settled.heap)
   reached = settled.cheer()
   stars = goals.stars(@star_goals, reached)
-  @saved.change(it => {
+
+  // A tab may not have heard what another has saved. Its preview was then of a different game, so
+  // it just catches up.
+  shown = copy @diary
+  was_played = @saved.change(it => {
+    if not it.has_same_game(shown) { return false }
     it.moves.push(move)
     if settled.is_over() { it.record(reached, stars) }
+    true
   })
 
+  if not was_played { return }
+  popups.show(changes)
+  sound.prepare()
   turn = Playback(settled, move.at)
   if turn.chute.first() is some(sold) { turntable.face(sold, settled.heap.side, slack: 1.4) }
   @acting = turn
@@ -45,7 +53,8 @@ pub fn play(move: Move) {
 
 pub fn undo() {
   interrupt()
-  _ = @saved.change(it => it.moves.pop())
+  shown = copy @diary
+  @saved.change(it => if it.has_same_game(shown) { _ = it.moves.pop() })
 }
 
 pub fn begin(stall: Stall) { begin_day(stall, Random.below(1_000_000_000)) }

@@ -1,6 +1,8 @@
 import test_tabs { css, wait }
-import ../playing { cheer_shown, click_here, crate, hover, open_market, open_saved, settle }
-import ../rules/old_saves { arcade_day, barrow_day, square_day }
+import ../playing {
+  cheer_shown, click_here, crate, hover, open_market, open_saved, saved_diary, settle,
+}
+import ../rules/old_saves { OldSave, arcade_day, barrow_day, square_day }
 import ../rules/spot { Spot }
 
 with test_tabs
@@ -24,6 +26,21 @@ test "the page opens an old save as the day that it was" {
   expect tab.texts(css(".goal"))[2] == cheer
 }
 
+test "a damaged save opens as a day that can be played" {
+  tab = open_saved(
+    each(
+      "not a diary",
+      `{"stall":"barrow","seed":8,"moves":[{"slot":7,"at":{"column":3,"row":3,"layer":0}}]}`,
+      `{"moves":[{"slot":0,"at":{"column":9223372036854775807,"row":0,"layer":1}}]}`,
+    )
+  )
+
+  expect cheer_shown(tab) == "15"
+  settle(tab, 2, Spot(3, 3, 0))
+  tab.reload()
+  expect cheer_shown(tab) == "19"
+}
+
 test "Undo in the middle of a sale calls it off" {
   tab = open_market()
   settle(tab, 1, Spot(3, 2, 0))
@@ -42,12 +59,43 @@ test "a second tab follows the first, and both add to the same day" {
   expect (cheer_shown(first), cheer_shown(second)) == ("22", "22")
 }
 
+// A tab that's frozen, or in the browser's back/forward cache, doesn't hear what others save.
+test "a move isn't played on a day that another tab has changed since its preview" {
+  tab = open_market()
+  hover(tab, Spot(3, 3, 0))
+  tab.store(:local, "diary", barrow_day.text(turns: 2), is_heard: false)
+  click_here(tab)
+  expect saved_diary(tab).moves.size == 2
+  wait(1s)
+  expect tab.is_visible("11 places to fill") and tab.is_visible("Buys after this turn")
+}
+
+test "a day that another tab has replaced earns no stars for the new one's stall" {
+  tab = open_saved(barrow_day.text(turns: 17))
+  hover(tab, Spot(0, 0, 3))
+  tab.store(:local, "diary", arcade_day.text(turns: 0), is_heard: false)
+  click_here(tab)
+  expect saved_diary(tab).bests == [] and saved_diary(tab).moves == []
+}
+
+test "Undo doesn't take back a move that this tab has never shown" {
+  tab = open_saved(barrow_day.text(turns: 1))
+  newer = each(barrow_day.text(turns: 2), OldSave { ..barrow_day, seed: 9 }.text(turns: 1))
+  tab.store(:local, "diary", newer, is_heard: false)
+  tab.click("Undo")
+  expect tab.stored(:local, "diary") == newer
+}
+
 test "the game goes on when nothing can be saved" {
   tab = open_market()
   tab.set_storage_full(true)
   hover(tab, Spot(1, 1, 1))
   click_here(tab)
   wait(1s)
+  expect cheer_shown(tab) == "18"
+  settle(tab, 2, Spot(3, 3, 0))
+  expect tab.is_visible("11 places to fill")
+  tab.click("Undo")
   expect cheer_shown(tab) == "18"
 }
 
