@@ -121,6 +121,16 @@ test "the buttons turn the tray" {
   expect wallpaper_at(tab, Spot(0, 2, 1), angle: Angle { yaw }) == wallpaper(:bedroom)
 }
 
+test "the keys turn the tray, and peek inside" {
+  (key, yaw) = each(("left", 1.335), ("right", -0.235))
+  tab = open_market()
+  tab.press(key)
+  wait(1500ms)
+  expect wallpaper_at(tab, Spot(0, 2, 1), angle: Angle { yaw }) == wallpaper(:bedroom)
+  tab.press("p")
+  expect tab.attribute("Peek inside", "aria-pressed") == "true"
+}
+
 test "a button that has only an icon has a tooltip" {
   tab = open_market()
   tab.hover("Next dimple")

@@ -1,6 +1,8 @@
 import test_tabs { css, wait }
-import ../playing { cheer_shown, choose, open_market, partway }
-import ../rules/diary { Diary }
+import ../playing { cheer_shown, choose, open_market, open_saved, partway, saved_diary, settle }
+import ../rules/diary { Best, Diary }
+import ../rules/old_saves { barrow_day }
+import ../rules/spot { Spot }
 
 test "a whole day played as Granny plays it earns three stars, which are remembered"
     with test_tabs {
@@ -29,6 +31,17 @@ test "a whole day played as Granny plays it earns three stars, which are remembe
   expect cheer_shown(tab) == "15" and tab.texts(css(".goal")) == ["109", "133", "157"]
   tab.click("New day")
   expect tab.is_visible("Best: 157 cheer ★★★")
+}
+
+test "a day that falls short earns fewer stars, and counts only once it's over" with test_tabs {
+  tab = open_saved(barrow_day.text(turns: 16))
+  settle(tab, 0, Spot(1, 1, 2))
+  expect saved_diary(tab).bests == []
+  settle(tab, 0, Spot(0, 0, 3))
+  reached = cheer_shown(tab).to_int() else panic("that isn't a number")
+  expect 133 <= reached < 157
+  expect tab.texts(css(".closing .stars, .closing h2")) == ["★★☆", "The talk of the market"]
+  expect saved_diary(tab).bests == [Best { stall: :barrow, cheer: reached, stars: 2 }]
 }
 
 test "the last turn can be taken back" with test_tabs {

@@ -160,3 +160,29 @@ test "an orange in hand that would be the highest is listed last, and rolls" {
   expect [Spot(3, 4, 0), Spot(2, 3, 1), Spot(2, 2, 2)].map(at => wallpaper_at(tab, at))
     == [wallpaper(:pantry), wallpaper(:bedroom), wallpaper(:pantry)]
 }
+
+test "on the canvas, the lower fruit has rolled while the highest still waits" {
+  set_time_limit(3m)
+  (sold, first, top) = (Spot(3, 4, 0), Spot(2, 3, 1), Spot(1, 1, 3))
+  tab = open_saved(square_day.text(turns: 29))
+  settle(tab, 2, Spot(1, 0, 3))
+
+  // By now the arrows have gone, and nothing has rolled.
+  wait(500ms)
+  expect wallpaper_at(tab, sold) != wallpaper(:pantry)
+  expect wallpaper_at(tab, first) == wallpaper(:pantry)
+
+  // This is just after the first of three rolls.
+  wait(750ms)
+  expect wallpaper_at(tab, sold) == wallpaper(:pantry)
+  expect wallpaper_at(tab, top) == wallpaper(:pantry)
+  wait(1s)
+  expect tab.is_visible("Buying now") and wallpaper_at(tab, top) != wallpaper(:pantry)
+}
+
+test "the shopper's finger is beside the orange that will be sold" {
+  skin = townsfolk.Person.plum.skin
+  tab = open_market()
+  expect color_near(tab, Spot(3, 1, 0), 2.0, 0.3) == skin
+  expect color_near(tab, Spot(3, 2, 0), 2.0, 0.3) != skin
+}
