@@ -86,6 +86,25 @@ test "Undo doesn't take back a move that this tab has never shown" {
   expect tab.stored(:local, "diary") == newer
 }
 
+test "trying a day again doesn't erase one that this tab has never shown" {
+  tab = open_saved(barrow_day.text())
+  tab.store(:local, "diary", square_day.text(turns: 30), is_heard: false)
+  tab.click("Try this day again")
+  expect saved_diary(tab).moves.size == 30 and tab.is_visible("3 places to fill")
+}
+
+test "a new day ends one that another tab was playing only after a warning" {
+  warning = "Starting a new day ends the one that you're playing."
+  tab = open_market()
+  tab.store(:local, "diary", square_day.text(turns: 30), is_heard: false)
+  tab.click("New day")
+  expect not tab.is_visible(warning)
+  tab.click(css("#barrow"))
+  expect saved_diary(tab).moves.size == 30 and tab.is_visible(warning)
+  tab.click(css("#barrow"))
+  expect saved_diary(tab).moves == [] and tab.is_visible("13 places to fill")
+}
+
 test "the game goes on when nothing can be saved" {
   tab = open_market()
   tab.set_storage_full(true)
