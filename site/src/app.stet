@@ -13,6 +13,9 @@ import ./views/score { Score }
 import ./views/shopper { ShopperNote }
 import ./views/stage { Stage }
 
+// Every change to the saved day is checked against the one that the player was looking at.
+claim never uses Storage.set except [day.save, sound.toggle]
+
 view Page() {
   var is_choosing_stall = false
   var shows_help = false

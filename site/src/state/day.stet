@@ -26,20 +26,25 @@ pub var acted_seconds = 0.0
 // The game as the page shows it.
 pub live game = @acting?.settled else @latest
 
+// A tab may not have heard what another has saved. The player was then looking at a different game,
+// so the tab just catches up, and this returns false.
+fn save(change: pure fn(edit Diary)) -> Bool {
+  shown = copy @diary
+  @saved.change(it => {
+    if not it.has_same_game(shown) { return false }
+    change(edit it)
+    true
+  })
+}
+
 pub fn play(move: Move) {
   settled = @latest.after_settling(move) else return
   changes = cheer.changes(@latest.heap, settled.heap)
   reached = settled.cheer()
   stars = goals.stars(@star_goals, reached)
-
-  // A tab may not have heard what another has saved. Its preview was then of a different game, so
-  // it just catches up.
-  shown = copy @diary
-  was_played = @saved.change(it => {
-    if not it.has_same_game(shown) { return false }
+  was_played = save(it => {
     it.moves.push(move)
     if settled.is_over() { it.record(reached, stars) }
-    true
   })
 
   if not was_played { return }
@@ -53,8 +58,7 @@ pub fn play(move: Move) {
 
 pub fn undo() {
   interrupt()
-  shown = copy @diary
-  @saved.change(it => if it.has_same_game(shown) { _ = it.moves.pop() })
+  _ = save(it => { _ = it.moves.pop() })
 }
 
 pub fn begin(stall: Stall) { begin_day(stall, Random.below(1_000_000_000)) }
