@@ -61,14 +61,15 @@ pub fn undo() {
   _ = save(it => { _ = it.moves.pop() })
 }
 
-pub fn begin(stall: Stall) { begin_day(stall, Random.below(1_000_000_000)) }
+// Returns false if the tab had to catch up instead.
+pub fn begin(stall: Stall) -> Bool { begin_day(stall, Random.below(1_000_000_000)) }
 
-pub fn start_over() { begin_day(@diary.stall, @diary.seed) }
+pub fn start_over() { _ = begin_day(@diary.stall, @diary.seed) }
 
-fn begin_day(stall: Stall, seed: Int) {
+fn begin_day(stall: Stall, seed: Int) -> Bool {
   interrupt()
   turntable.reset()
-  @saved.change(it => it = Diary { ..it, stall, seed, moves: [] })
+  save(it => it = Diary { ..it, stall, seed, moves: [] })
 }
 
 pub fn advance(seconds: F64) {

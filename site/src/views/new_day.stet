@@ -17,10 +17,7 @@ pub view NewDay(on.close) {
         <button
           class="plain note stall"
           id={stall.name}
-          on.click={
-            day.begin(stall)
-            on.close()
-          }
+          on.click={if day.begin(stall) { on.close() }}
         >
           <Outline side={stall.side}/>
           <span>
