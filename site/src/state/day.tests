@@ -17,6 +17,13 @@ test "a day outlasts a reload, and so does Undo" {
   expect cheer_shown(tab) == "15" and crate(tab) == ["Pantry", "Bedroom", "Lookout"]
 }
 
+// A test can't kill its browser, so this looks in the one area that's kept through a crash.
+test "a move is saved where a killed browser won't lose it" {
+  tab = open_market()
+  settle(tab, 2, Spot(3, 3, 0))
+  expect tab.stored(:unsent, "diary") == OldSave { ..barrow_day, moves: "2330" }.text()
+}
+
 test "the page opens an old save as the day that it was" {
   set_time_limit(3m)
   (save, cheer) = each((barrow_day, "157"), (square_day, "226"), (arcade_day, "425"))
