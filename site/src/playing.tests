@@ -43,14 +43,14 @@ pub fn partway(stall: Stall, seed: Int, turns: Int) -> BrowserTab {
 
 pub fn open_saved(text: Str) -> BrowserTab {
   tab = open_market()
-  tab.store(:local, "diary", text)
+  tab.store(:unsent, "diary", text)
   wait(500ms)
   tab
 }
 
 // Like the page, this falls back on the first day if nothing readable is saved.
 pub fn saved_diary(tab: BrowserTab) -> Diary {
-  json.try_decode<Diary>(tab.stored(:local, "diary") else "") else Diary {}
+  json.try_decode<Diary>(tab.stored(:unsent, "diary") else "") else Diary {}
 }
 
 fn side_of(tab: BrowserTab) -> Int { saved_diary(tab).stall.side }

@@ -10,7 +10,10 @@ import ./popups
 import ./sound
 import ./turntable
 
-live saved = storage.slot("diary", Diary {}, on.outside_change: interrupt())
+// Only `:unsent` outlasts a browser that's killed. Earlier versions saved in `:local`, so what they
+// left there stands in until this one has saved.
+live older = storage.slot("diary", Diary {})
+live saved = storage.slot("diary", @older.value, area: :unsent, on.outside_change: interrupt())
 pub live diary = @saved.value
 live latest = @diary.replay()
 pub live can_undo = not @diary.moves.is_empty()

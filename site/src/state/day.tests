@@ -33,6 +33,22 @@ test "the page opens an old save as the day that it was" {
   expect tab.texts(css(".goal"))[2] == cheer
 }
 
+test "a day and its records carry on from where earlier versions saved them" {
+  old_text = barrow_day.text(turns: 2).replace("[]", `[{"stall":"square","cheer":200,"stars":2}]`)
+  tab = open_market()
+  tab.store(:local, "diary", old_text)
+  tab.reload()
+  expect tab.is_visible("11 places to fill")
+  tab.click("Undo")
+  tab.reload()
+  expect tab.is_visible("12 places to fill")
+  tab.click("New day")
+  expect tab.is_visible("Best: 200 cheer ★★☆")
+
+  // An earlier version would still find its save.
+  expect tab.stored(:local, "diary") == old_text
+}
+
 test "a damaged save opens as a day that can be played" {
   tab = open_saved(
     each(
@@ -70,7 +86,7 @@ test "a second tab follows the first, and both add to the same day" {
 test "a move isn't played on a day that another tab has changed since its preview" {
   tab = open_market()
   hover(tab, Spot(3, 3, 0))
-  tab.store(:local, "diary", barrow_day.text(turns: 2), is_heard: false)
+  tab.store(:unsent, "diary", barrow_day.text(turns: 2), is_heard: false)
   click_here(tab)
   expect saved_diary(tab).moves.size == 2
   wait(1s)
@@ -80,7 +96,7 @@ test "a move isn't played on a day that another tab has changed since its previe
 test "a day that another tab has replaced earns no stars for the new one's stall" {
   tab = open_saved(barrow_day.text(turns: 17))
   hover(tab, Spot(0, 0, 3))
-  tab.store(:local, "diary", arcade_day.text(turns: 0), is_heard: false)
+  tab.store(:unsent, "diary", arcade_day.text(turns: 0), is_heard: false)
   click_here(tab)
   expect saved_diary(tab).bests == [] and saved_diary(tab).moves == []
 }
@@ -88,14 +104,14 @@ test "a day that another tab has replaced earns no stars for the new one's stall
 test "Undo doesn't take back a move that this tab has never shown" {
   tab = open_saved(barrow_day.text(turns: 1))
   newer = each(barrow_day.text(turns: 2), OldSave { ..barrow_day, seed: 9 }.text(turns: 1))
-  tab.store(:local, "diary", newer, is_heard: false)
+  tab.store(:unsent, "diary", newer, is_heard: false)
   tab.click("Undo")
-  expect tab.stored(:local, "diary") == newer
+  expect tab.stored(:unsent, "diary") == newer
 }
 
 test "trying a day again doesn't erase one that this tab has never shown" {
   tab = open_saved(barrow_day.text())
-  tab.store(:local, "diary", square_day.text(turns: 30), is_heard: false)
+  tab.store(:unsent, "diary", square_day.text(turns: 30), is_heard: false)
   tab.click("Try this day again")
   expect saved_diary(tab).moves.size == 30 and tab.is_visible("3 places to fill")
 }
@@ -103,7 +119,7 @@ test "trying a day again doesn't erase one that this tab has never shown" {
 test "a new day ends one that another tab was playing only after a warning" {
   warning = "Starting a new day ends the one that you're playing."
   tab = open_market()
-  tab.store(:local, "diary", square_day.text(turns: 30), is_heard: false)
+  tab.store(:unsent, "diary", square_day.text(turns: 30), is_heard: false)
   tab.click("New day")
   expect not tab.is_visible(warning)
   tab.click(css("#barrow"))
