@@ -110,6 +110,13 @@ test "while a turn is acted out, a door shows exactly if both of its rooms are i
   }
 }
 
+test "an orange that has rolled into its place has its doors before the sale is over" {
+  sale = sales_of_day(8)[0]
+  gap = sale.chute[0]
+  doors = sale.pieces(sale.duration()).count(it => it.shape is :door(a, b, _) and [a, b].has(gap))
+  expect doors == sale.settled.after_sale().heap.doors(gap).size
+}
+
 test "each sound comes once, however the frames fall" {
   sale = sales_of_day(8)[0]
   split = each(drop_ends, pull_starts, 2.0)
