@@ -1,5 +1,6 @@
 import ../rules/goals
 import ../rules/samples { random_day }
+import ../rules/spot { pyramid }
 import ../rules/stall { Stall }
 
 // Where each orange is drawn, to a thousandth of a radius, in the order of the rooms' numbers.
@@ -94,17 +95,37 @@ test "on every stall, the fruit rolls one at a time, the highest last, to where 
   expect most_rolls == longest
 }
 
-test "while a turn is acted out, a door shows exactly if both of its rooms are in their places" {
-  for turn in random_day(:square, 1) {
+fn are_apart(a: Vector, b: Vector, radii: F64) -> Bool { (a - b).length().is_near(radii, 0.000001) }
+
+// This measures the frame, and doesn't ask which oranges are meant to be moving.
+test "in every frame, oranges at rest share a door exactly if they touch, and are dark only if buried" {
+  stall = each(Stall.barrow, Stall.square, Stall.arcade)
+  centers = Map.of(pyramid(stall.side), at => (at, center_of(at, stall.side)))
+  for turn in random_day(stall, 1) {
     acted = Playback(turn.settled, turn.move.at)
-    doors = layout.at_rest(turn.settled.heap).filter(piece => piece.shape is :door(_, _, _))
-    var seconds = 0.03
+    var seconds = 0.035
     while seconds < acted.duration() {
-      pieces = acted.pieces(seconds)
-      away = pieces.filter_map(orange_of).filter(it => it.1 != center_of(it.0, 5)).map(it => it.0)
-      expect pieces.filter(piece => piece.shape is :door(_, _, _)) == doors.filter(
-        piece => piece.shape is :door(a, b, _) and not away.has(a) and not away.has(b)
-      )
+      var resting = Map<Spot, Fruit>(), doors = List<(Spot, Spot, Bool)>()
+      for piece in acted.pieces(seconds) {
+        match piece.shape {
+          :orange(fruit) => for at, center in centers {
+            if are_apart(piece.center, center, 0.0) { resting[at] = fruit }
+          }
+          :door(a, b, is_buried) => doors.extend([(a, b, is_buried), (b, a, is_buried)])
+          else => {}
+        }
+      }
+
+      var expected = Set<(Spot, Spot, Bool)>()
+      for a, fruit in resting {
+        touching = resting.keys().filter(b => are_apart(centers[a], centers[b], 2.0))
+        expect fruit.is_buried == (touching.count(b => b.layer >= a.layer) == 8)
+        for b in touching {
+          expected.add((a, b, fruit.is_buried or resting[b].is_buried))
+        }
+      }
+
+      expect doors.size == expected.size and Set.of(doors) == expected
       seconds += 0.1
     }
   }
