@@ -30,6 +30,8 @@ pub fn Playback.new(settled: Game, placed: Spot) -> Playback {
 // When the orange at this position in the chute begins to roll.
 fn roll_starts(position: Int) -> F64 { rolls_start + roll_time * F64(position - 1) }
 
+fn roll_ends(position: Int) -> F64 { roll_starts(position) + roll_time }
+
 pub fn Playback.duration(self) -> F64 {
   if @chute.is_empty() { drop_ends } else { roll_starts(@chute.size) + pause_at_end }
 }
@@ -48,7 +50,7 @@ pub fn Playback.cues(self, from: F64, to: F64) -> List<Cue> {
     if position == 0 {
       timed.push((pull_starts, :till))
     } else {
-      timed.push((roll_starts(position) + roll_time, :thud(at.layer - 1)))
+      timed.push((roll_ends(position), :thud(at.layer - 1)))
     }
   }
 
@@ -56,7 +58,29 @@ pub fn Playback.cues(self, from: F64, to: F64) -> List<Cue> {
 }
 
 pub fn Playback.pieces(self, seconds: F64) -> List<Piece> {
-  @still.filter_map(piece => @moved(piece, seconds)) + @leavers(seconds)
+  gaps = @gaps(seconds)
+  buried = @still_buried(gaps)
+  @still.filter_map(piece => @moved(piece, seconds, gaps, buried)) + @leavers(seconds)
+}
+
+// The heap's spots that have no orange at rest in them just now.
+fn Playback.gaps(self, seconds: F64) -> List<Spot> {
+  if seconds < drop_ends { return [@placed] }
+  var gaps = List<Spot>()
+  for position, at in @chute {
+    is_refilled = position + 1 < @chute.size and seconds >= roll_ends(position + 1)
+    if @has_left(at, seconds) and not is_refilled { gaps.push(at) }
+  }
+
+  gaps
+}
+
+fn Playback.still_buried(self, gaps: [Spot]) -> List<Spot> {
+  uncovered = gaps.flat_map(gap => gap.below() + gap.beside())
+  @still.filter_map(piece => {
+    :orange(fruit) = piece.shape else return none
+    if fruit.is_buried and not uncovered.has(fruit.at) { fruit.at } else { none }
+  })
 }
 
 // Whoever lived in the sold orange floats away on the breeze.
@@ -69,11 +93,13 @@ fn Playback.leavers(self, seconds: F64) -> List<Piece> {
   [Piece { shape: :leaver(room), center: center_of(sold, side) + drift }]
 }
 
-fn Playback.moved(self, piece: Piece, seconds: F64) -> Piece? {
+fn Playback.moved(self, piece: Piece, seconds: F64, gaps: [Spot], buried: [Spot]) -> Piece? {
   match piece.shape {
-    :orange(fruit) => @moved_fruit(fruit, piece.center, seconds)
+    :orange(fruit) =>
+      @moved_fruit(Fruit { ..fruit, is_buried: buried.has(fruit.at) }, piece.center, seconds)
     // Rooms that aren't touching have no door.
-    :door(a, b, _) if @has_left(a, seconds) or @has_left(b, seconds) => none
+    :door(a, b, _) if gaps.has(a) or gaps.has(b) => none
+    :door(a, b, _) => Piece { ..piece, shape: :door(a, b, buried.has(a) or buried.has(b)) }
     // The hand shares its orange's center, and so is painted just after it.
     :hand(hand) if is_pulling(seconds) => Piece {
       shape: :hand(Hand { ..hand, is_holding: true }),

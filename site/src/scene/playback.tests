@@ -49,8 +49,10 @@ test "oranges are seen to move from the bottom up, and lose their doors as they 
         }
       }
 
+      centers = pieces.filter_map(orange_of).map(it => it.1)
+      empty = movers.filter(at => not centers.has(center_of(at, 4)))
       expect not pieces.any(
-        piece => piece.shape is :door(a, b, _) and (movers.has(a) or movers.has(b))
+        piece => piece.shape is :door(a, b, _) and (empty.has(a) or empty.has(b))
       )
       seconds += 0.1
     }
