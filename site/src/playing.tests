@@ -76,6 +76,12 @@ pub fn click_here(tab: BrowserTab) {
   tab.pointer_up()
 }
 
+pub fn touch(tab: BrowserTab, at: Spot) {
+  point = point_of(tab, at)
+  tab.finger_down(canvas(), point.x, point.y)
+  tab.finger_up()
+}
+
 pub fn choose(tab: BrowserTab, slot: Int) { tab.click(css(".crate button:nth-child({slot + 1})")) }
 
 pub fn settle(tab: BrowserTab, slot: Int, at: Spot) {
