@@ -9,6 +9,8 @@ pub var slot = 0
 // The dimple or the room that the player is pointing at.
 pub var focus: Spot? = none
 
+tested claim if @focus is some(at) { day.game.heap.has(at) or day.game.heap.is_dimple(at) }
+
 // The game as it would be with the chosen room settled there, if that's a dimple.
 pub live trial = try_out()
 

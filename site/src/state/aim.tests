@@ -1,11 +1,12 @@
-import test_tabs { css, wait }
+import test_tabs { BrowserTab, css, wait }
 import ../paint/interior { wallpaper }
-import ../playing { open_saved, touch, wallpaper_at }
-import ../rules/old_saves { barrow_day }
+import ../playing { open_market, open_saved, saved_diary, touch, wallpaper_at }
+import ../rules/old_saves { OldSave, barrow_day }
 
 with test_tabs
 
 const summit = Spot(0, 0, 3)
+const sky = Spot(-1, 1, 3)
 
 test "a room that was tapped doesn't fade the next day's heap" {
   tab = open_saved(barrow_day.text())
@@ -23,4 +24,32 @@ test "a room that was tapped and then undone isn't left in hand, for one tap to 
   expect tab.is_disabled(css("#settle"))
   touch(tab, summit)
   expect tab.is_enabled(css("#settle")) and tab.is_visible("1 place to fill")
+}
+
+type Aimed = nothing | dimple | room(title: Text)
+
+fn aimed(tab: BrowserTab) -> Aimed {
+  if tab.count(css("#settle:enabled")) > 0 { return :dimple }
+  headings = tab.texts(css(".about h2"))
+  if headings.first() is some(heading) { :room(heading.cut(':').0) } else { :nothing }
+}
+
+test "however the game changes, a finger points at what it tapped or at nothing" {
+  set_time_limit(5m)
+  (seed, turns_later) = each((8, -1), (8, 1), (9, 0))
+  tab = open_market()
+  for turns in 1..=18 {
+    for place in 0..3 {
+      tab.store(:unsent, "diary", barrow_day.text(turns: turns))
+      diary = saved_diary(tab)
+      shown = diary.replay()
+      at = [diary.moves.last()?.at, shown.chute().last(), shown.heap.dimples().first()][place]
+      if aimed(tab) != :nothing { touch(tab, sky) }
+      touch(tab, at else continue)
+      tapped = aimed(tab)
+      expect tapped != :nothing
+      tab.store(:unsent, "diary", OldSave { ..barrow_day, seed }.text(turns: turns + turns_later))
+      expect aimed(tab) == :nothing or (seed == barrow_day.seed and aimed(tab) == tapped)
+    }
+  }
 }
