@@ -1,13 +1,24 @@
 // The move that the player is thinking about.
 import ../rules/game { Move }
+import ../rules/room { Room }
 import ../rules/spot { Spot }
+import ../rules/stall { Stall }
 import ./day
 import ./turntable
 
 pub var slot = 0
 
-// The dimple or the room that the player is pointing at.
-pub var focus: Spot? = none
+// A room in one day's heap, or a dimple if `room` is none.
+data Target { at: Spot, room: Room?, opening: (Stall, Int) }
+
+var target: Target? = none
+
+// The dimple or the room that the player is pointing at, for as long as it's still there.
+pub live focus = if @target is some(chosen) and target_at(chosen.at) == chosen {
+  chosen.at
+} else {
+  none
+}
 
 tested claim if @focus is some(at) { day.game.heap.has(at) or day.game.heap.is_dimple(at) }
 
@@ -17,6 +28,12 @@ pub live trial = try_out()
 // Every preview comes from this, so that it allows for the orange that's about to be added.
 pub live outlook = @trial else day.game
 
+fn target_at(at: Spot) -> Target? {
+  heap = day.game.heap
+  if not heap.has(at) and not heap.is_dimple(at) { return none }
+  Target { at, room: heap.rooms.get(at), opening: day.opening }
+}
+
 fn try_out() -> game.Game? {
   if day.acting is not none { return none }
   day.game.after_settling(Move { slot: @slot, at: try @focus })
@@ -24,17 +41,19 @@ fn try_out() -> game.Game? {
 
 pub fn choose(chosen: Int) { @slot = chosen }
 
-pub fn point_at(at: Spot?) { @focus = at }
+pub fn point_at(at: Spot?) {
+  @target = if at is some(spot) { target_at(spot) } else { none }
+}
 
 // A finger can't hover, so its first tap shows what would happen, and its second makes the move.
 pub fn tap(at: Spot?) {
-  if at == @focus { settle() } else { @focus = at }
+  if at == @focus { settle() } else { point_at(at) }
 }
 
 pub fn settle() {
   at = @focus else return
   if @trial is none { return }
-  @focus = none
+  point_at(none)
   day.play(Move { slot: @slot, at })
 }
 
@@ -44,6 +63,6 @@ pub fn step(direction: Int) {
   if dimples.is_empty() { return }
   current = dimples.find_where(at => at == @focus) else (if direction > 0 { -1 } else { 0 })
   next = dimples[(current + direction).floor_mod(dimples.size)]
-  @focus = next
+  point_at(next)
   turntable.face(next, day.game.heap.side, slack: 0.9)
 }

@@ -19,7 +19,7 @@ live latest = @diary.replay()
 pub live can_undo = not @diary.moves.is_empty()
 
 // The goals take a whole game to work out, so they follow only what they depend on.
-live opening = (@diary.stall, @diary.seed)
+pub live opening = (@diary.stall, @diary.seed)
 pub live star_goals = goals.for_day(Game(@opening.0, @opening.1))
 
 // A turn takes effect at once, but the page acts it out before it shows the result.
