@@ -1,12 +1,11 @@
 import test_tabs { BrowserTab, css, wait }
 import ../paint/interior { wallpaper }
-import ../playing { open_market, open_saved, saved_diary, touch, wallpaper_at }
+import ../playing { canvas, open_market, open_saved, saved_diary, touch, wallpaper_at }
 import ../rules/old_saves { OldSave, barrow_day }
 
 with test_tabs
 
 const summit = Spot(0, 0, 3)
-const sky = Spot(-1, 1, 3)
 
 test "a room that was tapped doesn't fade the next day's heap" {
   tab = open_saved(barrow_day.text())
@@ -38,13 +37,15 @@ test "however the game changes, a finger points at what it tapped or at nothing"
   set_time_limit(5m)
   (seed, turns_later) = each((8, -1), (8, 1), (9, 0))
   tab = open_market()
+  tab.resize(390, 800)
+  tab.set_reduced_motion(true)
   for turns in 1..=18 {
     for place in 0..3 {
       tab.store(:unsent, "diary", barrow_day.text(turns: turns))
       diary = saved_diary(tab)
       shown = diary.replay()
       at = [diary.moves.last()?.at, shown.chute().last(), shown.heap.dimples().first()][place]
-      if aimed(tab) != :nothing { touch(tab, sky) }
+      tab.fire_event(canvas(), "pointerleave")  // Otherwise this might be a second tap.
       touch(tab, at else continue)
       tapped = aimed(tab)
       expect tapped != :nothing
