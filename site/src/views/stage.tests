@@ -1,5 +1,7 @@
-import test_tabs { wait }
-import ../playing { click_here, hover, open_market, saved_diary }
+import random
+import test_tabs { css, wait }
+import ../playing { canvas, click_here, hover, open_market, open_saved, point_of, saved_diary }
+import ../rules/old_saves { barrow_day }
 
 with test_tabs
 
@@ -12,4 +14,38 @@ test "a click settles a room, though the mouse came to its dimple while the last
   }
 
   expect saved_diary(tab).moves.map(move => move.at) == [Spot(3, 3, 0), Spot(1, 1, 1)]
+}
+
+type Upset = click | undo | turn | peek | other_tab
+
+test "whatever changes under a mouse that's lying still, it points as if it had just come there" {
+  set_time_limit(5m)
+  upset = Upset.all[each(0..Upset.all.size)]
+  tab = open_saved(barrow_day.text(turns: 9))
+  tab.resize(390, 800)
+  tab.set_reduced_motion(true)
+  var player = random.new(1), changes = 0
+  for _ in 0..8 {
+    diary = saved_diary(tab)
+    spots = diary.replay().heap.dimples() + diary.moves[diary.moves.size - 2..].map(it => it.at)
+    point = point_of(tab, spots[player.below(spots.size)])
+    tab.point_at(canvas(), point.x, point.y)
+    before = tab.texts(css(".inspector"))
+    match upset {
+      :click => click_here(tab)
+      :undo => tab.press("ctrl+z")
+      :turn => tab.press("left")
+      :peek => tab.press("p")
+      :other_tab => tab.store(:unsent, "diary", barrow_day.text(turns: 2 + player.below(16)))
+    }
+
+    wait(750ms)
+    still = tab.texts(css(".inspector"))
+    tab.point_at(canvas(), 30.0, 100.0)
+    tab.point_at(canvas(), point.x, point.y)
+    expect still == tab.texts(css(".inspector"))
+    if still != before { changes += 1 }
+  }
+
+  expect changes > 0
 }
