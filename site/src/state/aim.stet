@@ -3,6 +3,7 @@ import ../rules/game { Move }
 import ../rules/room { Room }
 import ../rules/spot { Spot }
 import ../rules/stall { Stall }
+import ../scene/camera { Point }
 import ./day
 import ./turntable
 
@@ -12,6 +13,9 @@ pub var slot = 0
 data Target { at: Spot, room: Room?, opening: (Stall, Int) }
 
 var target: Target? = none
+
+// Where the mouse is on the canvas, while that's what the player is pointing with.
+pub var mouse: Point? = none
 
 // The dimple or the room that the player is pointing at, for as long as it's still there.
 pub live focus = if @target is some(chosen) and target_at(chosen.at) == chosen {
@@ -41,7 +45,8 @@ fn try_out() -> game.Game? {
 
 pub fn choose(chosen: Int) { @slot = chosen }
 
-pub fn point_at(at: Spot?) {
+pub fn point_at(at: Spot?, with_mouse: Point? = none) {
+  @mouse = with_mouse
   @target = if at is some(spot) { target_at(spot) } else { none }
 }
 

@@ -4,7 +4,7 @@ import icons { Icon }
 import extra/gestures
 import ../paint/picture { Picture }
 import ../rules/spot { Spot }
-import ../scene/camera { Camera }
+import ../scene/camera { Camera, Point }
 import ../scene/layout
 import ../state/aim
 import ../state/day
@@ -22,8 +22,10 @@ var height = 600.0
 var hour = scenery.hour
 var idle_seconds = 0.0
 var pointers = gestures.Pointers.new()
+var clicks = gestures.Taps.new()
 
 live camera = Camera(turntable.angle, day.game.heap.side, @width, @height, spread: turntable.spread)
+live under_mouse = if aim.mouse is some(point) { spot_under(point.x, point.y) } else { none }
 
 fn animate(canvas: HTMLCanvasElement) {
   pen = canvas.get_context("2d") else return
@@ -69,6 +71,13 @@ fn advance(elapsed: F64) {
   share = 1.0 - (-7.0 * seconds).exp()
   turntable.glide(share)
   @hour = turntable.approach(@hour, scenery.hour, share)
+  follow_mouse()
+}
+
+// The heap can change or turn under a mouse that's lying still, and no event says so.
+fn follow_mouse() {
+  if aim.mouse is none or @pointers.count() > 0 or day.acting is not none { return }
+  if @under_mouse != aim.focus { aim.point_at(@under_mouse, with_mouse: aim.mouse) }
 }
 
 fn current_picture() -> Picture {
@@ -92,17 +101,29 @@ fn move_pointer(event: PointerEvent) {
   if @pointers.move(event) is some(motion) {
     turntable.drag(motion.dx, motion.dy)
   } else if @pointers.count() == 0 and not event.touch {
-    aim.point_at(spot_under(event))
+    point_with(event)
   }
 }
 
 fn lift_pointer(event: PointerEvent) {
-  if @pointers.lift(event) and event.button == 0 { aim.tap(spot_under(event)) }
+  is_tap = @pointers.lift(event) and event.button == 0
+
+  // With reduced motion, a new dimple can come under the mouse in the middle of a double click.
+  if is_tap and not (is_mouse(event) and @clicks.is_double(event)) {
+    aim.tap(spot_under(event.x, event.y))
+  }
+
+  if is_mouse(event) { point_with(event) }
 }
 
-fn spot_under(event: PointerEvent) -> Spot? {
-  layout.spot_under(scenery.pieces, @camera, event.x, event.y)
+fn point_with(event: PointerEvent) {
+  mouse = if is_mouse(event) { Point { x: event.x, y: event.y } } else { none }
+  aim.point_at(spot_under(event.x, event.y), with_mouse: mouse)
 }
+
+fn is_mouse(event: PointerEvent) -> Bool { not event.touch and not event.pen }
+
+fn spot_under(x: F64, y: F64) -> Spot? { layout.spot_under(scenery.pieces, @camera, x, y) }
 
 pub view Stage() {
   <div class="stage">
@@ -117,7 +138,7 @@ pub view Stage() {
       on.pointerdown={@pointers.press(event)}
       on.pointermove={move_pointer(event)}
       on.pointerup={lift_pointer(event)}
-      on.pointerleave={if not event.touch and not event.pen { aim.point_at(none) }}
+      on.pointerleave={if is_mouse(event) { aim.point_at(none) }}
       on.pointercancel={@pointers.cancel(event)}
     ></canvas>
     if day.game.shopper is some(shopper) {

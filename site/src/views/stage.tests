@@ -1,7 +1,7 @@
 import random
 import test_tabs { css, wait }
 import ../playing { canvas, click_here, hover, open_market, open_saved, point_of, saved_diary }
-import ../rules/old_saves { barrow_day }
+import ../rules/old_saves { OldSave, barrow_day }
 
 with test_tabs
 
@@ -16,6 +16,27 @@ test "a click settles a room, though the mouse came to its dimple while the last
   expect saved_diary(tab).moves.map(move => move.at) == [Spot(3, 3, 0), Spot(1, 1, 1)]
 }
 
+test "a double click makes one move, even if a sale opens its dimple again at once" {
+  tab = open_saved(OldSave { ..barrow_day, moves: "1320 0230" }.text())
+  tab.set_reduced_motion(true)
+  tab.set_frame_rate(30)
+  hover(tab, Spot(2, 1, 1))
+  click_here(tab)
+  wait(100ms)
+  expect tab.is_enabled(css("#settle"))
+  click_here(tab)
+  expect saved_diary(tab).moves.size == 3
+}
+
+test "the keys take over from a mouse that's lying on the heap" {
+  tab = open_market()
+  hover(tab, Spot(1, 1, 1))
+  tab.press("up")
+  wait(1s)
+  tab.press("enter")
+  expect saved_diary(tab).moves.map(move => move.at) == [Spot(3, 2, 0)]
+}
+
 type Upset = click | undo | turn | peek | other_tab
 
 test "whatever changes under a mouse that's lying still, it points as if it had just come there" {
@@ -28,7 +49,8 @@ test "whatever changes under a mouse that's lying still, it points as if it had 
   for _ in 0..8 {
     diary = saved_diary(tab)
     spots = diary.replay().heap.dimples() + diary.moves[diary.moves.size - 2..].map(it => it.at)
-    point = point_of(tab, spots[player.below(spots.size)])
+    center = point_of(tab, spots[player.below(spots.size)])
+    point = Point { x: center.x, y: center.y + 20.0 * player.float() }
     tab.point_at(canvas(), point.x, point.y)
     before = tab.texts(css(".inspector"))
     match upset {
