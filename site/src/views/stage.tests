@@ -1,6 +1,8 @@
 import random
 import test_tabs { css, wait }
-import ../playing { canvas, click_here, hover, open_market, open_saved, point_of, saved_diary }
+import ../playing {
+  canvas, click_here, hover, inspected, open_market, open_saved, point_of, saved_diary,
+}
 import ../rules/old_saves { OldSave, barrow_day }
 
 with test_tabs
@@ -35,6 +37,16 @@ test "the keys take over from a mouse that's lying on the heap" {
   wait(1s)
   tab.press("enter")
   expect saved_diary(tab).moves.map(move => move.at) == [Spot(3, 2, 0)]
+}
+
+// On a Mac and on Linux, the menu opens at the press, and the page never hears the release.
+test "the tray doesn't stick to the mouse after the browser's menu has opened" {
+  tab = open_market()
+  tab.point_at(canvas(), 30.0, 200.0)
+  tab.pointer_down()
+  tab.fire_event(canvas(), "contextmenu")
+  hover(tab, Spot(2, 2, 0))
+  expect inspected(tab)[0] == "Lookout: 4 cheer"
 }
 
 type Upset = click | undo | turn | peek | other_tab
