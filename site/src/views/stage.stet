@@ -116,6 +116,11 @@ fn lift_pointer(event: PointerEvent) {
   if is_mouse(event) { point_with(event) }
 }
 
+// The browser's menu may take the release of the button that opened it.
+fn forget_press(event: PointerEvent) {
+  if is_mouse(event) { @pointers = gestures.Pointers.new() }
+}
+
 fn point_with(event: PointerEvent) {
   mouse = if is_mouse(event) { Point { x: event.x, y: event.y } } else { none }
   aim.point_at(spot_under(event.x, event.y), with_mouse: mouse)
@@ -140,6 +145,7 @@ pub view Stage() {
       on.pointerup={lift_pointer(event)}
       on.pointerleave={if is_mouse(event) { aim.point_at(none) }}
       on.pointercancel={@pointers.cancel(event)}
+      on.contextmenu={forget_press(event)}
     ></canvas>
     if day.game.shopper is some(shopper) {
       <p class="reminder" aria-hidden="true">
