@@ -6,7 +6,7 @@ import ./turntable
 
 pub type Order = choose(slot: Int) | step(direction: Int) | turn_left | turn_right | peek | undo
 
-pub live commands: List<Command<Order>> = [
+pub const commands: List<Command<Order>> = [
   Command { id: Order.choose(0), label: "First room", keys: "1" },
   Command { id: Order.choose(1), label: "Second room", keys: "2" },
   Command { id: Order.choose(2), label: "Third room", keys: "3" },
@@ -21,7 +21,7 @@ pub live commands: List<Command<Order>> = [
 var listener = shortcuts.Listener()
 
 pub fn press(event: KeyEvent) {
-  order = @listener.press(event, @commands) else return
+  order = @listener.press(event, commands) else return
   match order {
     :choose(slot) => aim.choose(slot)
     :step(direction) => {

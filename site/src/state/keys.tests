@@ -1,7 +1,8 @@
 import test_tabs { wait }
 import ../paint/interior { wallpaper }
-import ../playing { inspected, open_market, wallpaper_at }
-import ../rules/spot { Spot }
+import ../playing { canvas, inspected, open_market, open_saved, point_of, wallpaper_at }
+import ../rules/old_saves { barrow_day }
+import ../rules/spot { Spot, pyramid }
 import ../scene/camera { Angle }
 
 with test_tabs
@@ -19,4 +20,31 @@ test "the keyboard can tilt the tray as far as a drag can" {
   wait(300ms)
   expect wallpaper_at(tab, Spot(0, 2, 1), angle: Angle { pitch }) == wallpaper(:bedroom)
   expect wallpaper_at(tab, Spot(1, 3, 0), angle: Angle { pitch }) == wallpaper(:pantry)
+}
+
+test "all that a mouse can find out by pointing, the keys that Help lists can find out too" {
+  set_time_limit(5m)
+  tab = open_saved(barrow_day.text(turns: each(7, 18)))
+  tab.resize(390, 800)
+  tab.set_reduced_motion(true)
+  tab.press("p")
+  wait(300ms)
+  var unfound = List<List<Text>>()
+  for at in pyramid(4) {
+    point = point_of(tab, at)
+    tab.point_at(canvas(), point.x, point.y)
+    unfound.push(inspected(tab))
+  }
+
+  expect Set.of(unfound).size >= 12
+  tab.hover("Help")
+  for command in commands.filter(it => it.id != :undo) {
+    for _ in pyramid(4) {
+      tab.press(command.keys)
+      found = inspected(tab)
+      unfound.retain(it => it != found)
+    }
+  }
+
+  expect unfound == []
 }
