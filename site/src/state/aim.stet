@@ -1,7 +1,8 @@
 // The move that the player is thinking about.
+import ../rules/cheer
 import ../rules/game { Move }
 import ../rules/room { Room }
-import ../rules/spot { Spot }
+import ../rules/spot { Spot, pyramid }
 import ../rules/stall { Stall }
 import ../scene/camera { Point }
 import ./day
@@ -62,12 +63,19 @@ pub fn settle() {
   day.play(Move { slot: @slot, at })
 }
 
-// Goes to the next dimple or the previous one, and brings it into view.
-pub fn step(direction: Int) {
-  dimples = day.game.heap.dimples()
-  if dimples.is_empty() { return }
-  current = dimples.find_where(at => at == @focus) else (if direction > 0 { -1 } else { 0 })
-  next = dimples[(current + direction).floor_mod(dimples.size)]
+pub fn step(direction: Int) { step_among(day.game.heap.dimples(), direction) }
+
+pub fn visit(direction: Int) {
+  heap = day.game.heap
+  step_among(pyramid(heap.side).filter(at => heap.has(at)), direction)
+  if @focus is some(at) and cheer.is_buried(heap, at) { turntable.peek() }
+}
+
+// Goes to the next of these spots or the previous one, and brings it into view.
+fn step_among(spots: [Spot], direction: Int) {
+  if spots.is_empty() { return }
+  current = spots.find_where(at => at == @focus) else (if direction > 0 { -1 } else { 0 })
+  next = spots[(current + direction).floor_mod(spots.size)]
   point_at(next)
   turntable.face(next, day.game.heap.side, slack: 0.9)
 }

@@ -4,7 +4,15 @@ import ./aim
 import ./day
 import ./turntable
 
-pub type Order = choose(slot: Int) | step(direction: Int) | turn_left | turn_right | peek | undo
+pub type Order =
+  | choose(slot: Int)
+  | step(direction: Int)
+  | visit(direction: Int)
+  | turn_left
+  | turn_right
+  | tilt(radians: F64)
+  | peek
+  | undo
 
 pub const commands: List<Command<Order>> = [
   Command { id: Order.choose(0), label: "First room", keys: "1" },
@@ -12,8 +20,12 @@ pub const commands: List<Command<Order>> = [
   Command { id: Order.choose(2), label: "Third room", keys: "3" },
   Command { id: Order.step(1), label: "Next dimple (Enter settles there)", keys: "up" },
   Command { id: Order.step(-1), label: "Previous dimple", keys: "down" },
+  Command { id: Order.visit(1), label: "Look in on the next room", keys: "r" },
+  Command { id: Order.visit(-1), label: "Look in on the previous room", keys: "shift+r" },
   Command { id: Order.turn_left, label: "Turn left", keys: "left" },
   Command { id: Order.turn_right, label: "Turn right", keys: "right" },
+  Command { id: Order.tilt(0.175), label: "Tilt the tray's front down", keys: "shift+down" },
+  Command { id: Order.tilt(-0.175), label: "Tilt the tray's front up", keys: "shift+up" },
   Command { id: Order.peek, label: "Peek inside", keys: "p" },
   Command { id: Order.undo, label: "Undo", keys: "mod+z" },
 ]
@@ -30,8 +42,10 @@ pub fn press(event: KeyEvent) {
       // Enter belongs to whatever has the focus, so it goes to the canvas, where Enter settles.
       Window.focus("heap")
     }
+    :visit(direction) => aim.visit(direction)
     :turn_left => turntable.turn_left()
     :turn_right => turntable.turn_right()
+    :tilt(radians) => turntable.tilt(radians)
     :peek => turntable.toggle_peek()
     :undo => day.undo()
   }

@@ -13,6 +13,15 @@ test "the keyboard can look in on a room" {
   expect inspected(tab)[0] == "Bedroom: 0 cheer"
 }
 
+test "looking in on a buried room opens the heap to show it" {
+  tab = open_saved(barrow_day.text())
+  for _ in 0..5 { tab.press("r") }
+  expect tab.attribute("Peek inside", "aria-pressed") == "false"
+  tab.press("r")
+  expect inspected(tab)[1] == "Storey 1 · 8 doors"
+  expect tab.attribute("Peek inside", "aria-pressed") == "true"
+}
+
 test "the keyboard can tilt the tray as far as a drag can" {
   (key, pitch) = each(("shift+down", 1.2), ("shift+up", 0.15))
   tab = open_market()
@@ -39,6 +48,7 @@ test "all that a mouse can find out by pointing, the keys that Help lists can fi
   expect Set.of(unfound).size >= 12
   tab.hover("Help")
   for command in commands.filter(it => it.id != :undo) {
+    tab.press("1")  // The mouse tried the dimples with the first room.
     for _ in pyramid(4) {
       tab.press(command.keys)
       found = inspected(tab)

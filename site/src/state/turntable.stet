@@ -14,6 +14,8 @@ pub var spread = 0.0
 
 pub fn toggle_peek() { @is_peeking = not @is_peeking }
 
+pub fn peek() { @is_peeking = true }
+
 pub fn reset() {
   @is_peeking = false
   @angle = Angle {}
@@ -22,9 +24,11 @@ pub fn reset() {
 
 pub fn drag(across: F64, down: F64) {
   @angle.yaw -= across / 130.0
-  @angle.pitch = (@angle.pitch + down / 260.0).clamp(0.15, 1.2)
+  tilt(down / 260.0)
   @wanted_yaw = @angle.yaw
 }
+
+pub fn tilt(radians: F64) { @angle.pitch = (@angle.pitch + radians).clamp(0.15, 1.2) }
 
 pub fn turn_left() { @wanted_yaw += pi / 4.0 }
 

@@ -137,7 +137,7 @@ pub view Stage() {
       class.aiming={aim.trial is not none}
       role="application"
       tabindex="0"
-      aria-label="The heap of oranges. Up and Down choose a dimple, and Enter settles a room there."
+      aria-label="The heap of oranges. Up and Down choose a dimple, and Enter settles a room there. R looks in on each room."
       on.keydown.enter={aim.settle()}
       on.mount={await animate(element)}
       on.pointerdown={@pointers.press(event)}
