@@ -34,8 +34,20 @@ pub type Game {
   claim have_distinct_numbers(@heap.rooms)
   claim are_numbered_below(@heap.rooms, @heap.rooms.size + @sold.size)
 
+// Somebody is waiting, unless the pyramid would be finished before they could buy.
+spec fn has_shopper_in_time(game: Game) -> Bool {
+  if game.shopper is some(waiting) {
+    waiting.turns_left <= game.stall.patience
+  } else {
+    game.heap.missing() <= game.stall.patience
+  }
+}
+
 // The same seed and the same moves always give the same day.
 pub fn Game.new(stall: Stall, seed: Int) -> Game {
+  claim result.stall == stall and result.heap.side == stall.side
+  claim has_shopper_in_time(result)
+
   var rng = random.new(seed)
   heap = morning_heap(stall, edit rng)
   var game = Game { stall, heap, rng }
@@ -52,6 +64,7 @@ pub fn Game.new(stall: Stall, seed: Int) -> Game {
 // A few mice have already moved in.
 fn morning_heap(stall: Stall, edit rng: Rng) -> Heap {
   claim have_distinct_numbers(result.rooms) and are_numbered_below(result.rooms, result.rooms.size)
+  claim result.side == stall.side
 
   early_birds: List<Kind> = [:lookout, :bedroom, :hall, :pantry, :hall, :bedroom]
   var heap = Heap(stall.side)
@@ -212,6 +225,10 @@ pub fn Game.after_turn(self, move: Move) -> Game? {
       and later.target == waiting.target
       and later.turns_left == waiting.turns_left - 1
   }
+
+  // Shoppers keep coming, and the tray stays the same size.
+  claim if has_shopper_in_time(self) and result is some(next) { has_shopper_in_time(next) }
+  claim if result is some(next) { next.stall == @stall and next.heap.side == @heap.side }
 
   // No sale is left hanging, which would refuse every later move.
   claim if result is some(next) { next.shopper?.turns_left != 0 }

@@ -69,6 +69,11 @@ pub fn Heap.doors(self, at: Spot) -> List<Spot> {
 
   claim result.size <= 12
 
+  // A room's cheer counts its doors, so none may be listed twice.
+  claim every later in 0..result.size {
+    every earlier in 0..later { result[earlier] != result[later] }
+  }
+
   if @has(at) { at.neighbors().filter(other => @has(other)) } else { [] }
 }
 

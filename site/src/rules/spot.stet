@@ -66,8 +66,23 @@ pub fn Spot.fits(self, side: Int) -> Bool {
   0 <= @layer < side and 0 <= @column < side - @layer and 0 <= @row < side - @layer
 }
 
+// The heap's claims speak of `fits`, so this says what it means: the tray, and all that can be
+// piled on it.
+pub proof fn pyramid_rests_on_tray(at: Spot, side: u8) {
+  claim at.fits(side)
+    == if at.layer == 0 {
+      0 <= at.column < side and 0 <= at.row < side
+    } else {
+      every under in at.below() { under.fits(side) }
+    }
+}
+
 // Whether this is in the tray's outer ring, where a hand can get at it.
 pub fn Spot.is_on_rim(self, side: Int) -> Bool {
+  claim if @fits(side) {
+    result == (@layer == 0 and any other in @beside() { not other.fits(side) })
+  }
+
   @layer == 0 and (min(@column, @row) == 0 or max(@column, @row) == side - 1)
 }
 
