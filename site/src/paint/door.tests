@@ -13,8 +13,8 @@ with test_tabs
 // The game on a tab's canvas, and the camera that it's seen by.
 data Sight { game: Game, camera: Camera }
 
-fn Sight.new(tab: BrowserTab) -> Sight {
-  Sight { game: saved_diary(tab).replay(), camera: camera_of(tab, Angle {}) }
+fn Sight.new(tab: BrowserTab, angle: Angle = Angle {}) -> Sight {
+  Sight { game: saved_diary(tab).replay(), camera: camera_of(tab, angle) }
 }
 
 fn Sight.point_of(self, at: Spot) -> Point { @camera.project(center_of(at, @game.heap.side)) }
@@ -80,6 +80,20 @@ test "a door is painted where two rooms touch, and not where one of them is miss
   expect in_view.count(pair => pair.has_door) >= 5
   expect in_view.count(pair => not pair.has_door) >= 5
   expect in_view.filter(pair => shows_lamplight(tab, pair.doorway()) != pair.has_door) == []
+}
+
+test "the doors are right from the tray's other three sides too" {
+  set_time_limit(3m)
+  tab = open_saved(square_day.text(turns: 20))
+  tab.set_reduced_motion(true)
+  for quarter in 1..=3 {
+    for _ in 0..2 { tab.press("left") }
+    wait(500ms)
+    sight = Sight(tab, angle: Angle { yaw: Angle {}.yaw + F64(quarter) * tau / 4.0 })
+    in_view = sight.pairs(2.0).filter(pair => not sight.hides(pair.doorway()))
+    expect in_view.count(pair => pair.has_door) >= 5
+    expect in_view.filter(pair => shows_lamplight(tab, pair.doorway()) != pair.has_door) == []
+  }
 }
 
 fn peek_at(saved_text: Str) -> BrowserTab {
