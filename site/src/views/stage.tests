@@ -30,6 +30,13 @@ test "a double click makes one move, even if a sale opens its dimple again at on
   expect saved_diary(tab).moves.size == 3
 }
 
+test "a click doesn't leave the mouse pointing at the room behind its dimple" {
+  tab = open_market()
+  hover(tab, Spot(1, 1, 1))
+  click_here(tab)
+  expect inspected(tab)[0].starts_with("Pick a room")
+}
+
 test "the keys take over from a mouse that's lying on the heap" {
   tab = open_market()
   hover(tab, Spot(1, 1, 1))
