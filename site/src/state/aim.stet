@@ -26,6 +26,7 @@ pub live focus = if @target is some(chosen) and target_at(chosen.at) == chosen {
 }
 
 tested claim if @focus is some(at) { day.game.heap.has(at) or day.game.heap.is_dimple(at) }
+tested claim if day.acting is not none { @mouse is none or @focus is none }
 
 // The game as it would be with the chosen room settled there, if that's a dimple.
 pub live trial = try_out()
