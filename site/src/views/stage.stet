@@ -76,7 +76,7 @@ fn advance(elapsed: F64) {
 
 // The heap can change or turn under a mouse that's lying still, and no event says so.
 fn follow_mouse() {
-  if aim.mouse is none or @pointers.count() > 0 or day.acting is not none { return }
+  if aim.mouse is none or @pointers.count() > 0 { return }
   if @under_mouse != aim.focus { aim.point_at(@under_mouse, with_mouse: aim.mouse) }
 }
 
@@ -128,7 +128,11 @@ fn point_with(event: PointerEvent) {
 
 fn is_mouse(event: PointerEvent) -> Bool { not event.touch and not event.pen }
 
-fn spot_under(x: F64, y: F64) -> Spot? { layout.spot_under(scenery.pieces, @camera, x, y) }
+fn spot_under(x: F64, y: F64) -> Spot? {
+  // While a turn is acted out, oranges aren't drawn at their own spots.
+  if day.acting is not none { return none }
+  layout.spot_under(scenery.pieces, @camera, x, y)
+}
 
 pub view Stage() {
   <div class="stage">
