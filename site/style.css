@@ -46,7 +46,7 @@ dialog h2 { color: var(--rind); font-size: 1.5rem }
   padding: 1rem 1.125rem 0.625rem;
 }
 
-.sign h1 { color: var(--rind); font-size: 1.9rem; line-height: 1.1 }
+.sign h1 { justify-self: start; color: var(--rind); font-size: 1.9rem; line-height: 1.1 }
 .sign h1 i { color: var(--leaf); font-size: 0.72em; font-weight: 400 }
 
 .notes {
@@ -96,4 +96,9 @@ dialog h2 { color: var(--rind); font-size: 1.5rem }
   .sign h1 { font-size: 1.35rem }
   .sign > p { display: none }
   .notes { padding: 0.625rem }
+}
+
+/* Where it fits beside the title, the heap doesn't jump when the first move takes it away. */
+@media (min-width: 360px) and (max-width: 860px) {
+  .last-day { position: absolute; inset: 0.1875rem 0.5rem auto auto; font-size: 0.8rem }
 }

@@ -27,6 +27,11 @@ view Page() {
         "Finish the pyramid, and make its mice as cheerful as you can, while shoppers buy from the bottom."
       </p>
       <Score/>
+      if day.diary.can_go_back() {
+        <button class="last-day" on.click={day.go_back()}>
+          <Icon name={icons.sunset}/>"Back to the last day"
+        </button>
+      }
     </header>
     <Stage/>
     <div class="counter">

@@ -41,6 +41,9 @@ pub fn partway(stall: Stall, seed: Int, turns: Int) -> BrowserTab {
   open_saved(json.encode(played))
 }
 
+// Little Nell is about to buy a hall that's hidden behind the heap.
+pub fn open_square() -> BrowserTab { partway(:square, 2, 14) }
+
 pub fn open_saved(text: Str) -> BrowserTab {
   tab = open_market()
   tab.store(:unsent, "diary", text)
@@ -89,6 +92,11 @@ pub fn settle(tab: BrowserTab, slot: Int, at: Spot) {
   hover(tab, at)
   click_here(tab)
   wait(1s)
+}
+
+pub fn begin(tab: BrowserTab, stall: Stall) {
+  tab.click("New day")
+  tab.click(css("#{stall.name}"))
 }
 
 pub fn cheer_shown(tab: BrowserTab) -> Text { tab.texts(css("#cheer"))[0] }

@@ -9,11 +9,14 @@ const first_seed = 8
 
 pub data Best { stall: Stall, cheer: Int, stars: Int }
 
+pub data Day { stall: Stall, seed: Int, moves: List<Move> }
+
 pub data Diary {
   stall: Stall = :barrow,
   seed: Int = first_seed,
   moves: List<Move> = [],
   bests: List<Best> = [],
+  last_day: Day? = none,
 }
 
 pub Diary is Json
@@ -37,9 +40,73 @@ pub fn Diary.replay(self) -> Game {
   game
 }
 
-// Whether both are at the same point of the same day, whatever their records are.
+fn Diary.today(self) -> Day { Day { stall: @stall, seed: @seed, moves: @moves } }
+
+// Whether both are at the same point of the same day, with the same day to go back to, whatever
+// their records are.
 pub fn Diary.has_same_game(self, other: Diary) -> Bool {
-  @stall == other.stall and @seed == other.seed and @moves == other.moves
+  claim result == (Diary { ..self, bests: other.bests } == other)
+
+  @today() == other.today() and @last_day == other.last_day
+}
+
+pub fn Diary.play(edit self, move: Move) {
+  claim @moves == old @moves + [move]
+  claim identical(self, Diary { ..old self, moves: @moves, last_day: none })
+
+  @moves.push(move)
+  @last_day = none
+}
+
+pub fn Diary.undo(edit self) {
+  // It stops at the morning, and neither ends an offer to go back nor renews one.
+  claim identical(self, Diary { ..old self, moves: @moves })
+
+  _ = @moves.pop()
+}
+
+pub fn Diary.begin(edit self, stall: Stall, seed: Int) {
+  claim @stall == stall and @seed == seed and @moves.is_empty() and @bests == old @bests
+  claim @can_go_back() == (old @can_go_back() or not old @moves.is_empty())
+
+  if not @moves.is_empty() { @last_day = @today() }
+  self = Diary { ..self, stall, seed, moves: [] }
+}
+
+pub fn Diary.can_go_back(self) -> Bool { @moves.is_empty() and @last_day is not none }
+
+pub fn Diary.go_back(edit self) {
+  claim not @can_go_back()
+
+  // Whatever was saved, it changes no record, and never drops a day that has a move.
+  claim @bests == old @bests
+  claim if not old @moves.is_empty() or old @last_day is none { identical(self, old self) }
+
+  if @can_go_back() and @last_day is some(last) {
+    self = Diary { ..self, stall: last.stall, seed: last.seed, moves: last.moves, last_day: none }
+  }
+}
+
+// However many stalls the player looks at, going back gives exactly the day that was ended.
+pub proof fn ended_day_comes_back(ended: Diary, mornings: [(Stall, Int)]) {
+  require not ended.moves.is_empty() and not mornings.is_empty()
+  claim after_beginning(ended, mornings).can_go_back()
+  claim after_going_back(after_beginning(ended, mornings)) == Diary { ..ended, last_day: none }
+
+  if mornings.size > 1 { ended_day_comes_back(ended, mornings[..mornings.size - 1]) }
+}
+
+spec fn after_beginning(diary: Diary, mornings: [(Stall, Int)]) -> Diary {
+  (stall, seed) = mornings.last() else return diary
+  var next = after_beginning(diary, mornings[..mornings.size - 1])
+  next.begin(stall, seed)
+  next
+}
+
+spec fn after_going_back(diary: Diary) -> Diary {
+  var next = diary
+  next.go_back()
+  next
 }
 
 pub fn Diary.best_at(self, stall: Stall) -> Best? {

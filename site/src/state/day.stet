@@ -46,7 +46,7 @@ pub fn play(move: Move) {
   reached = settled.cheer()
   stars = goals.stars(@star_goals, reached)
   was_played = save(it => {
-    it.moves.push(move)
+    it.play(move)
     if settled.is_over() { it.record(reached, stars) }
   })
 
@@ -61,7 +61,7 @@ pub fn play(move: Move) {
 
 pub fn undo() {
   interrupt()
-  _ = save(it => { _ = it.moves.pop() })
+  _ = save(it => it.undo())
 }
 
 // Returns false if the tab had to catch up instead.
@@ -72,7 +72,11 @@ pub fn start_over() { _ = begin_day(@diary.stall, @diary.seed) }
 fn begin_day(stall: Stall, seed: Int) -> Bool {
   interrupt()
   turntable.reset()
-  save(it => it = Diary { ..it, stall, seed, moves: [] })
+  save(it => it.begin(stall, seed))
+}
+
+pub fn go_back() {
+  if save(it => it.go_back()) { turntable.reset() }
 }
 
 pub fn advance(seconds: F64) {
