@@ -48,6 +48,7 @@ dialog h2 { color: var(--rind); font-size: 1.5rem }
 
 .sign h1 { justify-self: start; color: var(--rind); font-size: 1.9rem; line-height: 1.1 }
 .sign h1 i { color: var(--leaf); font-size: 0.72em; font-weight: 400 }
+.unreadable { padding: 0.25rem 0.625rem; font-size: 0.8rem; line-height: 1.3 }
 
 .notes {
   grid-area: notes;

@@ -12,6 +12,7 @@ import ./views/new_day { NewDay }
 import ./views/score { Score }
 import ./views/shopper { ShopperNote }
 import ./views/stage { Stage }
+import ./words
 
 // Every change to the saved day is checked against the one that the player was looking at.
 claim never uses Storage.set except [day.save, sound.toggle]
@@ -27,6 +28,11 @@ view Page() {
         "Finish the pyramid, and make its mice as cheerful as you can, while shoppers buy from the bottom."
       </p>
       <Score/>
+      if day.is_unreadable {
+        <div class="alert warning unreadable" role="alert">
+          {words.unreadable_save(day.has_older_save)}
+        </div>
+      }
       if day.diary.can_go_back() {
         <button class="last-day" on.click={day.go_back()}>
           <Icon name={icons.sunset}/>"Back to the last day"

@@ -69,3 +69,8 @@ pub fn countdown(turns_left: Int) -> Text {
     else => "Buys in {turns_left} turns"
   }
 }
+
+pub table unreadable_save(has_older_save: Bool) -> Str {
+  false => "Your saved day and records couldn't be read, so this is a fresh start."
+  true  => "Your saved day and records couldn't be read, so these are from an earlier save."
+}

@@ -18,6 +18,10 @@ pub live diary = @saved.value
 live latest = @diary.replay()
 pub live can_undo = not @diary.moves.is_empty()
 
+// This ends at the next save, even if the browser has no room for it.
+pub live is_unreadable = @saved.found is none and (@saved.is_unreadable or @older.is_unreadable)
+pub live has_older_save = @older.found is not none
+
 // The goals take a whole game to work out, so they follow only what they depend on.
 pub live opening = (@diary.stall, @diary.seed)
 pub live star_goals = goals.for_day(Game(@opening.0, @opening.1))
@@ -60,6 +64,8 @@ pub fn play(move: Move) {
 }
 
 pub fn undo() {
+  // Undo's key works in the morning too, where a save would end the notice of an unreadable one.
+  if not @can_undo { return @saved.read_again() }
   interrupt()
   _ = save(it => it.undo())
 }

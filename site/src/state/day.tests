@@ -109,6 +109,13 @@ test "Undo doesn't take back a move that this tab has never shown" {
   expect tab.stored(:unsent, "diary") == newer
 }
 
+test "Undo's key brings a tab that's still at the morning up to date" {
+  tab = open_market()
+  tab.store(:unsent, "diary", barrow_day.text(turns: 2), is_heard: false)
+  tab.press("ctrl+z")
+  expect tab.is_visible("11 places to fill")
+}
+
 test "trying a day again doesn't erase one that this tab has never shown" {
   tab = open_saved(barrow_day.text())
   tab.store(:unsent, "diary", square_day.text(turns: 30), is_heard: false)

@@ -120,6 +120,7 @@ test "the last day comes back when nothing can be saved" {
   tab = open_saved(barrow_day.text())
   tab.set_storage_full(true)
   tab.click("Try this day again")
+  tab.press("ctrl+z")
   tab.click(back)
   expect cheer_shown(tab) == "157"
 }
