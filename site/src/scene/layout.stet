@@ -98,3 +98,18 @@ pub fn spot_under(pieces: [Piece], camera: Camera, x: F64, y: F64) -> Spot? {
 
   none
 }
+
+// Whether another orange is painted over the center of the one at this spot.
+pub fn is_covered(pieces: [Piece], camera: Camera, at: Spot) -> Bool {
+  var found: Point? = none
+  for (shape, point) in back_to_front(pieces, camera) {
+    :orange(fruit) = shape else continue
+    if found is some(center) {
+      if (point.x - center.x).hypot(point.y - center.y) <= fruit.radius(camera) { return true }
+    } else if fruit.at == at {
+      found = point
+    }
+  }
+
+  false
+}

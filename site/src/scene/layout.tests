@@ -1,4 +1,5 @@
 import ../rules/samples { full_heap, random_day }
+import ../rules/spot { pyramid }
 import ../rules/stall { Stall }
 
 test "a pyramid of five has eight doors, each midway between its rooms" {
@@ -56,4 +57,45 @@ test "a second tap hits the trial orange wherever the first hit its marker" {
   y = point.y + view.marker_radius() - 0.5
   expect spot_under(markers(game, 0), view, point.x, y) == at
   expect spot_under(at_rest(tried.heap, trial: at), view, point.x, y) == at
+}
+
+test "an orange is covered exactly when the line from its center to the player meets another" {
+  (stall, spread) = (each(Stall.barrow, Stall.square, Stall.arcade), each(0.0, 1.0))
+  var answers = Set<Bool>()
+  for number, turn in random_day(stall, 1) {
+    (heap, sold) = (turn.before.heap, turn.before.shopper?.target else continue)
+    pieces = at_rest(heap) + markers(turn.before, 0) + pointing_hand(turn.before)
+    for pitch in [0.15, 0.5, 1.2] {
+      yaw = 2.4 * F64(number) + pitch
+      sight = Vector { x: yaw.sin() * pitch.cos(), y: yaw.cos() * pitch.cos(), z: pitch.sin() }
+      is_blocked = heap.rooms.any((at, room) => {
+        var way = center_of(at, heap.side) - center_of(sold, heap.side)
+        way.z *= 1.0 + 0.4 * spread
+        along = way.x * sight.x + way.y * sight.y + way.z * sight.z
+        radius = if spread == 0.0 { 0.95 } else if room.kind == :hall { 0.3364 } else { 0.58 }
+        along > 0.0 and (way - sight * along).length() <= radius
+      })
+
+      view = Camera(camera.Angle { yaw, pitch }, heap.side, 800.0, 600.0, spread: spread)
+      expect is_covered(pieces, view, sold) == is_blocked
+      answers.add(is_blocked)
+    }
+  }
+
+  expect answers.size == 2
+}
+
+// Round the back leaves the orange within 0.45 radians of the front, so the button always goes.
+test "nothing covers an orange on the rim that's nearly in front" {
+  side = each(4, 5, 6)
+  pieces = at_rest(full_heap(side))
+  for at in pyramid(side).filter(it => it.is_on_rim(side)) {
+    center = center_of(at, side)
+    for off in [-0.45, -0.4, 0.0, 0.4, 0.45] {
+      for pitch in [0.15, 0.5, 0.85, 1.2] {
+        angle = camera.Angle { yaw: center.x.atan2(center.y) + off, pitch }
+        expect not is_covered(pieces, Camera(angle, side, 800.0, 600.0), at)
+      }
+    }
+  }
 }

@@ -32,15 +32,34 @@ canvas.aiming { cursor: pointer }
 .peek { margin-inline-end: auto }
 .tools .peek[aria-pressed="true"] { background: #ffc93c; color: #43230f }
 
-.reminder {
+/* The camera keeps the heap below the awning, so a button here covers no dimple. */
+.awning {
   position: absolute;
-  inset: 0.25rem auto auto 0.625rem;
+  inset: 0.25rem 0.625rem auto;
+  display: flex;
+  align-items: start;
+  gap: 0.375rem;
+  pointer-events: none;
+}
+
+/* It has the color of the ring round the shopper's orange. */
+.awning button {
+  flex: none;
+  margin-inline-start: auto;
+  border: 2px solid white;
+  border-radius: 2rem;
+  background: #c0262d;
+  color: white;
+  font-weight: 600;
+  pointer-events: auto;
+}
+
+.reminder {
   padding: 0.125rem 0.625rem;
   border-radius: 1rem;
   background: #43230f;
   color: #fff6df;
   font-size: 0.75rem;
-  pointer-events: none;
 }
 
 /* On a wide screen, the shopper's own note is in view. */

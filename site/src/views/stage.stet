@@ -26,6 +26,9 @@ var clicks = gestures.Taps.new()
 
 live camera = Camera(turntable.angle, day.game.heap.side, @width, @height, spread: turntable.spread)
 live under_mouse = if aim.mouse is some(point) { spot_under(point.x, point.y) } else { none }
+live is_sale_hidden = day.acting is none
+  and day.game.shopper is some(shopper)
+  and layout.is_covered(scenery.pieces, @camera, shopper.target)
 
 fn animate(canvas: HTMLCanvasElement) {
   pen = canvas.get_context("2d") else return
@@ -152,9 +155,16 @@ pub view Stage() {
       on.contextmenu={forget_press(event)}
     ></canvas>
     if day.game.shopper is some(shopper) {
-      <p class="reminder" aria-hidden="true">
-        "{townsfolk.of(shopper).title} · {words.countdown(shopper.turns_left)}"
-      </p>
+      <div class="awning">
+        <p class="reminder" aria-hidden="true">
+          "{townsfolk.of(shopper).title} · {words.countdown(shopper.turns_left)}"
+        </p>
+        if @is_sale_hidden {
+          <button on.click={turntable.face(shopper.target, day.game.heap.side)}>
+            "Round the back"
+          </button>
+        }
+      </div>
     }
     <div class="tools">
       <button class="peek" aria-pressed={turntable.is_peeking} on.click={turntable.toggle_peek()}>
