@@ -1,8 +1,9 @@
 // The marks that explain a move.
 import browser
 import ../scene/camera { Point }
+import ../scene/layout
 import ../words
-import ./brush { Pen, cream, disc, ink, oval, placed, polygon, stroke, trace_circle }
+import ./brush { Pen, around, cream, disc, ink, oval, placed, polygon, stroke, trace_circle }
 
 const good = "#1f6b45"
 const bad = "#c0262d"
@@ -43,31 +44,40 @@ pub fn ring(pen: Pen, is_sold: Bool, seconds: F64) {
 }
 
 // `centers` follows the chute, and the arrows are numbered in the order that the oranges will move.
-// They show faintly through the heap when they're behind it.
+// Their two colors are swapped when they're behind the heap.
 pub fn arrows(pen: Pen, centers: [Point], size: F64, are_behind: Bool) {
   // A test can't read a digit from the canvas, so the numbering is claimed.
-  claim before arrow(_, from, to, _, number) {
-    identical(from, centers[number]) and identical(to, centers[number - 1])
+  claim before digit(_, place, _, number, _, _) {
+    arrow(from: centers[number], to: centers[number - 1], middle: place) called
   }
 
-  pen.global_alpha = if are_behind { 0.55 } else { 1.0 }
-  for i in 1..centers.size { arrow(pen, centers[i], centers[i - 1], max(size, 8.0), i) }
-  pen.global_alpha = 1
+  claim arrow.calls.size == max(centers.size - 1, 0) and digit.calls.size == arrow.calls.size
+
+  (fill, trim) = if are_behind { ("#ffffff", rolling) } else { (rolling, "#ffffff") }
+  middles = layout.arrow_middles(centers, size)
+  for i, middle in middles { arrow(pen, centers[i + 1], centers[i], middle, size, fill, trim) }
+
+  // The digits come last, so that no arrow's head covers one.
+  for i, middle in middles { digit(pen, middle, size, i + 1, fill, trim) }
 }
 
-fn arrow(pen: Pen, from: Point, to: Point, size: F64, number: Int) {
+fn arrow(pen: Pen, from: Point, to: Point, middle: Point, size: F64, fill: Str, trim: Str) {
+  around(pen, middle, size, () => {
+    pen.rotate((to.y - from.y).atan2(to.x - from.x))
+    half: List<(F64, F64)> = [(-1.3, 0.9), (0.5, 0.9), (0.5, 1.55), (2.3, 0.0)]
+    polygon(pen, half + half.reversed().map(it => (it.0, -it.1)), fill)
+    pen.close_path()
+    stroke(pen, 0.18, trim)
+  })
+}
+
+fn digit(pen: Pen, middle: Point, size: F64, number: Int, fill: Str, trim: Str) {
   claim before label(_, text, _, _, _, _) { text == "{number}" }
 
-  (x, y) = ((from.x + to.x) / 2.0, (from.y + to.y) / 2.0)
-  placed(pen, x, y, size, () => {
-    pen.rotate((to.y - from.y).atan2(to.x - from.x))
-    half: List<(F64, F64)> = [(-1.3, 0.75), (0.5, 0.75), (0.5, 1.45), (2.3, 0.0)]
-    polygon(pen, half + half.reversed().map(it => (it.0, -it.1)), rolling)
-    pen.close_path()
-    stroke(pen, 0.18, "#ffffff")
+  around(pen, middle, size, () => {
+    disc(pen, 0.0, 0.0, 0.8, fill)
+    label(pen, "{number}", 0.0, 0.0, 1.6, trim)
   })
-
-  label(pen, "{number}", x, y, 1.25 * size, "#ffffff")
 }
 
 // A tag with the cheer of the room at the origin.

@@ -117,7 +117,7 @@ fn Picture.paint_passages(self, pen: Pen) {
 fn Picture.paint_arrows(self, pen: Pen) {
   sold = @chute.first() else return
   are_behind = @camera.project(outward(sold, @side)).depth < -0.3
-  marks.arrows(pen, @chute.map(at => @point_of(at)), 0.22 * @camera.scale, are_behind)
+  marks.arrows(pen, @chute.map(at => @point_of(at)), @camera.arrow_size(), are_behind)
 }
 
 fn Picture.paint_popups(self, pen: Pen) {

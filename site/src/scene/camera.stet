@@ -46,3 +46,6 @@ pub fn Camera.orange_radius(self) -> F64 { (0.95 - 0.37 * @spread) * @scale }
 
 // A dimple's marker stays large enough to read on a small screen.
 pub fn Camera.marker_radius(self) -> F64 { max(0.7 * @orange_radius(), 18.0) }
+
+// So does an arrow's digit.
+pub fn Camera.arrow_size(self) -> F64 { max(0.22 * @scale, 8.0) }

@@ -113,3 +113,22 @@ pub fn is_covered(pieces: [Piece], camera: Camera, at: Spot) -> Bool {
 
   false
 }
+
+// Where to paint an arrow of this size between each of these points and the next. Seen end on, a
+// line's arrows would pile up, so each slides along it until its digit is clear of the others.
+pub fn arrow_middles(centers: [Point], size: F64) -> List<Point> {
+  var middles = List<Point>()
+  for i in 1..centers.size {
+    (low, high, top) = (centers[i - 1], centers[i], centers[centers.size - 1])
+    way = (top.y - centers[0].y).atan2(top.x - centers[0].x)
+    var x = (low.x + high.x) / 2.0, y = (low.y + high.y) / 2.0
+    while middles.any(other => (other.x - x).hypot(other.y - y) < 2.0 * size) {
+      x += way.cos()
+      y += way.sin()
+    }
+
+    middles.push(Point { x, y })
+  }
+
+  middles
+}

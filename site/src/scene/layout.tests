@@ -1,3 +1,4 @@
+import math { pi }
 import ../rules/samples { full_heap, random_day }
 import ../rules/spot { pyramid }
 import ../rules/stall { Stall }
@@ -95,6 +96,25 @@ test "nothing covers an orange on the rim that's nearly in front" {
       for pitch in [0.15, 0.5, 0.85, 1.2] {
         angle = camera.Angle { yaw: center.x.atan2(center.y) + off, pitch }
         expect not is_covered(pieces, Camera(angle, side, 800.0, 600.0), at)
+      }
+    }
+  }
+}
+
+test "from every side, each arrow's digit is on a phone's picture, and clear of the others" {
+  for turn in random_day(each(Stall.barrow, Stall.square, Stall.arcade), each(1..=3)) {
+    (side, chute) = (turn.before.heap.side, turn.settled.chute())
+    for step in 0..16 {
+      // At 45 degrees, a straight line of fruit is seen exactly end on.
+      for pitch in [0.15, 0.5, pi / 4.0, 1.2] {
+        view = Camera(camera.Angle { yaw: F64(step) * pi / 8.0, pitch }, side, 320.0, 294.0)
+        middles =
+          arrow_middles(chute.map(at => view.project(center_of(at, side))), view.arrow_size())
+        expect middles.size == max(chute.size - 1, 0)
+        for i, middle in middles {
+          expect 8.0 < middle.x < 312.0 and 36.0 < middle.y < 286.0
+          expect middles[..i].all(it => (it.x - middle.x).hypot(it.y - middle.y) >= 16.0)
+        }
       }
     }
   }

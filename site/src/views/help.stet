@@ -21,7 +21,8 @@ pub view Help(on.close) {
         <b>"Watch the hand. "</b>
         "Every few turns, a shopper buys an orange from the bottom. One line of fruit rolls down "
         "after it, ending with the highest orange that it held up, or the newest if there's a tie. "
-        "The blue arrows show the order, and allow for the room that you're about to settle."
+        "The arrows show the order, and allow for the room that you're about to settle. "
+        "They're blue in front of the heap, and white behind it."
       </p>
       <p>
         <b>"Think ahead. "</b>

@@ -1,8 +1,11 @@
 // Making a sale plain when it's behind the heap.
 import test_tabs { BrowserTab, css, wait }
-import ../playing { canvas, color_near, hover, inspected, open_market, open_square, saved_diary }
+import ../playing {
+  camera_of, canvas, color_at, color_near, hover, inspected, open_market, open_square, saved_diary,
+}
 import ../rules/spot { Spot, pyramid }
 import ../scene/camera { Angle, Camera }
+import ../scene/layout
 import ../scene/space { center_of }
 
 with test_tabs
@@ -103,4 +106,28 @@ fn every_view(side: Int, width: F64, height: F64) -> List<Camera> {
   }
 
   views
+}
+
+test "each arrow has a solid digit: blue on white behind the heap, and white on blue in front" {
+  set_time_limit(3m)
+  (white, blue) = ("#ffffff", "#17508f")
+
+  // After two turns to the left, the line is seen nearly end on.
+  (key, turns, yaw, fill, ink) = each(
+    ("left", 0, 0.55, white, blue),
+    ("left", 2, 2.121, white, blue),
+    ("right", 2, -1.021, blue, white),
+  )
+  tab = open_square()
+  press(tab, key, turns)
+  view = camera_of(tab, Angle { yaw })
+  centers = saved_diary(tab).replay().chute().map(at => view.project(center_of(at, 5)))
+  middles = layout.arrow_middles(centers, view.arrow_size())
+  expect middles.size == 3
+  for middle in middles {
+    expect [-7.0, 7.0].all(across => color_at(tab, middle.x + across, middle.y) == fill)
+    inked =
+      List.filled_by(39, n => color_at(tab, middle.x + F64(n % 3 - 1), middle.y + F64(n / 3 - 6)))
+    expect inked.has(ink)
+  }
 }
