@@ -48,7 +48,13 @@ dialog h2 { color: var(--rind); font-size: 1.5rem }
 
 .sign h1 { justify-self: start; color: var(--rind); font-size: 1.9rem; line-height: 1.1 }
 .sign h1 i { color: var(--leaf); font-size: 0.72em; font-weight: 400 }
-.unreadable { padding: 0.25rem 0.625rem; font-size: 0.8rem; line-height: 1.3 }
+
+.unreadable {
+  padding: 0.25rem 0.625rem;
+  border: 1px solid var(--rind);
+  font-size: 0.8rem;
+  line-height: 1.3;
+}
 
 .notes {
   grid-area: notes;
@@ -89,10 +95,12 @@ dialog h2 { color: var(--rind); font-size: 1.5rem }
   .market {
     grid-template: "sign" auto "stage" min(92vw, 60svh) "counter" auto "notes" 1fr "menu" 3.25rem
       / minmax(0, 1fr);
-    height: auto;
-    min-height: 100dvh;
   }
+}
 
+/* A phone, held either way. */
+@media (max-width: 860px), (orientation: landscape) and (max-width: 1000px) and (max-height: 500px) {
+  .market { height: auto; min-height: 100dvh }
   .sign { gap: 0.25rem; padding: 0.5rem 0.875rem }
   .sign h1 { font-size: 1.35rem }
   .sign > p { display: none }
@@ -100,6 +108,26 @@ dialog h2 { color: var(--rind); font-size: 1.5rem }
 }
 
 /* Where it fits beside the title, the heap doesn't jump when the first move takes it away. */
-@media (min-width: 360px) and (max-width: 860px) {
-  .last-day { position: absolute; inset: 0.1875rem 0.5rem auto auto; font-size: 0.8rem }
+@media (orientation: portrait) and (min-width: 360px) and (max-width: 860px) {
+  .last-day {
+    position: absolute;
+    inset: 0.1875rem 0.5rem auto auto;
+    min-height: 2rem;
+    padding: 0 0.5rem;
+    font-size: 0.8rem;
+  }
+}
+
+/* Held sideways, a phone gives the heap its whole height, and at least as much width, which is more
+   than it has upright. The heap and the menu stay put while the notes are scrolled to. */
+@media (orientation: landscape) and (max-width: 1000px) and (max-height: 500px) {
+  .market {
+    grid-template: "stage sign" auto "stage counter" auto "stage notes" 1fr "stage menu" 3rem
+      / minmax(100svh, 1fr) minmax(0, 23rem);
+  }
+
+  .counter { padding: 0.5rem }
+  .menu { position: sticky; bottom: 0; padding: 0 0.25rem; background: var(--paper) }
+  .menu button { gap: 0.25rem; padding-inline: 0.25rem; font-size: 0.8rem }
+  .notes button { scroll-margin-bottom: 3rem }
 }

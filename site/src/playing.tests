@@ -44,6 +44,17 @@ pub fn partway(stall: Stall, seed: Int, turns: Int) -> BrowserTab {
 // Little Nell is about to buy a hall that's hidden behind the heap.
 pub fn open_square() -> BrowserTab { partway(:square, 2, 14) }
 
+// A second tab on the saved day. A touch screen gets larger buttons.
+pub fn open_phone(width: Int, height: Int) -> BrowserTab {
+  tab = open_blank_tab()
+  tab.add_touch_screen()
+  tab.resize(width, height)
+  tab.set_frame_rate(4)
+  tab.visit("/")
+  wait(500ms)
+  tab
+}
+
 pub fn open_saved(text: Str) -> BrowserTab {
   tab = open_market()
   tab.store(:unsent, "diary", text)

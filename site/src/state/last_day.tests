@@ -3,8 +3,8 @@ import json
 import test_tabs { css, wait }
 import ../paint/interior { wallpaper }
 import ../playing {
-  begin, canvas, cheer_shown, crate, open_market, open_saved, open_square, saved_diary, settle,
-  wallpaper_at,
+  begin, canvas, cheer_shown, crate, open_market, open_phone, open_saved, open_square, saved_diary,
+  settle, wallpaper_at,
 }
 import ../rules/diary { Best, Diary }
 import ../rules/old_saves { barrow_day }
@@ -126,8 +126,10 @@ test "the last day comes back when nothing can be saved" {
 }
 
 test "the offer covers no words, and the heap stays put when it goes" {
-  tab = open_saved(begun_again(5))
-  tab.resize(each(360, 1280), 760)
+  set_time_limit(3m)
+  (width, height) = each((360, 640), (667, 375), (1280, 760))
+  open_saved(begun_again(5)).close()
+  tab = open_phone(width, height)
   (button, picture) = (tab.bounding_box(back), tab.bounding_box(canvas()))
   expect not tab.bounding_boxes(css("h1, .score p")).any(box => box.overlaps(button))
   tab.click(back)

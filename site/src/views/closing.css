@@ -17,3 +17,10 @@ h2 { font-size: 1.5rem }
 @media (max-width: 560px) {
   div { flex-basis: 100%; text-align: center }
 }
+
+@media (orientation: landscape) and (max-width: 1000px) and (max-height: 500px) {
+  .closing { gap: 0.25rem; padding: 0.5rem; font-size: 0.8rem }
+  div { flex-basis: 100%; text-align: center }
+  h2 { font-size: 1.15rem }
+  .stars { font-size: 1.75rem }
+}

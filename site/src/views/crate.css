@@ -44,8 +44,12 @@ small { margin-top: 0.2rem; color: inherit; font-size: 0.8rem; line-height: 1.25
   em { font-size: 0.75rem }
 }
 
-@media (max-width: 560px) {
+@media (max-width: 560px), (orientation: landscape) and (max-width: 1000px) and (max-height: 500px) {
   button { flex-direction: column; gap: 0.125rem; padding: 0.375rem 0.125rem; text-align: center }
   strong { font-size: 1rem }
   em { font-size: 0.66rem }
+}
+
+@media (orientation: landscape) and (max-width: 1000px) and (max-height: 500px) {
+  .crate { --portrait: 2.5rem }
 }

@@ -1,7 +1,8 @@
 // Making a sale plain when it's behind the heap.
 import test_tabs { BrowserTab, css, wait }
 import ../playing {
-  camera_of, canvas, color_at, color_near, hover, inspected, open_market, open_square, saved_diary,
+  camera_of, canvas, color_at, color_near, hover, inspected, open_market, open_phone, open_square,
+  saved_diary,
 }
 import ../rules/spot { Spot, pyramid }
 import ../scene/camera { Angle, Camera }
@@ -71,8 +72,9 @@ test "Round the back is absent while fruit is moving" {
 
 test "Round the back is on the picture, and clear of every place where a dimple could be" {
   set_time_limit(3m)
-  tab = open_square()
-  for (width, height) in [(1280, 760), (320, 568), (390, 844)] {
+  open_square().close()
+  tab = open_phone(390, 844)
+  for (width, height) in [(1280, 760), (320, 568), (390, 844), (844, 390), (667, 375)] {
     tab.resize(width, height)
     (button, picture) = (tab.bounding_box(round), tab.bounding_box(canvas()))
     expect button.overlaps(picture)

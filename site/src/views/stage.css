@@ -42,14 +42,17 @@ canvas.aiming { cursor: pointer }
   pointer-events: none;
 }
 
-/* It has the color of the ring round the shopper's orange. */
+/* It has the color of the ring round the shopper's orange, and is no larger on a touch screen. */
 .awning button {
   flex: none;
+  min-height: 2rem;
   margin-inline-start: auto;
+  padding: 0 0.75rem;
   border: 2px solid white;
   border-radius: 2rem;
   background: #c0262d;
   color: white;
+  font-size: 0.875rem;
   font-weight: 600;
   pointer-events: auto;
 }
@@ -65,4 +68,9 @@ canvas.aiming { cursor: pointer }
 /* On a wide screen, the shopper's own note is in view. */
 @media (min-width: 861px) {
   .reminder { display: none }
+}
+
+@media (orientation: landscape) and (max-width: 1000px) and (max-height: 500px) {
+  .stage { position: sticky; top: 0; height: 100svh }
+  .reminder { display: block }
 }
