@@ -2,7 +2,7 @@
 import test_tabs { BrowserTab, css, wait }
 import ../playing {
   camera_of, canvas, color_at, color_near, hover, inspected, open_market, open_phone, open_square,
-  saved_diary,
+  saved_diary, touch,
 }
 import ../rules/spot { Spot, pyramid }
 import ../scene/camera { Angle, Camera }
@@ -57,6 +57,16 @@ test "Round the back follows Peek inside, and a tilt" {
     press(tab, key, times)
     expect tab.is_visible(round) == is_shown
   }
+}
+
+test "the orange in hand can cover the shopper's too, but its dimple can't" {
+  set_time_limit(3m)
+  is_in_hand = each(false, true)
+  tab = open_market()
+  if is_in_hand { touch(tab, Spot(3, 2, 0)) }
+  tab.press("right")
+  press(tab, "shift+up", 2)
+  expect tab.is_visible(round) == is_in_hand
 }
 
 test "Round the back is absent while fruit is moving" {
