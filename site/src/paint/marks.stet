@@ -55,7 +55,9 @@ pub fn arrows(pen: Pen, centers: [Point], size: F64, are_behind: Bool) {
 
   (fill, trim) = if are_behind { ("#ffffff", rolling) } else { (rolling, "#ffffff") }
   middles = layout.arrow_middles(centers, size)
-  for i, middle in middles { arrow(pen, centers[i + 1], centers[i], middle, size, fill, trim) }
+  for i, middle in middles {
+    arrow(pen, centers[i + 1], centers[i], middle, size, fill, trim)
+  }
 
   // The digits come last, so that no arrow's head covers one.
   for i, middle in middles { digit(pen, middle, size, i + 1, fill, trim) }

@@ -26,6 +26,7 @@ var clicks = gestures.Taps.new()
 
 live camera = Camera(turntable.angle, day.game.heap.side, @width, @height, spread: turntable.spread)
 live under_mouse = if aim.mouse is some(point) { spot_under(point.x, point.y) } else { none }
+
 live is_sale_hidden = day.acting is none
   and day.game.shopper is some(shopper)
   and layout.is_covered(scenery.pieces, @camera, shopper.target)
