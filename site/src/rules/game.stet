@@ -1,22 +1,31 @@
-// A day at the market: the turns, the crate and the shoppers.
+// A day at the market: the turns, the crate, the shoppers and the cloths.
 import random { Rng }
 import ./cheer
 import ./heap { Heap, are_numbered_below, have_distinct_numbers }
 import ./room { Kind, Room }
-import ./spot { Spot }
+import ./spot { Spot, pyramid }
 import ./stall { Stall }
 
 pub const crate_size = 3
 pub const marmalade_price = 12
+pub const morning_cloths = 2
+pub const max_cloths = 3
 
-pub data Shopper { number: Int, target: Spot, turns_left: Int }
+// A day goes on by the rules that it was begun under. The original ones have no cloths.
+pub type Rules = original | polishing
+pub const newest_rules = Rules.polishing
+
+// A shopper who has been tempted is pointing at a polished orange.
+pub data Shopper { number: Int, target: Spot, turns_left: Int, is_tempted: Bool = false }
 
 // The player takes the room in one slot of the crate, and settles it at a spot.
 pub data Move { slot: Int, at: Spot }
 
 pub type Game {
   pub readonly stall: Stall,
+  pub readonly rules: Rules,
   pub readonly heap: Heap,
+  pub readonly cloths: Int,
   pub readonly crate: List<Kind> = [],
   pub readonly shopper: Shopper? = none,
   pub readonly sold: List<Room> = [],
@@ -33,6 +42,9 @@ pub type Game {
   // choice of the newest orange relies on that, and so does drawing each door once.
   claim have_distinct_numbers(@heap.rooms)
   claim are_numbered_below(@heap.rooms, @heap.rooms.size + @sold.size)
+  // The village has from none to three cloths, and an older day never sees one.
+  claim 0 <= @cloths <= 3
+  claim if @rules == :original { @cloths == 0 and @shopper?.is_tempted != true }
 
 // Somebody is waiting, unless the pyramid would be finished before they could buy.
 spec fn has_shopper_in_time(game: Game) -> Bool {
@@ -44,13 +56,15 @@ spec fn has_shopper_in_time(game: Game) -> Bool {
 }
 
 // The same seed and the same moves always give the same day.
-pub fn Game.new(stall: Stall, seed: Int) -> Game {
+pub fn Game.new(stall: Stall, seed: Int, rules: Rules = newest_rules) -> Game {
   claim result.stall == stall and result.heap.side == stall.side
+  claim result.rules == rules and (rules == :original or result.cloths == 2)
   claim has_shopper_in_time(result)
 
   var rng = random.new(seed)
   heap = morning_heap(stall, edit rng)
-  var game = Game { stall, heap, rng }
+  cloths = if rules == :original { 0 } else { morning_cloths }
+  var game = Game { stall, rules, heap, cloths, rng }
   for _ in 0..crate_size {
     kind = game.deal()
     game.crate.push(kind)
@@ -121,6 +135,77 @@ pub fn Game.chute(self) -> List<Spot> {
   @heap.chute(shopper.target)
 }
 
+// Whether the waiting shopper's purchase will give the village a cloth.
+pub fn Game.sale_leaves_cloth(self) -> Bool {
+  shopper = @shopper else return false
+  kind = @heap.rooms[shopper.target].kind
+  @rules != :original
+    and not shopper.is_tempted
+    and kind != :hall
+    and kind != :kitchen
+    and @cloths < max_cloths
+}
+
+pub type Refusal = older_day | no_shopper | already_tempted | wants_kitchen | no_cloths
+
+// Why nothing can be polished now. It's none if something can.
+pub fn Game.polish_refusal(self) -> Refusal? {
+  if @rules == :original { return :older_day }
+  shopper = @shopper else return :no_shopper
+  if shopper.is_tempted { return :already_tempted }
+  if @heap.rooms[shopper.target].kind == :kitchen { return :wants_kitchen }
+  if @cloths == 0 { :no_cloths } else { none }
+}
+
+fn Game.can_polish(self, at: Spot) -> Bool {
+  @heap.has(at)
+    and at.is_on_rim(@heap.side)
+    and at != @shopper?.target
+    and not @is_sale_due()
+    and @polish_refusal() is none
+}
+
+// The oranges that can be polished, row by row from the far corner.
+pub fn Game.polishable(self) -> List<Spot> {
+  claim every at: Spot { result.has(at) == is_polish_allowed(self, at) }
+
+  pyramid(@heap.side).filter(at => @can_polish(at))
+}
+
+// A polish needs a cloth, another orange on the rim, and a shopper who is still waiting. They can
+// be tempted only once, and never away from a kitchen.
+spec fn is_polish_allowed(game: Game, at: Spot) -> Bool {
+  game.shopper is some(waiting)
+    and waiting.turns_left > 0
+    and not waiting.is_tempted
+    and game.heap.rooms[waiting.target].kind != :kitchen
+    and game.cloths > 0
+    and game.heap.has(at)
+    and at.is_on_rim(game.heap.side)
+    and at != waiting.target
+}
+
+// The game with the shopper tempted to this orange. It's none if that isn't allowed.
+pub fn Game.after_polish(self, at: Spot) -> Game? {
+  claim (result is not none) == is_polish_allowed(self, at)
+
+  // It spends one cloth and moves the hand. All else stays, including what's still to be dealt.
+  claim if result is some(next) {
+    next.cloths == @cloths - 1
+      and identical(next, Game { ..self, cloths: next.cloths, shopper: next.shopper })
+  }
+
+  claim if result is some(next) and @shopper is some(waiting) {
+    next.shopper == Shopper { ..waiting, target: at, is_tempted: true }
+  }
+
+  claim if result is some(next) { next.cheer() == @cheer() and next.chute() == @heap.chute(at) }
+
+  if not @can_polish(at) { return none }
+  shopper = Shopper { ..try @shopper, target: at, is_tempted: true }
+  Game { ..self, cloths: @cloths - 1, shopper }
+}
+
 // A move needs a slot of the crate and a dimple, and has to wait for a sale that's due.
 spec fn is_allowed(game: Game, move: Move) -> Bool {
   game.shopper?.turns_left != 0
@@ -189,9 +274,11 @@ pub fn Game.after_sale(self) -> Game {
   }
 
   claim result.sold == if preview.is_empty() { @sold } else { @sold + [@heap.rooms[preview[0]]] }
+  claim result.cloths == @cloths + (if @sale_leaves_cloth() { 1 } else { 0 })
 
   shopper = @shopper else return self
   var next = Game { ..self, shopper: none }
+  if @sale_leaves_cloth() { next.cloths += 1 }
   next.sold.push(next.heap.sell(shopper.target))
   next.call_shopper()
   next
@@ -224,11 +311,26 @@ pub fn Game.after_turn(self, move: Move) -> Game? {
     next.shopper is some(later)
       and later.target == waiting.target
       and later.turns_left == waiting.turns_left - 1
+      and later.is_tempted == waiting.is_tempted
   }
+
+  // Only the sale of an unpolished room that's neither a hall nor a kitchen changes the cloths.
+  spec earns_cloth = has_sale
+    and @rules == :polishing
+    and @shopper is some(buyer)
+    and not buyer.is_tempted
+    and @heap.rooms[buyer.target].kind is :bedroom | :lookout | :pantry | :playroom | :parlor
+  claim if result is some(next) {
+    next.cloths == if earns_cloth { min(@cloths + 1, 3) } else { @cloths }
+  }
+
+  // The preview said so, whichever room was settled.
+  claim if has_sale and result is some(next) { (next.cloths > @cloths) == @sale_leaves_cloth() }
 
   // Shoppers keep coming, and the tray stays the same size.
   claim if has_shopper_in_time(self) and result is some(next) { has_shopper_in_time(next) }
   claim if result is some(next) { next.stall == @stall and next.heap.side == @heap.side }
+  claim if result is some(next) { next.rules == @rules }
 
   // No sale is left hanging, which would refuse every later move.
   claim if result is some(next) { next.shopper?.turns_left != 0 }

@@ -6,7 +6,7 @@ import crc
 import json
 import random
 import ./diary { Diary }
-import ./game { Game, Move }
+import ./game { Game, Move, Rules }
 import ./goals
 import ./room { Kind }
 import ./spot { Spot }
@@ -116,10 +116,10 @@ test "an old save keeps its stars" {
 
 // A checksum of every crate, shopper and preview in many days of random play, and of how each
 // ended. It notices a change that's too rare to show in the three days above.
-fn checksum_of_days(stall: Stall) -> u32 {
+fn checksum_of_days(stall: Stall, rules: Rules) -> u32 {
   var story = ""
   for seed in 0..40 {
-    var game = Game(stall, seed), player = random.new(-seed)
+    var game = Game(stall, seed, rules: rules), player = random.new(-seed)
     while not game.is_over() {
       for kind in game.crate { story.add(letter(kind)) }
       for at in game.chute() { story.add("{at.column}{at.row}{at.layer}") }
@@ -134,6 +134,8 @@ fn checksum_of_days(stall: Stall) -> u32 {
   crc.crc32(0, story)
 }
 
-test "forty days on each stall still play out as they first did" {
-  expect Stall.all.map(checksum_of_days) == [1697850535, 3468279841, 352462531]
+test "forty days on each stall still play out as they first did, if nothing is polished" {
+  rules = each(Rules.original, Rules.polishing)
+  expect Stall.all.map(stall => checksum_of_days(stall, rules))
+    == [1697850535, 3468279841, 352462531]
 }

@@ -1,6 +1,7 @@
 // Heaps and days for tests to start from.
 import random
 import ./game { Game, Move }
+import ./goals
 import ./heap { Heap }
 import ./room { Kind, Room }
 import ./spot { Spot, pyramid }
@@ -53,4 +54,14 @@ pub fn random_day(stall: Stall, seed: Int) -> List<Turn> {
     turns.push(Turn { before, move, settled, after })
     before = after
   }
+}
+
+// The game after this many of the moves that Granny makes when she isn't polishing.
+pub fn after_plain_moves(stall: Stall, seed: Int, turns: Int) -> Game {
+  var game = Game(stall, seed)
+  for _ in 0..turns {
+    game = game.after_turn(goals.grannys_move(game) else break) else panic("a dimple was refused")
+  }
+
+  game
 }
