@@ -13,7 +13,7 @@
 // crate has a pantry, a bedroom and a lookout, and next come a playroom, a bedroom and a pantry.
 import json
 import test_tabs { BrowserTab, css, open_blank_tab, wait }
-import ./rules/diary { Diary }
+import ./rules/diary { Diary, first_visit }
 import ./rules/goals
 import ./rules/spot { Spot }
 import ./rules/stall { Stall }
@@ -33,7 +33,7 @@ pub fn open_market() -> BrowserTab {
 
 // Opens the page on a day that Granny has played for this many turns.
 pub fn partway(stall: Stall, seed: Int, turns: Int) -> BrowserTab {
-  var played = Diary { stall, seed }
+  var played = Diary { ..first_visit, stall, seed }
   for _ in 0..turns {
     played.moves.push(goals.grannys_move(played.replay()) else break)
   }
@@ -64,7 +64,7 @@ pub fn open_saved(text: Str) -> BrowserTab {
 
 // Like the page, this falls back on the first day if nothing readable is saved.
 pub fn saved_diary(tab: BrowserTab) -> Diary {
-  json.try_decode<Diary>(tab.stored(:unsent, "diary") else "") else Diary {}
+  json.try_decode<Diary>(tab.stored(:unsent, "diary") else "") else first_visit
 }
 
 fn side_of(tab: BrowserTab) -> Int { saved_diary(tab).stall.side }

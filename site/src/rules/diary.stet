@@ -1,7 +1,7 @@
 // What's saved between visits. It holds the moves and not the heap, so whatever has happened to the
 // saved text, the heap that comes back was built by the rules.
 import json { Json }
-import ./game { Game, Move }
+import ./game { Game, Move, Rules, newest_rules }
 import ./stall { Stall }
 
 // This day makes a good first one, since its first shopper comes to the front of the tray.
@@ -9,17 +9,21 @@ const first_seed = 8
 
 pub data Best { stall: Stall, cheer: Int, stars: Int }
 
-pub data Day { stall: Stall, seed: Int, moves: List<Move> }
+pub data Day { stall: Stall, seed: Int, rules: Rules = :original, moves: List<Move> }
 
+// A save that names no rules is from before they first changed.
 pub data Diary {
   stall: Stall = :barrow,
   seed: Int = first_seed,
+  rules: Rules = :original,
   moves: List<Move> = [],
   bests: List<Best> = [],
   last_day: Day? = none,
 }
 
 pub Diary is Json
+
+pub const first_visit = Diary { rules: newest_rules }
 
 // Each move is a whole turn on the game that the earlier ones left, unless it isn't allowed there.
 spec fn played(morning: Game, moves: [Move]) -> Game {
@@ -31,16 +35,19 @@ spec fn played(morning: Game, moves: [Move]) -> Game {
 pub fn Diary.replay(self) -> Game {
   // The page makes a move by adding it to the diary, so this brings the claims on a turn to the
   // page.
-  claim identical(result, played(Game(@stall, @seed), @moves))
+  claim identical(result, played(Game(@stall, @seed, rules: @rules), @moves))
+  claim result.rules == @rules
   claim not result.is_sale_due()
 
-  var game = Game(@stall, @seed)
+  var game = Game(@stall, @seed, rules: @rules)
   for move in @moves { game = game.after_turn(move) else continue }
 
   game
 }
 
-fn Diary.today(self) -> Day { Day { stall: @stall, seed: @seed, moves: @moves } }
+fn Diary.today(self) -> Day {
+  Day { stall: @stall, seed: @seed, rules: @rules, moves: @moves }
+}
 
 // Whether both are at the same point of the same day, with the same day to go back to, whatever
 // their records are.
@@ -67,10 +74,11 @@ pub fn Diary.undo(edit self) {
 
 pub fn Diary.begin(edit self, stall: Stall, seed: Int) {
   claim @stall == stall and @seed == seed and @moves.is_empty() and @bests == old @bests
+  claim @rules == :polishing
   claim @can_go_back() == (old @can_go_back() or not old @moves.is_empty())
 
   if not @moves.is_empty() { @last_day = @today() }
-  self = Diary { ..self, stall, seed, moves: [] }
+  self = Diary { ..self, stall, seed, rules: newest_rules, moves: [] }
 }
 
 pub fn Diary.can_go_back(self) -> Bool { @moves.is_empty() and @last_day is not none }
@@ -83,7 +91,8 @@ pub fn Diary.go_back(edit self) {
   claim if not old @moves.is_empty() or old @last_day is none { identical(self, old self) }
 
   if @can_go_back() and @last_day is some(last) {
-    self = Diary { ..self, stall: last.stall, seed: last.seed, moves: last.moves, last_day: none }
+    Day { stall, seed, rules, moves } = last
+    self = Diary { ..self, stall, seed, rules, moves, last_day: none }
   }
 }
 

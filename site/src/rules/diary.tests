@@ -1,3 +1,4 @@
+import ./old_saves { barrow_day }
 import ./spot { Spot }
 
 test "a saved move that breaks the rules is skipped" {
@@ -19,4 +20,21 @@ test "each stall keeps its most cheer and its most stars" {
   diary.record(200, 1)
   expect diary.best_at(:barrow) == Best { stall: :barrow, cheer: 140, stars: 3 }
   expect diary.best_at(:arcade) is none
+}
+
+test "an older day keeps its rules, also as the last day, but a day that's begun has the newest" {
+  var diary = json.decode<Diary>(barrow_day.text(turns: 2))
+  expect diary.replay().cloths == 0
+  diary.begin(diary.stall, diary.seed)
+  diary = json.decode<Diary>(json.encode(diary))
+  expect diary.replay().cloths == 2
+  diary.go_back()
+  expect diary.replay().cloths == 0
+}
+
+test "a last day that was on offer before the rules changed comes back with the old ones" {
+  var diary = json.decode<Diary>("\{\"last_day\":{barrow_day.text(turns: 2)}}")
+  diary.begin(:square, 1)
+  diary.go_back()
+  expect diary.rules == :original and diary.moves.size == 2
 }

@@ -203,7 +203,7 @@ pub fn Game.after_polish(self, at: Spot) -> Game? {
 
   if not @can_polish(at) { return none }
   shopper = Shopper { ..try @shopper, target: at, is_tempted: true }
-  Game { ..self, cloths: @cloths - 1, shopper }
+  Game { ..copy self, cloths: @cloths - 1, shopper }
 }
 
 // A move needs a slot of the crate and a dimple, and has to wait for a sale that's due.

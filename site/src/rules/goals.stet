@@ -2,17 +2,29 @@
 // from Granny Pith, a simple player who plays the same day first. That keeps them within reach.
 import ./cheer
 import ./game { Game, Move, marmalade_price }
+import ./spot { Spot }
+
+// Granny keeps her cloth unless a polish adds this much.
+const worth_a_cloth = 5
 
 pub fn for_day(morning: Game) -> List<Int> {
-  best = granny_plays(morning).cheer()
+  var best = granny_plays(morning, may_polish: false).cheer()
+  if morning.rules != :original {
+    best = max(best, granny_plays(morning, may_polish: true).cheer())
+  }
+
   [best * 7 / 10, best * 85 / 100, best]
 }
 
 pub fn stars(goals: [Int], reached: Int) -> Int { goals.count(goal => reached >= goal) }
 
-fn granny_plays(morning: Game) -> Game {
+fn granny_plays(morning: Game, may_polish: Bool) -> Game {
   var game = morning
   loop {
+    if may_polish and grannys_polish(game) is some(at) {
+      game = game.after_polish(at) else panic("Granny only picks polishes that are allowed")
+    }
+
     move = grannys_move(game) else return game
     game = game.after_turn(move) else panic("Granny only picks moves that are allowed")
   }
@@ -25,12 +37,24 @@ pub fn grannys_move(game: Game) -> Move? {
     for slot in 0..game.crate.size { moves.push(Move { slot, at }) }
   }
 
-  moves.max_by(move => promise(game.after_settling(move) else panic("a dimple was refused")))
+  moves.max_by(move => promise(game, move))
 }
 
-// What the day would come to if the waiting shopper bought, and halls filled all that's left.
-fn promise(game: Game) -> Int {
-  sold = game.after_sale()
+// On a shopper's last turn, she tries each polish ahead of the move that she would make. The first
+// wins a tie, which is the one in the lowest row, and then the lowest column.
+fn grannys_polish(game: Game) -> Spot? {
+  if game.shopper?.turns_left != 1 or game.polish_refusal() is not none { return none }
+  move = try grannys_move(game)
+  tried = game.polishable().filter_map(at => (at, promise(try game.after_polish(at), move)))
+  (best, promised) = try tried.max_by(it => it.1)
+  if promised - promise(game, move) >= worth_a_cloth { best } else { none }
+}
+
+// What the day would come to after this move, if the waiting shopper bought, and halls filled all
+// that's left.
+fn promise(game: Game, move: Move) -> Int {
+  settled = game.after_settling(move) else panic("a dimple was refused")
+  sold = settled.after_sale()
   lures =
     sold.heap.rooms.count((at, room) => room.kind == :kitchen and at.is_on_rim(sold.heap.side))
   jars = sold.jars_sold() + (if sold.shopper is none { 0 } else { lures })

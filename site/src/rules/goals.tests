@@ -15,8 +15,57 @@ test "three stars can be earned, but not by careless play" {
   seed = each(1..=3)
   morning = Game(each(Stall.barrow, Stall.square, Stall.arcade), seed)
   goals = for_day(morning)
-  evening = granny_plays(morning)
-  expect evening.is_over() and stars(goals, evening.cheer()) == 3
+  evenings = [false, true].map(may_polish => granny_plays(morning, may_polish))
+  expect evenings.all(it => it.is_over()) and evenings.any(it => stars(goals, it.cheer()) == 3)
   expect stars(goals, morning.cheer()) == 0
   expect stars(goals, careless_cheer(morning, seed)) <= 1
+}
+
+test "Granny's polishing raises a new day's stars, but not an older day's" {
+  expect for_day(Game(:square, 2, rules: :original)) == [189, 229, 270]
+  expect for_day(Game(:square, 2)) == [196, 238, 280]
+
+  var game = Game(:square, 2), polishes = List<(Int, Spot)>()
+  for rooms in 0..33 {
+    if grannys_polish(game) is some(at) {
+      polishes.push((rooms, at))
+      game = game.after_polish(at) else panic("a polish was refused")
+    }
+
+    game = game.after_turn(grannys_move(game) else break) else panic("a dimple was refused")
+  }
+
+  expect polishes == [(11, Spot(4, 2, 0)), (14, Spot(4, 2, 0)), (26, Spot(0, 3, 0))]
+}
+
+test "the stars stay as they were when she does worse by polishing" {
+  expect granny_plays(Game(:barrow, 8), may_polish: true).cheer() == 133
+  expect for_day(Game(:barrow, 8)) == [109, 133, 157]
+}
+
+// The ticket's words, done the slow way.
+fn model_polish(game: Game, move: Move) -> Spot? {
+  if game.shopper?.turns_left != 1 { return none }
+  var best: Spot? = none, to_beat = promise(game, move) + 4
+  for row in 0..game.heap.side {
+    for column in 0..game.heap.side {
+      reckoning = promise(game.after_polish(Spot(column, row, 0)) else continue, move)
+      if reckoning > to_beat { (best, to_beat) = (Spot(column, row, 0), reckoning) }
+    }
+  }
+
+  best
+}
+
+test "she polishes for 5 or more, and a tie goes to the lowest row and then column" {
+  var game = Game(each(Stall.barrow, Stall.square), each(1..=12))
+  loop {
+    chosen = model_polish(game, grannys_move(game) else break)
+    expect grannys_polish(game) == chosen
+    if chosen is some(at) {
+      game = game.after_polish(at) else panic("a polish was refused")
+    }
+
+    game = game.after_turn(grannys_move(game) else break) else panic("a dimple was refused")
+  }
 }

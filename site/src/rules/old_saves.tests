@@ -1,7 +1,7 @@
 // A save holds only a seed and the moves, so any change to the morning's heap, the bag, the
 // shoppers or the rolling turns the days that people have saved into other days. The answers here
 // were recorded from the first version of the game. If one of them fails, don't record it again:
-// undo the change, or give the diary a version, and replay older days by the old rules.
+// undo the change, or add a case to Rules, and replay older days by the old ones.
 import crc
 import json
 import random
@@ -52,6 +52,11 @@ pub fn OldSave.text(self, turns: Int = Int.max_value()) -> Text {
   }
 
   "\{\"stall\":\"{@stall}\",\"seed\":{@seed},\"moves\":[{moves.join(",")}],\"bests\":[]}"
+}
+
+// The same, as it's written now that a save names its rules.
+pub fn OldSave.text_with_rules(self, rules: Str, turns: Int = Int.max_value()) -> Text {
+  @text(turns: turns).replace(`"moves"`, "\"rules\":\"{rules}\",\"moves\"")
 }
 
 table letter(kind: Kind) -> Str {
@@ -110,7 +115,7 @@ test "an old save in the arcade comes back as the same day" {
 
 test "an old save keeps its stars" {
   diaries = [barrow_day, square_day, arcade_day].map(opened)
-  expect diaries.map(it => goals.for_day(Game(it.stall, it.seed)))
+  expect diaries.map(it => goals.for_day(Game(it.stall, it.seed, rules: it.rules)))
     == [[109, 133, 157], [158, 192, 226], [297, 361, 425]]
 }
 

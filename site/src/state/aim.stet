@@ -1,6 +1,6 @@
 // The move that the player is thinking about.
 import ../rules/cheer
-import ../rules/game { Move }
+import ../rules/game { Move, Rules }
 import ../rules/room { Room }
 import ../rules/spot { Spot, pyramid }
 import ../rules/stall { Stall }
@@ -11,7 +11,7 @@ import ./turntable
 pub var slot = 0
 
 // A room in one day's heap, or a dimple if `room` is none.
-data Target { at: Spot, room: Room?, opening: (Stall, Int) }
+data Target { at: Spot, room: Room?, opening: (Stall, Int, Rules) }
 
 var target: Target? = none
 

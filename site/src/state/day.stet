@@ -1,7 +1,7 @@
 // The day that's being played.
 import storage
 import ../rules/cheer
-import ../rules/diary { Diary }
+import ../rules/diary { Diary, first_visit }
 import ../rules/game { Game, Move }
 import ../rules/goals
 import ../rules/stall { Stall }
@@ -12,7 +12,7 @@ import ./turntable
 
 // Only `:unsent` outlasts a browser that's killed. Earlier versions saved in `:local`, so what they
 // left there stands in until this one has saved.
-live older = storage.slot("diary", Diary {})
+live older = storage.slot("diary", first_visit)
 live saved = storage.slot("diary", @older.value, area: :unsent, on.outside_change: interrupt())
 pub live diary = @saved.value
 live latest = @diary.replay()
@@ -23,8 +23,8 @@ pub live is_unreadable = @saved.found is none and (@saved.is_unreadable or @olde
 pub live has_older_save = @older.found is not none
 
 // The goals take a whole game to work out, so they follow only what they depend on.
-pub live opening = (@diary.stall, @diary.seed)
-pub live star_goals = goals.for_day(Game(@opening.0, @opening.1))
+pub live opening = (@diary.stall, @diary.seed, @diary.rules)
+pub live star_goals = goals.for_day(Game(@opening.0, @opening.1, rules: @opening.2))
 
 // A turn takes effect at once, but the page acts it out before it shows the result.
 pub var acting: Playback? = none

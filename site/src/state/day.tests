@@ -21,7 +21,8 @@ test "a day outlasts a reload, and so does Undo" {
 test "a move is saved where a killed browser won't lose it" {
   tab = open_market()
   settle(tab, 2, Spot(3, 3, 0))
-  expect tab.stored(:unsent, "diary") == OldSave { ..barrow_day, moves: "2330" }.text()
+  expect tab.stored(:unsent, "diary")
+    == OldSave { ..barrow_day, moves: "2330" }.text_with_rules("polishing")
 }
 
 test "the page opens an old save as the day that it was" {

@@ -61,7 +61,7 @@ test "a tab whose save is damaged in the middle of a day has lost nothing, and p
   tab.store(:unsent, "diary", damaged)
   expect tab.is_visible("11 places to fill") and not tab.is_visible(sentence)
   tab.click("Undo")
-  expect tab.stored(:unsent, "diary") == barrow_day.text(turns: 1)
+  expect tab.stored(:unsent, "diary") == barrow_day.text_with_rules("original", turns: 1)
 }
 
 test "a save that's empty, cut short or of another shape can't be read either" {
