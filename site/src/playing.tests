@@ -13,7 +13,7 @@
 // crate has a pantry, a bedroom and a lookout, and next come a playroom, a bedroom and a pantry.
 import json
 import test_tabs { BrowserTab, css, open_blank_tab, wait }
-import ./rules/diary { Diary, first_visit }
+import ./rules/diary { Diary, Entry, first_visit }
 import ./rules/goals
 import ./rules/spot { Spot }
 import ./rules/stall { Stall }
@@ -35,7 +35,7 @@ pub fn open_market() -> BrowserTab {
 pub fn partway(stall: Stall, seed: Int, turns: Int) -> BrowserTab {
   var played = Diary { ..first_visit, stall, seed }
   for _ in 0..turns {
-    played.moves.push(goals.grannys_move(played.replay()) else break)
+    played.moves.push(Entry.turn(goals.grannys_move(played.replay()) else break))
   }
 
   open_saved(json.encode(played))

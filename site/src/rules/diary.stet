@@ -2,6 +2,7 @@
 // saved text, the heap that comes back was built by the rules.
 import json { Json }
 import ./game { Game, Move, Rules, newest_rules }
+import ./spot { Spot }
 import ./stall { Stall }
 
 // This day makes a good first one, since its first shopper comes to the front of the tray.
@@ -9,14 +10,23 @@ const first_seed = 8
 
 pub data Best { stall: Stall, cheer: Int, stars: Int }
 
-pub data Day { stall: Stall, seed: Int, rules: Rules = :original, moves: List<Move> }
+// Either kind of move. This isn't a variant, so that a turn is saved as it always was. A polish has
+// no use for its slot, but an earlier version couldn't read the records without it.
+pub data Entry { slot: Int, at: Spot, is_polish: Bool = false }
+pub Entry is Json { omits_defaults = true }
+
+pub fn Entry.turn(move: Move) -> Entry { Entry { slot: move.slot, at: move.at } }
+
+pub fn Entry.polish(at: Spot) -> Entry { Entry { slot: 0, at, is_polish: true } }
+
+pub data Day { stall: Stall, seed: Int, rules: Rules = :original, moves: List<Entry> }
 
 // A save that names no rules is from before they first changed.
 pub data Diary {
   stall: Stall = :barrow,
   seed: Int = first_seed,
   rules: Rules = :original,
-  moves: List<Move> = [],
+  moves: List<Entry> = [],
   bests: List<Best> = [],
   last_day: Day? = none,
 }
@@ -25,11 +35,31 @@ pub Diary is Json
 
 pub const first_visit = Diary { rules: newest_rules }
 
-// Each move is a whole turn on the game that the earlier ones left, unless it isn't allowed there.
-spec fn played(morning: Game, moves: [Move]) -> Game {
+// It's none if the move isn't allowed.
+fn after_entry(game: Game, entry: Entry) -> Game? {
+  // Once a shopper has been tempted, no move shifts their hand or costs a cloth, until they've
+  // bought that orange.
+  claim if game.shopper is some(waiting) and waiting.is_tempted and result is some(next) {
+    next.cloths == game.cloths
+      and (next.sold == game.sold + [game.heap.rooms[waiting.target]]
+        or (next.shopper is some(later) and later.is_tempted and later.target == waiting.target))
+  }
+
+  Entry { slot, at, is_polish } = entry
+  if is_polish { game.after_polish(at) } else { game.after_turn(Move { slot, at }) }
+}
+
+pub proof fn entries_replay_as_made(game: Game, move: Move, at: Spot) {
+  claim identical(after_entry(game, Entry.turn(move)), game.after_turn(move))
+  claim identical(after_entry(game, Entry.polish(at)), game.after_polish(at))
+}
+
+// Each move is a whole turn or a polish on the game that the earlier ones left, unless it isn't
+// allowed there.
+spec fn played(morning: Game, moves: [Entry]) -> Game {
   last = moves.last() else return morning
   before = played(morning, moves[..moves.size - 1])
-  before.after_turn(last) else before
+  after_entry(before, last) else before
 }
 
 pub fn Diary.replay(self) -> Game {
@@ -40,7 +70,7 @@ pub fn Diary.replay(self) -> Game {
   claim not result.is_sale_due()
 
   var game = Game(@stall, @seed, rules: @rules)
-  for move in @moves { game = game.after_turn(move) else continue }
+  for move in @moves { game = after_entry(game, move) else continue }
 
   game
 }
@@ -57,7 +87,7 @@ pub fn Diary.has_same_game(self, other: Diary) -> Bool {
   @today() == other.today() and @last_day == other.last_day
 }
 
-pub fn Diary.play(edit self, move: Move) {
+pub fn Diary.play(edit self, move: Entry) {
   claim @moves == old @moves + [move]
   claim identical(self, Diary { ..old self, moves: @moves, last_day: none })
 

@@ -1,9 +1,10 @@
+import random
 import ./old_saves { barrow_day }
-import ./spot { Spot }
+import ./spot { Spot, pyramid }
 
 test "a saved move that breaks the rules is skipped" {
   spots = [Spot(0, 0, 3), Spot(Int.max_value(), Int.min_value(), 1), Spot(3, 3, 0)]
-  heap = Diary { moves: spots.map(at => Move { slot: 0, at }) }.replay().heap
+  heap = Diary { moves: spots.map(at => Entry { slot: 0, at }) }.replay().heap
   expect heap.rooms.size == 18 and heap.has(Spot(3, 3, 0))
 }
 
@@ -37,4 +38,40 @@ test "a last day that was on offer before the rules changed comes back with the 
   diary.begin(:square, 1)
   diary.go_back()
   expect diary.rules == :original and diary.moves.size == 2
+}
+
+test "a saved polish that isn't allowed is skipped" {
+  places = [(1, 1), (3, 3), (3, 1), (0, 3), (1, 3)]
+  moves = places.map(it => Entry.polish(Spot(it.0, it.1, 0)))
+  game = Diary { ..first_visit, moves }.replay()
+  expect game.shopper?.target == Spot(0, 3, 0)
+  expect (game.cloths, game.cheer(), game.after_sale().cheer()) == (1, 15, 16)
+  expect Diary { rules: :original, moves }.replay().shopper?.target == Spot(3, 1, 0)
+}
+
+test "in a day full of saved polishes, each shopper is tempted at most once, and the cloths add up" (
+  stall: Stall,
+  seed: u16,
+) {
+  var game = Game(stall, seed), player = random.new(seed), tempted = Set<Int>(), cloths = 2
+  spots = pyramid(stall.side)
+  loop {
+    at = player.choice(game.heap.dimples()) else break
+    if after_entry(game, Entry.polish(spots[player.below(spots.size)])) is some(next) {
+      expect not tempted.has(game.sold.size)
+      tempted.add(game.sold.size)
+      cloths -= 1
+      game = next
+    }
+
+    sale = game.sold.size
+    game = after_entry(game, Entry { slot: player.below(3), at }) else panic("a dimple was refused")
+    if game.sold.get(sale) is some(room)
+        and room.kind is not :hall | :kitchen
+        and not tempted.has(sale) {
+      cloths = min(cloths + 1, 3)
+    }
+
+    expect game.cloths == cloths and cloths >= 0
+  }
 }

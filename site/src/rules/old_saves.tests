@@ -119,6 +119,13 @@ test "an old save keeps its stars" {
     == [[109, 133, 157], [158, 192, 226], [297, 361, 425]]
 }
 
+test "a save with a polish comes back as the same day" {
+  polish = `{"slot":0,"at":{"column":1,"row":3,"layer":0},"is_polish":true}`
+  turns = OldSave { ..barrow_day, moves: "2330 1230 0320" }.text_with_rules("polishing")
+  game = json.decode<Diary>(turns.replace(`"moves":[`, "\"moves\":[{polish},")).replay()
+  expect (sales(game), game.cheer(), game.cloths) == ("P", 18, 1)
+}
+
 // A checksum of every crate, shopper and preview in many days of random play, and of how each
 // ended. It notices a change that's too rare to show in the three days above.
 fn checksum_of_days(stall: Stall, rules: Rules) -> u32 {

@@ -1,7 +1,7 @@
 // The day that's being played.
 import storage
 import ../rules/cheer
-import ../rules/diary { Diary, first_visit }
+import ../rules/diary { Diary, Entry, first_visit }
 import ../rules/game { Game, Move }
 import ../rules/goals
 import ../rules/stall { Stall }
@@ -50,7 +50,7 @@ pub fn play(move: Move) {
   reached = settled.cheer()
   stars = goals.stars(@star_goals, reached)
   was_played = save(it => {
-    it.play(move)
+    it.play(Entry.turn(move))
     if settled.is_over() { it.record(reached, stars) }
   })
 
