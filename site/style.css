@@ -37,6 +37,7 @@ dialog h2 { color: var(--rind); font-size: 1.5rem }
   background: repeating-linear-gradient(#86522a 0 2.6rem, #603818 0 2.75rem);
 }
 
+.choices { display: flex; justify-content: center; gap: 0.75rem; min-width: 0 }
 .portrait { flex: none; width: var(--portrait); height: var(--portrait) }
 
 .sign {
@@ -87,8 +88,9 @@ dialog h2 { color: var(--rind); font-size: 1.5rem }
 .gain { color: var(--leaf); font-weight: 600 }
 .loss { color: light-dark(#b3242b, #ff9a94); font-weight: 600 }
 
-@media (max-width: 1150px) {
+@media (max-width: 1270px) {
   .counter { min-height: 7.5rem; padding: 0.625rem; background: #86522a }
+  .choices { gap: 0.5rem }
 }
 
 @media (max-width: 860px) {

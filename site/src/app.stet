@@ -9,6 +9,7 @@ import ./views/crate { Crate }
 import ./views/help { Help }
 import ./views/inspector { Inspector }
 import ./views/new_day { NewDay }
+import ./views/polish { PolishButton }
 import ./views/score { Score }
 import ./views/shopper { ShopperNote }
 import ./views/stage { Stage }
@@ -21,7 +22,7 @@ view Page() {
   var is_choosing_stall = false
   var shows_help = false
 
-  <main class="market" on.keydown={keys.press(event)}>
+  <main class="market" on.keydown={keys.press(event)} on.keyup={keys.release(event)}>
     <header class="sign">
       <h1>"Mice " <i>"in the"</i> " Oranges"</h1>
       <p class="muted">
@@ -41,7 +42,11 @@ view Page() {
     </header>
     <Stage/>
     <div class="counter">
-      if day.game.is_over() { <Closing on.new_day={@is_choosing_stall = true}/> } else { <Crate/> }
+      if day.game.is_over() {
+        <Closing on.new_day={@is_choosing_stall = true}/>
+      } else {
+        <div class="choices"><Crate/><PolishButton/></div>
+      }
     </div>
     <div class="notes">
       <Inspector/>

@@ -138,3 +138,19 @@ pub fn color_near(
 pub fn wallpaper_at(tab: BrowserTab, at: Spot, angle: Angle = Angle {}) -> Text {
   color_near(tab, at, 0.0, -0.605, angle: angle)
 }
+
+pub fn polish_button() -> Text { css("#polish") }
+
+// The cloths that the Polish button shows, and its caption.
+pub fn cloths(tab: BrowserTab) -> List<Text> { tab.texts(css("#polish b, #polish small")) }
+
+pub fn polish(tab: BrowserTab, at: Spot) {
+  tab.click(polish_button())
+  hover(tab, at)
+  click_here(tab)
+}
+
+// The preview's list, any cloth that it promises, and its cheer.
+pub fn preview(tab: BrowserTab) -> List<Text> {
+  tab.texts(css(".shopper li span, .shopper > .gain, #outcome"))
+}

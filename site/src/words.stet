@@ -1,6 +1,6 @@
 // What the page calls things.
 import ./rules/cheer
-import ./rules/game { marmalade_price }
+import ./rules/game { Refusal, marmalade_price }
 import ./rules/heap { Heap }
 import ./rules/room { Kind }
 import ./rules/spot { Spot }
@@ -68,6 +68,23 @@ pub fn countdown(turns_left: Int) -> Text {
     1 => "Buys after this turn"
     else => "Buys in {turns_left} turns"
   }
+}
+
+pub table why_no_polish(refusal: Refusal) -> Str {
+  :older_day       => "Polishing starts with the next day."
+  :no_shopper      => "There's nobody to polish an orange for."
+  :already_tempted => "A shopper can be tempted only once."
+  :wants_kitchen   => "No polish can tempt a shopper from a kitchen."
+  :no_cloths       => "There are no cloths left to polish with."
+}
+
+// The same, to fit on the Polish button.
+pub table why_no_polish_briefly(refusal: Refusal) -> Str {
+  :older_day       => "Starts next day"
+  :no_shopper      => "No shopper"
+  :already_tempted => "Already tempted"
+  :wants_kitchen   => "Wants a kitchen"
+  :no_cloths       => "Needs a cloth"
 }
 
 pub table unreadable_save(has_older_save: Bool) -> Str {

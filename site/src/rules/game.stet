@@ -135,6 +135,11 @@ pub fn Game.chute(self) -> List<Spot> {
   @heap.chute(shopper.target)
 }
 
+// How much more cheer this game's sale would leave than the other's, as things stand.
+pub fn Game.sale_gain_over(self, other: Game) -> Int {
+  @after_sale().cheer() - other.after_sale().cheer()
+}
+
 // Whether the waiting shopper's purchase will give the village a cloth.
 pub fn Game.sale_leaves_cloth(self) -> Bool {
   shopper = @shopper else return false

@@ -10,6 +10,17 @@ import ./turntable
 
 pub var slot = 0
 
+// While the player is choosing an orange to polish, no room is in hand.
+pub var has_cloth = false
+
+tested claim if @has_cloth { day.acting is none and day.game.polish_refusal() is none }
+
+task follow_day {
+  restart on day.diary
+
+  drop_cloth()
+}
+
 // A room in one day's heap, or a dimple if `room` is none.
 data Target { at: Spot, room: Room?, opening: (Stall, Int, Rules) }
 
@@ -28,10 +39,11 @@ pub live focus = if @target is some(chosen) and target_at(chosen.at) == chosen {
 tested claim if @focus is some(at) { day.game.heap.has(at) or day.game.heap.is_dimple(at) }
 tested claim if day.acting is not none { @mouse is none or @focus is none }
 
-// The game as it would be with the chosen room settled there, if that's a dimple.
+// The game as it would be with the chosen room settled there, or that orange polished, if it can
+// be.
 pub live trial = try_out()
 
-// Every preview comes from this, so that it allows for the orange that's about to be added.
+// Every preview comes from this, so that it allows for the move that's about to be made.
 pub live outlook = @trial else day.game
 
 fn target_at(at: Spot) -> Target? {
@@ -42,10 +54,28 @@ fn target_at(at: Spot) -> Target? {
 
 fn try_out() -> game.Game? {
   if day.acting is not none { return none }
+  if @has_cloth { return day.game.after_polish(try @focus) }
   day.game.after_settling(Move { slot: @slot, at: try @focus })
 }
 
-pub fn choose(chosen: Int) { @slot = chosen }
+pub fn choose(chosen: Int) {
+  drop_cloth()
+  @slot = chosen
+}
+
+pub live can_take_cloth = day.acting is none and day.game.polish_refusal() is none
+
+pub fn toggle_cloth() {
+  if not @has_cloth and not @can_take_cloth { return }
+  @has_cloth = not @has_cloth
+
+  // Otherwise one tap would polish an orange that was only being looked in on.
+  @target = none
+}
+
+pub fn drop_cloth() {
+  if @has_cloth { toggle_cloth() }
+}
 
 pub fn point_at(at: Spot?, with_mouse: Point? = none) {
   @mouse = with_mouse
@@ -54,17 +84,29 @@ pub fn point_at(at: Spot?, with_mouse: Point? = none) {
 
 // A finger can't hover, so its first tap shows what would happen, and its second makes the move.
 pub fn tap(at: Spot?) {
-  if at == @focus { settle() } else { point_at(at) }
+  if at == @focus { make_move() } else { point_at(at) }
 }
 
-pub fn settle() {
+pub fn make_move() {
   at = @focus else return
   if @trial is none { return }
   point_at(none)
-  day.play(Move { slot: @slot, at })
+  if @has_cloth {
+    drop_cloth()
+    day.polish(at)
+  } else {
+    day.play(Move { slot: @slot, at })
+  }
 }
 
-pub fn step(direction: Int) { step_among(day.game.heap.dimples(), direction) }
+pub fn step(direction: Int) {
+  if @has_cloth {
+    // An orange on the rim can be hidden by the next, unless it's nearly in front.
+    step_among(day.game.polishable(), direction, slack: 0.45)
+  } else {
+    step_among(day.game.heap.dimples(), direction)
+  }
+}
 
 pub fn visit(direction: Int) {
   heap = day.game.heap
@@ -73,10 +115,10 @@ pub fn visit(direction: Int) {
 }
 
 // Goes to the next of these spots or the previous one, and brings it into view.
-fn step_among(spots: [Spot], direction: Int) {
+fn step_among(spots: [Spot], direction: Int, slack: F64 = 0.9) {
   if spots.is_empty() { return }
   current = spots.find_where(at => at == @focus) else (if direction > 0 { -1 } else { 0 })
   next = spots[(current + direction).floor_mod(spots.size)]
   point_at(next)
-  turntable.face(next, day.game.heap.side, slack: 0.9)
+  turntable.face(next, day.game.heap.side, slack: slack)
 }

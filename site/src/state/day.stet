@@ -4,6 +4,7 @@ import ../rules/cheer
 import ../rules/diary { Diary, Entry, first_visit }
 import ../rules/game { Game, Move }
 import ../rules/goals
+import ../rules/spot { Spot }
 import ../rules/stall { Stall }
 import ../scene/playback { Playback }
 import ./popups
@@ -61,6 +62,11 @@ pub fn play(move: Move) {
   if turn.chute.first() is some(sold) { turntable.face(sold, settled.heap.side, slack: 1.4) }
   @acting = turn
   @acted_seconds = 0.0
+}
+
+pub fn polish(at: Spot) {
+  if @latest.after_polish(at) is none { return }
+  _ = save(it => it.play(Entry.polish(at)))
 }
 
 pub fn undo() {

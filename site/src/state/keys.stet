@@ -6,6 +6,8 @@ import ./turntable
 
 pub type Order =
   | choose(slot: Int)
+  | polish
+  | cancel
   | step(direction: Int)
   | visit(direction: Int)
   | turn_left
@@ -20,6 +22,8 @@ pub const commands: List<Command<Order>> = [
   Command { id: Order.choose(2), label: "Third room", keys: "3" },
   Command { id: Order.step(1), label: "Next dimple (Enter settles there)", keys: "up" },
   Command { id: Order.step(-1), label: "Previous dimple", keys: "down" },
+  Command { id: Order.polish, label: "Polish (the dimples' keys then pick an orange)", keys: "c" },
+  Command { id: Order.cancel, label: "Put the cloth away", keys: "escape" },
   Command { id: Order.visit(1), label: "Look in on the next room", keys: "r" },
   Command { id: Order.visit(-1), label: "Look in on the previous room", keys: "shift+r" },
   Command { id: Order.turn_left, label: "Turn left", keys: "left" },
@@ -42,6 +46,11 @@ pub fn press(event: KeyEvent) {
       // Enter belongs to whatever has the focus, so it goes to the canvas, where Enter settles.
       Window.focus("heap")
     }
+    :polish => {
+      aim.toggle_cloth()
+      Window.focus("heap")
+    }
+    :cancel => aim.drop_cloth()
     :visit(direction) => aim.visit(direction)
     :turn_left => turntable.turn_left()
     :turn_right => turntable.turn_right()
@@ -50,3 +59,6 @@ pub fn press(event: KeyEvent) {
     :undo => day.undo()
   }
 }
+
+// A tooltip keeps a press of Escape to itself.
+pub fn release(event: KeyEvent) { if event.key == "Escape" { aim.drop_cloth() } }

@@ -1,8 +1,9 @@
 .crate {
-  --portrait: 5rem;
+  --portrait: clamp(2.25rem, 7.5cqi, 5rem);
+  container-type: inline-size;
+  flex: 0 1 64.5rem;
   display: grid;
-  grid-template-columns: repeat(3, minmax(0, 21rem));
-  justify-content: center;
+  grid-template-columns: repeat(3, minmax(0, 1fr));
   gap: 0.75rem;
 }
 
@@ -10,8 +11,8 @@ button {
   display: flex;
   align-items: center;
   justify-content: start;
-  gap: 0.75rem;
-  padding: 0.5rem 0.75rem;
+  gap: 1.25cqi;
+  padding: 0.5rem 1.25cqi;
   border-radius: 1rem;
   background: light-dark(#e6cda3, #3a2a1e);
   color: var(--foreground);
@@ -37,16 +38,17 @@ small { margin-top: 0.2rem; color: inherit; font-size: 0.8rem; line-height: 1.25
 .rule { display: none; grid-column: 1 / -1; color: #fff6df; font-size: 0.75rem; text-align: center }
 
 /* When the cards have no room for their rules, the chosen one's goes below them. */
-@media (max-width: 1150px) {
+@media (max-width: 1270px) {
   .rule { display: block }
-  .crate { --portrait: 3.25rem; gap: 0.5rem }
+  .crate { --portrait: clamp(2.25rem, 9cqi, 3.25rem); gap: 0.5rem }
   small { display: none }
   em { font-size: 0.75rem }
 }
 
 @media (max-width: 560px), (orientation: landscape) and (max-width: 1000px) and (max-height: 500px) {
+  .crate { --portrait: 3.25rem }
   button { flex-direction: column; gap: 0.125rem; padding: 0.375rem 0.125rem; text-align: center }
-  strong { font-size: 1rem }
+  strong { font-size: min(1rem, 6.6cqi) }
   em { font-size: 0.66rem }
 }
 

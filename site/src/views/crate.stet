@@ -7,7 +7,11 @@ import ./portrait { Portrait }
 pub view Crate() {
   <div class="crate" role="group" aria-label="The crate">
     for slot, kind in day.game.crate key slot {
-      <button class="plain" aria-pressed={slot == aim.slot} on.click={aim.choose(slot)}>
+      <button
+        class="plain"
+        aria-pressed={slot == aim.slot and not aim.has_cloth}
+        on.click={aim.choose(slot)}
+      >
         <Portrait kind={kind}/>
         <span>
           <strong>{words.title(kind)}</strong>
@@ -16,6 +20,12 @@ pub view Crate() {
         </span>
       </button>
     }
-    <p class="rule">{words.scoring(day.game.crate[aim.slot])}</p>
+    <p class="rule">
+      if aim.has_cloth {
+        "Pick an orange on the rim to polish."
+      } else {
+        {words.scoring(day.game.crate[aim.slot])}
+      }
+    </p>
   </div>
 }

@@ -15,6 +15,11 @@ pub view Inspector() {
         <About heap={aim.outlook.heap} at={at}/>
       } else if day.game.is_over() {
         <p class="muted">"Point at a room to look in on it."</p>
+      } else if aim.has_cloth {
+        <p>
+          <b>"Pick an orange to polish. "</b>
+          "Each bubble says how much better or worse its sale would be than the present one."
+        </p>
       } else {
         <p>
           <b>"Pick a room, then a dimple. "</b>
@@ -24,22 +29,35 @@ pub view Inspector() {
       }
     </div>
     if not day.game.is_over() {
+      noun = if aim.has_cloth { "orange" } else { "dimple" }
       <footer>
         <button
           class="icon"
-          aria-label="Previous dimple"
-          data-tip="Previous dimple"
+          aria-label="Previous {noun}"
+          data-tip="Previous {noun}"
           on.click={aim.step(-1)}
         >
           <Icon name={icons.chevron_left}/>
         </button>
-        <button class="icon" aria-label="Next dimple" data-tip="Next dimple" on.click={aim.step(1)}>
+        <button class="icon" aria-label="Next {noun}" data-tip="Next {noun}" on.click={aim.step(1)}>
           <Icon name={icons.chevron_right}/>
         </button>
-        <button id="settle" class="primary" disabled={aim.trial is none} on.click={aim.settle()}>
-          "Settle here"
-          if aim.trial is some(trial) { " {words.signed(trial.cheer() - day.game.cheer())}" }
-        </button>
+        if aim.has_cloth {
+          <button class="primary" disabled={aim.trial is none} on.click={aim.make_move()}>
+            "Polish this one"
+            if aim.trial is some(trial) { " {words.signed(trial.sale_gain_over(day.game))}" }
+          </button>
+        } else {
+          <button
+            id="settle"
+            class="primary"
+            disabled={aim.trial is none}
+            on.click={aim.make_move()}
+          >
+            "Settle here"
+            if aim.trial is some(trial) { " {words.signed(trial.cheer() - day.game.cheer())}" }
+          </button>
+        }
       </footer>
     }
   </section>

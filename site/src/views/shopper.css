@@ -14,3 +14,4 @@ li i {
 }
 
 .sold i { background: #c0262d }
+.refusal { margin-top: 0.25rem; font-size: 0.8rem }

@@ -18,17 +18,25 @@ pub view ShopperNote() {
       </header>
       <q class="muted">{person.remark}</q>
       <Steps outlook={aim.outlook}/>
+      if aim.outlook.sale_leaves_cloth() {
+        <p class="gain">"The sold room's mice will leave a cloth."</p>
+      }
       <footer>
         <Outcome outlook={aim.outlook}/>
-        <button class="link" on.click={turntable.face(shopper.target, day.game.heap.side)}>
-          "Show me"
-        </button>
+        <button class="link" on.click={show_sale()}>"Show me"</button>
       </footer>
     } else {
       <h2>"No more shoppers today"</h2>
       <p class="muted">"Every room stays where it is."</p>
     }
+    if day.game.polish_refusal() is some(refusal) {
+      <p class="muted refusal">{words.why_no_polish(refusal)}</p>
+    }
   </section>
+}
+
+fn show_sale() {
+  if aim.outlook.shopper is some(shopper) { turntable.face(shopper.target, day.game.heap.side) }
 }
 
 view Steps(outlook: Game) {

@@ -145,8 +145,8 @@ pub view Stage() {
       class.aiming={aim.trial is not none}
       role="application"
       tabindex="0"
-      aria-label="The heap of oranges. Up and Down choose a dimple, and Enter settles a room there. R looks in on each room."
-      on.keydown.enter={aim.settle()}
+      aria-label="The heap of oranges. Up and Down choose a dimple, and Enter settles a room there. After C, they choose an orange and polish it. R looks in on each room."
+      on.keydown.enter={aim.make_move()}
       on.mount={await animate(element)}
       on.pointerdown={@pointers.press(event)}
       on.pointermove={move_pointer(event)}
