@@ -1,6 +1,6 @@
 // The marks that explain a move.
 import browser
-import ../scene/camera { Point }
+import ../scene/camera { Point, number_share }
 import ../scene/layout
 import ../words
 import ./brush { Pen, around, cream, disc, ink, oval, placed, polygon, stroke, trace_circle }
@@ -30,8 +30,25 @@ pub fn dashed_ring(pen: Pen, radius: F64, width: F64, color: Str, seconds: F64) 
 pub fn dimple(pen: Pen, gain: Int, seconds: F64) {
   disc(pen, 0.0, 0.0, 1.0, "#fffaf0a6")
   dashed_ring(pen, 1.0, 0.07, "#ffffff", seconds)
-  disc(pen, 0.0, 0.0, 0.64, if gain > 0 { good } else if gain < 0 { bad } else { "#7d6a58" })
-  label(pen, words.signed(gain), 0.0, 0.0, if gain.abs() < 10 { 0.62 } else { 0.5 }, "#ffffff")
+  gain_disc(pen, gain, color_of(gain), "#ffffff")
+}
+
+// The bubble on an orange that can be polished. Like an arrow's, its two colors are swapped when
+// it's behind the heap.
+pub fn polish(pen: Pen, gain: Int, is_behind: Bool) {
+  (fill, trim) = if is_behind { ("#ffffff", color_of(gain)) } else { (color_of(gain), "#ffffff") }
+  gain_disc(pen, gain, fill, trim)
+  trace_circle(pen, 0.0, 0.0, number_share)
+  stroke(pen, 0.07, trim)
+}
+
+fn color_of(gain: Int) -> Str {
+  if gain > 0 { good } else if gain < 0 { bad } else { "#7d6a58" }
+}
+
+fn gain_disc(pen: Pen, gain: Int, fill: Str, trim: Str) {
+  disc(pen, 0.0, 0.0, number_share, fill)
+  label(pen, words.signed(gain), 0.0, 0.0, if gain.abs() < 10 { 0.62 } else { 0.5 }, trim)
 }
 
 const rolling = "#17508f"

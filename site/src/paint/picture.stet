@@ -42,6 +42,7 @@ pub fn Picture.paint(self, pen: Pen) {
   @paint_shadows(pen)
   if @is_spread() { @paint_passages(pen) }
   for (shape, point) in layout.back_to_front(@pieces, @camera) { @paint_shape(pen, shape, point) }
+  @paint_polish_bubbles(pen)
   @paint_arrows(pen)
   @paint_popups(pen)
 
@@ -77,6 +78,7 @@ fn Picture.paint_shape(self, pen: Pen, shape: Shape, point: Point) {
     :dimple(_, gain) => {
       around(pen, point, @camera.marker_radius(), () => marks.dimple(pen, gain, @seconds))
     }
+    :polish(_, _) => {}
     :leaver(room) => {
       mouse = Mouse { number: room.number, seconds: @seconds }
       around(pen, point, 0.26 * @camera.scale, () => mouse.float(pen))
@@ -110,6 +112,27 @@ fn Picture.paint_passages(self, pen: Pen) {
       door.busy_passage(pen, @camera, from, to, Mouse { number, seconds: @seconds })
     } else {
       door.passage(pen, @camera, from, to)
+    }
+  }
+}
+
+fn Picture.paint_polish_bubbles(self, pen: Pen) {
+  for bubble in reverse layout.polish_bubbles(@pieces, @camera, @focus) {
+    around(
+      pen,
+      bubble.point,
+      @camera.marker_radius(),
+      () => marks.polish(pen, bubble.gain, bubble.is_behind),
+    )
+
+    // The ring round the orange itself can't be seen.
+    if bubble.is_behind and bubble.at == @chute.first() {
+      around(
+        pen,
+        bubble.point,
+        1.25 * @camera.number_radius(),
+        () => marks.ring(pen, true, @seconds),
+      )
     }
   }
 }

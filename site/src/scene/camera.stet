@@ -5,6 +5,8 @@ import ./space { Vector, layer_height, tray_reach }
 // A position on the canvas, in CSS pixels. A greater depth is nearer to the player.
 pub data Point { x: F64, y: F64, depth: F64 = 0.0 }
 
+pub fn Point.distance_to(self, other: Point) -> F64 { (@x - other.x).hypot(@y - other.y) }
+
 // `yaw` turns the tray, and `pitch` is how steeply the player looks down. Both are in radians.
 pub data Angle { yaw: F64 = 0.55, pitch: F64 = 0.5 }
 
@@ -46,6 +48,11 @@ pub fn Camera.orange_radius(self) -> F64 { (0.95 - 0.37 * @spread) * @scale }
 
 // A dimple's marker stays large enough to read on a small screen.
 pub fn Camera.marker_radius(self) -> F64 { max(0.7 * @orange_radius(), 18.0) }
+
+// So does the disc that has a bubble's number, for either kind of bubble.
+pub const number_share = 0.64
+
+pub fn Camera.number_radius(self) -> F64 { number_share * @marker_radius() }
 
 // So does an arrow's digit.
 pub fn Camera.arrow_size(self) -> F64 { max(0.22 * @scale, 8.0) }

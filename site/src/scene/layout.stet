@@ -29,6 +29,7 @@ pub type Shape =
   | orange(Fruit)
   | door(a: Spot, b: Spot, is_buried: Bool)
   | dimple(at: Spot, gain: Int)
+  | polish(at: Spot, gain: Int)
   | hand(Hand)
   | leaver(Room)
 
@@ -68,6 +69,14 @@ pub fn markers(game: Game, slot: Int) -> List<Piece> {
   })
 }
 
+// A marker for each orange that can be polished, with how much better its sale would be.
+pub fn polish_markers(game: Game) -> List<Piece> {
+  game.polishable().filter_map(at => {
+    gain = (try game.after_polish(at)).sale_gain_over(game)
+    Piece { shape: :polish(at, gain), center: center_of(at, game.heap.side) }
+  })
+}
+
 pub fn pointing_hand(game: Game) -> List<Piece> {
   shopper = game.shopper else return []
   hand = Hand { shopper, reach: outward(shopper.target, game.heap.side) }
@@ -83,8 +92,44 @@ pub fn back_to_front(pieces: [Piece], camera: Camera) -> List<(Shape, Point)> {
   pieces.map(piece => (piece.shape, camera.project(piece.center))).sorted_by(it => it.1.depth)
 }
 
+// Whether an orange is painted over this point.
+fn is_hidden(pieces: [Piece], camera: Camera, point: Point) -> Bool {
+  pieces.any(piece => {
+    :orange(fruit) = piece.shape else return false
+    center = camera.project(piece.center)
+    center.depth > point.depth and center.distance_to(point) <= fruit.radius(camera)
+  })
+}
+
+pub data Bubble { at: Spot, gain: Int, point: Point, is_behind: Bool }
+
+// Half of the rim is always round the back, so these bubbles show through the heap, as the arrows
+// do. One is left out only if it would overlap a nearer one, or the one that's pointed at.
+pub fn polish_bubbles(pieces: [Piece], camera: Camera, focus: Spot?) -> List<Bubble> {
+  var bubbles = List<Bubble>(), chosen: Bubble? = none
+  offers = pieces.filter(it => it.shape is :polish(_, _))
+  for (shape, point) in reverse back_to_front(offers, camera) {
+    :polish(at, gain) = shape else continue
+    bubble = Bubble { at, gain, point, is_behind: is_hidden(pieces, camera, point) }
+    if at == focus { chosen = bubble }
+    if bubbles.all(it => it.is_clear_of(bubble, camera)) { bubbles.push(bubble) }
+  }
+
+  first = chosen else return bubbles
+  [first] + bubbles.filter(it => it.is_clear_of(first, camera))
+}
+
+// Their edges may just overlap.
+fn Bubble.is_clear_of(self, other: Bubble, camera: Camera) -> Bool {
+  @point.distance_to(other.point) >= 1.9 * camera.number_radius()
+}
+
 // The room or the dimple that shows at this point of the canvas.
-pub fn spot_under(pieces: [Piece], camera: Camera, x: F64, y: F64) -> Spot? {
+pub fn spot_under(pieces: [Piece], camera: Camera, x: F64, y: F64, focus: Spot? = none) -> Spot? {
+  for bubble in polish_bubbles(pieces, camera, focus) {
+    if bubble.point.distance_to(Point { x, y }) <= camera.number_radius() { return bubble.at }
+  }
+
   for (shape, point) in reverse back_to_front(pieces, camera) {
     distance = (point.x - x).hypot(point.y - y)
     match shape {

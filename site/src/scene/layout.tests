@@ -1,5 +1,5 @@
 import math { pi }
-import ../rules/samples { full_heap, random_day }
+import ../rules/samples { after_plain_moves, full_heap, random_day }
 import ../rules/spot { pyramid }
 import ../rules/stall { Stall }
 
@@ -41,6 +41,41 @@ test "a marker counts what a room does for its neighbors too" {
     // It feeds and covers one bedroom, but takes some of the lookout's sky.
     :dimple(Spot(1, 1, 1), 3),
   ]
+}
+
+// The column, the row and the number of each bubble in the opening view, from the worst to the
+// best.
+fn polish_gains(game: Game) -> List<(Int, Int, Int)> {
+  view = Camera(camera.Angle {}, game.heap.side, 912.0, 628.0)
+  bubbles = polish_bubbles(at_rest(game.heap) + polish_markers(game), view, none)
+  bubbles.map(it => (it.at.column, it.at.row, it.gain)).sorted_by(it => (it.2, it.1, it.0))
+}
+
+test "an orange's bubble compares its sale with the present one" {
+  expect polish_gains(Game(:barrow, 8))
+    == [(1, 3, -5), (0, 2, -1), (0, 0, 0), (1, 0, 0), (2, 0, 0), (3, 0, 0), (0, 1, 0), (0, 3, 1)]
+  gains = polish_gains(after_plain_moves(:square, 2, 14))
+  expect gains.size == 13 and gains[0] == (4, 3, -18) and gains[12] == (2, 0, 9)
+  expect polish_gains(after_plain_moves(:square, 2, 2)).has((4, 3, 11))
+}
+
+test "on a phone, a bubble points at its own orange, and one that the keys turn to is shown" {
+  game = after_plain_moves(:arcade, 5, 24)
+  pieces = at_rest(game.heap) + polish_markers(game)
+  expect game.polishable().size == 17
+  for at in game.polishable() {
+    center = center_of(at, 6)
+    for off in [-0.45, 0.0, 0.45] {
+      for pitch in [0.15, 0.5, 1.2] {
+        view = Camera(camera.Angle { yaw: center.x.atan2(center.y) + off, pitch }, 6, 320.0, 294.0)
+        bubbles = polish_bubbles(pieces, view, at)
+        expect bubbles.any(it => it.at == at and not it.is_behind)
+        expect bubbles.all(
+          it => spot_under(pieces, view, it.point.x, it.point.y, focus: at) == it.at
+        )
+      }
+    }
+  }
 }
 
 test "the pointer finds the orange in front, and not one that it hides" {

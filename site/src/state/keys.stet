@@ -61,4 +61,6 @@ pub fn press(event: KeyEvent) {
 }
 
 // A tooltip keeps a press of Escape to itself.
-pub fn release(event: KeyEvent) { if event.key == "Escape" { aim.drop_cloth() } }
+pub fn release(event: KeyEvent) {
+  if event.key == "Escape" { aim.drop_cloth() }
+}

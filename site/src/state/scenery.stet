@@ -6,7 +6,12 @@ import ./aim
 import ./day
 
 live trial_spot = if aim.trial is none or aim.has_cloth { none } else { aim.focus }
-live markers = if aim.has_cloth { List<Piece>() } else { layout.markers(day.game, aim.slot) }
+
+live markers = if aim.has_cloth {
+  layout.polish_markers(day.game)
+} else {
+  layout.markers(day.game, aim.slot)
+}
 
 pub live pieces = day.acting?.pieces(day.acted_seconds) else between_turns()
 

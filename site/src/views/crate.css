@@ -1,5 +1,5 @@
 .crate {
-  --portrait: clamp(2.25rem, 7.5cqi, 5rem);
+  --portrait: clamp(2.25rem, 7cqi, 5rem);
   container-type: inline-size;
   flex: 0 1 64.5rem;
   display: grid;
@@ -11,8 +11,8 @@ button {
   display: flex;
   align-items: center;
   justify-content: start;
-  gap: 1.25cqi;
-  padding: 0.5rem 1.25cqi;
+  gap: 1cqi;
+  padding: 0.5rem 1cqi;
   border-radius: 1rem;
   background: light-dark(#e6cda3, #3a2a1e);
   color: var(--foreground);

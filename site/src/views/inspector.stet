@@ -18,7 +18,8 @@ pub view Inspector() {
       } else if aim.has_cloth {
         <p>
           <b>"Pick an orange to polish. "</b>
-          "Each bubble says how much better or worse its sale would be than the present one."
+          "Each bubble says how much better or worse its sale would be than the present one. "
+          "The white ones are round the back."
         </p>
       } else {
         <p>

@@ -1,7 +1,7 @@
 import test_tabs { BrowserTab, css, wait }
 import ../playing {
-  canvas, cheer_shown, choose, click_here, cloths, crate, hover, open_market, open_phone,
-  open_square, partway, polish, polish_button, preview, saved_diary, settle, touch,
+  canvas, cheer_shown, choose, click_here, cloths, color_near, crate, hover, open_market,
+  open_phone, open_square, partway, polish, polish_button, preview, saved_diary, settle, touch,
 }
 import ../rules/spot { Spot }
 
@@ -38,6 +38,33 @@ test "pointing at an orange previews its sale, and canceling costs nothing" {
 
   expect preview(tab) == hall_sale and in_hand(tab) == ["Pantry"]
   expect cloths(tab)[0] == "2 cloths" and tab.is_disabled("Undo")
+}
+
+test "the dimples' bubbles give way to the oranges', which are white behind the heap" {
+  (gray, green, red, white) = ("#7d6a58", "#1f6b45", "#c0262d", "#ffffff")
+  bubbles = [(Spot(0, 3, 0), green), (pantry, red), (Spot(3, 0, 0), gray), (Spot(1, 0, 0), white)]
+  tab = open_market()
+  for (key, has_cloth) in [("c", true), ("escape", false)] {
+    tab.press(key)
+    wait(300ms)
+    for (at, color) in bubbles {
+      expect (color_near(tab, at, 0.0, 0.35) == color) == has_cloth
+    }
+
+    expect (color_near(tab, Spot(3, 3, 0), 0.0, 0.35) == gray) != has_cloth
+  }
+}
+
+test "the rings and the arrow move to the sale that's being tried" {
+  (red, blue) = ("#c0262d", "#17508f")
+  tab = open_market()
+  tab.click(polish_button())
+  expect color_near(tab, Spot(3, 1, 0), 0.8, -0.46) == red
+  hover(tab, pantry)
+  expect color_near(tab, Spot(3, 1, 0), 0.8, -0.46) != red
+  expect color_near(tab, pantry, 0.8, -0.46) == red
+  expect color_near(tab, Spot(0, 2, 1), -0.8, -0.46) == blue
+  expect color_near(tab, pantry, -0.11, -0.68) == blue  // This is the head of the arrow.
 }
 
 test "with a cloth in hand, a click on a dimple, an inner room or the shopper's orange does nothing" {

@@ -135,7 +135,7 @@ fn is_mouse(event: PointerEvent) -> Bool { not event.touch and not event.pen }
 fn spot_under(x: F64, y: F64) -> Spot? {
   // While a turn is acted out, oranges aren't drawn at their own spots.
   if day.acting is not none { return none }
-  layout.spot_under(scenery.pieces, @camera, x, y)
+  layout.spot_under(scenery.pieces, @camera, x, y, focus: aim.focus)
 }
 
 pub view Stage() {
