@@ -1,7 +1,7 @@
 // The marks that explain a move.
 import browser
 import ../scene/camera { Point, number_share }
-import ../scene/layout
+import ../scene/layout { Disc }
 import ../words
 import ./brush { Pen, around, cream, disc, ink, oval, placed, polygon, stroke, trace_circle }
 
@@ -62,7 +62,7 @@ pub fn ring(pen: Pen, is_sold: Bool, seconds: F64) {
 
 // `centers` follows the chute, and the arrows are numbered in the order that the oranges will move.
 // Their two colors are swapped when they're behind the heap.
-pub fn arrows(pen: Pen, centers: [Point], size: F64, are_behind: Bool) {
+pub fn arrows(pen: Pen, centers: [Point], size: F64, are_behind: Bool, avoided: [Disc]) {
   // A test can't read a digit from the canvas, so the numbering is claimed.
   claim before digit(_, place, _, number, _, _) {
     arrow(from: centers[number], to: centers[number - 1], middle: place) called
@@ -71,7 +71,7 @@ pub fn arrows(pen: Pen, centers: [Point], size: F64, are_behind: Bool) {
   claim arrow.calls.size == max(centers.size - 1, 0) and digit.calls.size == arrow.calls.size
 
   (fill, trim) = if are_behind { ("#ffffff", rolling) } else { (rolling, "#ffffff") }
-  middles = layout.arrow_middles(centers, size)
+  middles = layout.arrow_middles(centers, size, avoided)
   for i, middle in middles {
     arrow(pen, centers[i + 1], centers[i], middle, size, fill, trim)
   }

@@ -140,7 +140,8 @@ fn Picture.paint_polish_bubbles(self, pen: Pen) {
 fn Picture.paint_arrows(self, pen: Pen) {
   sold = @chute.first() else return
   are_behind = @camera.project(outward(sold, @side)).depth < -0.3
-  marks.arrows(pen, @chute.map(at => @point_of(at)), @camera.arrow_size(), are_behind)
+  numbers = layout.numbers(@pieces, @camera, @focus)
+  marks.arrows(pen, @chute.map(at => @point_of(at)), @camera.arrow_size(), are_behind, numbers)
 }
 
 fn Picture.paint_popups(self, pen: Pen) {

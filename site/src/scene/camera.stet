@@ -7,6 +7,10 @@ pub data Point { x: F64, y: F64, depth: F64 = 0.0 }
 
 pub fn Point.distance_to(self, other: Point) -> F64 { (@x - other.x).hypot(@y - other.y) }
 
+pub fn Point.moved(self, radians: F64, distance: F64) -> Point {
+  Point { ..self, x: @x + distance * radians.cos(), y: @y + distance * radians.sin() }
+}
+
 // `yaw` turns the tray, and `pitch` is how steeply the player looks down. Both are in radians.
 pub data Angle { yaw: F64 = 0.55, pitch: F64 = 0.5 }
 

@@ -1,4 +1,5 @@
 // What's on the tray at one moment, and the order to paint it in.
+import math { tau }
 import ../rules/cheer
 import ../rules/game { Game, Move, Shopper }
 import ../rules/heap { Heap }
@@ -159,21 +160,64 @@ pub fn is_covered(pieces: [Piece], camera: Camera, at: Spot) -> Bool {
   false
 }
 
+pub data Disc { center: Point, radius: F64 }
+
+// The discs of all the bubbles whose number shows, or some of it.
+pub fn numbers(pieces: [Piece], camera: Camera, focus: Spot?) -> List<Disc> {
+  radius = camera.number_radius()
+  var centers = polish_bubbles(pieces, camera, focus).map(it => it.point)
+  for piece in pieces.filter(it => it.shape is :dimple(_, _)) {
+    center = camera.project(piece.center)
+    parts = [-0.7, 0.0, 0.7].map(across => center.moved(0.0, across * radius))
+    if parts.any(part => not is_hidden(pieces, camera, part)) { centers.push(center) }
+  }
+
+  centers.map(center => Disc { center, radius })
+}
+
 // Where to paint an arrow of this size between each of these points and the next. Seen end on, a
-// line's arrows would pile up, so each slides along it until its digit is clear of the others.
-pub fn arrow_middles(centers: [Point], size: F64) -> List<Point> {
+// line's arrows would pile up, so each slides along it until its digit is clear of the others. One
+// that would then cover a number steps aside.
+pub fn arrow_middles(centers: [Point], size: F64, avoided: [Disc]) -> List<Point> {
   var middles = List<Point>()
   for i in 1..centers.size {
     (low, high, top) = (centers[i - 1], centers[i], centers[centers.size - 1])
     way = (top.y - centers[0].y).atan2(top.x - centers[0].x)
-    var x = (low.x + high.x) / 2.0, y = (low.y + high.y) / 2.0
-    while middles.any(other => (other.x - x).hypot(other.y - y) < 2.0 * size) {
-      x += way.cos()
-      y += way.sin()
-    }
+    var middle = Point { x: (low.x + high.x) / 2.0, y: (low.y + high.y) / 2.0 }
+    while crowds(middle, size, middles) { middle = middle.moved(way, 1.0) }
 
-    middles.push(Point { x, y })
+    heading = (low.y - high.y).atan2(low.x - high.x)
+    clear = nearest_where(middle, size / 4.0, it => {
+      not crowds(it, size, middles) and not covers(it, heading, size, avoided)
+    })
+
+    middles.push(clear)
   }
 
   middles
+}
+
+fn crowds(middle: Point, size: F64, others: [Point]) -> Bool {
+  others.any(other => other.distance_to(middle) < 2.0 * size)
+}
+
+// An arrow is roughly a circle with a tip.
+fn covers(middle: Point, heading: F64, size: F64, discs: [Disc]) -> Bool {
+  tip = middle.moved(heading, 2.3 * size)
+  discs.any(
+    it => min(it.center.distance_to(middle) - 1.5 * size, it.center.distance_to(tip)) < it.radius
+  )
+}
+
+// Looks in wider and wider rings, which are `step` apart.
+fn nearest_where(start: Point, step: F64, suits: fn(Point) -> Bool) -> Point {
+  var distance = 0.0
+  loop {
+    for spoke in 0..16 {
+      point = start.moved(tau * F64(spoke) / 16.0, distance)
+      if suits(point) { return point }
+    }
+
+    distance += step
+  }
 }

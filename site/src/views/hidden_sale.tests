@@ -2,7 +2,7 @@
 import test_tabs { BrowserTab, css, wait }
 import ../playing {
   camera_of, canvas, color_at, color_near, hover, inspected, open_market, open_phone, open_square,
-  saved_diary, touch,
+  partway, saved_diary, touch,
 }
 import ../rules/spot { Spot, pyramid }
 import ../scene/camera { Angle, Camera }
@@ -133,8 +133,10 @@ test "each arrow has a solid digit: blue on white behind the heap, and white on 
   tab = open_square()
   press(tab, key, turns)
   view = camera_of(tab, Angle { yaw })
-  centers = saved_diary(tab).replay().chute().map(at => view.project(center_of(at, 5)))
-  middles = layout.arrow_middles(centers, view.arrow_size())
+  game = saved_diary(tab).replay()
+  numbers = layout.numbers(layout.at_rest(game.heap) + layout.markers(game, 0), view, none)
+  centers = game.chute().map(at => view.project(center_of(at, 5)))
+  middles = layout.arrow_middles(centers, view.arrow_size(), numbers)
   expect middles.size == 3
   for middle in middles {
     expect [-7.0, 7.0].all(across => color_at(tab, middle.x + across, middle.y) == fill)
@@ -142,4 +144,25 @@ test "each arrow has a solid digit: blue on white behind the heap, and white on 
       List.filled_by(39, n => color_at(tab, middle.x + F64(n % 3 - 1), middle.y + F64(n / 3 - 6)))
     expect inked.has(ink)
   }
+}
+
+test "an arrow steps aside from a bubble, so that its digit and the bubble's number both show" {
+  set_time_limit(3m)
+  (white, blue) = ("#ffffff", "#17508f")
+  (has_cloth, at, color) = each((false, Spot(0, 2, 3), "#1f6b45"), (true, Spot(0, 1, 0), "#c0262d"))
+  tab = partway(:arcade, 5, 24)
+  if has_cloth { press(tab, "c", 1) }
+  (game, view) = (saved_diary(tab).replay(), camera_of(tab, Angle {}))
+  across_number = List.filled_by(27, n => color_near(tab, at, 0.03 * F64(n - 13), 0.0))
+  expect across_number.has(color) and across_number.has(white) and not across_number.has(blue)
+
+  markers = if has_cloth { layout.polish_markers(game) } else { layout.markers(game, 0) }
+  numbers = layout.numbers(layout.at_rest(game.heap) + markers, view, none)
+  centers = game.chute().map(it => view.project(center_of(it, 6)))
+  third = layout.arrow_middles(centers, view.arrow_size(), numbers)[2]
+  expect third.distance_to(view.project(center_of(at, 6))) > 30.0
+  expect [-7.0, 7.0].all(across => color_at(tab, third.x + across, third.y) == white)
+  expect List
+    .filled_by(39, n => color_at(tab, third.x + F64(n % 3 - 1), third.y + F64(n / 3 - 6)))
+    .has(blue)
 }

@@ -64,7 +64,7 @@ test "the rings and the arrow move to the sale that's being tried" {
   expect color_near(tab, Spot(3, 1, 0), 0.8, -0.46) != red
   expect color_near(tab, pantry, 0.8, -0.46) == red
   expect color_near(tab, Spot(0, 2, 1), -0.8, -0.46) == blue
-  expect color_near(tab, pantry, -0.11, -0.68) == blue  // This is the head of the arrow.
+  expect color_near(tab, pantry, -0.03, -0.72) == blue  // This is the head of the arrow.
 }
 
 test "with a cloth in hand, a click on a dimple, an inner room or the shopper's orange does nothing" {
