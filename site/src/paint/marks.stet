@@ -35,7 +35,9 @@ pub fn dimple(pen: Pen, gain: Int, seconds: F64) {
 
 // The bubble on an orange that can be polished. Like an arrow's, its two colors are swapped when
 // it's behind the heap.
-pub fn polish(pen: Pen, gain: Int, is_behind: Bool) {
+pub fn polish(pen: Pen, gain: Int, is_behind: Bool, is_tried: Bool) {
+  // The red ring round the orange itself may be hidden.
+  if is_tried { disc(pen, 0.0, 0.0, 0.84, bad) }
   (fill, trim) = if is_behind { ("#ffffff", color_of(gain)) } else { (color_of(gain), "#ffffff") }
   gain_disc(pen, gain, fill, trim)
   trace_circle(pen, 0.0, 0.0, number_share)

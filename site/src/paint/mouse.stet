@@ -1,6 +1,6 @@
 // A mouse. Its head is centered on the origin, with a radius of about 1.
 import browser
-import ./brush { Pen, disc, ink, line, oval, placed, scatter, stroke }
+import ./brush { Pen, disc, ink, line, oval, placed, polygon, scatter, stroke }
 
 const furs: List<Text> = ["#cfc6c0", "#fbf3ea", "#c99d78", "#aaa6b3", "#e6c9a2"]
 const pink = "#f29aa2"
@@ -58,4 +58,30 @@ pub fn Mouse.float(self, pen: Pen) {
   oval(pen, 0.0, -3.2, 2.7, 0.95, "#3f8f45")
   line(pen, [(-2.3, -3.15), (0.0, -3.35), (3.1, -3.1)], 0.14, "#9ed17a")
   @stand(pen, 0.0, 0.0, 1.0, "#d8433b")
+}
+
+// A mouse that's rubbing the orange at the origin, whose radius is 1. It pops up from the tray as
+// `size` goes from 0 to 1.
+pub fn Mouse.rub(self, pen: Pen, size: F64) {
+  (across, down) = ((17.0 * @seconds).cos(), (17.0 * @seconds).sin())
+  placed(pen, -0.95, 1.05, size, () => {
+    (x, y) = (0.72 + 0.17 * across, -0.9 + 0.24 * down)
+    placed(pen, x, y, 0.34, () => {
+      pen.rotate(0.35 * across)
+      polygon(
+        pen,
+        [(-0.9, -0.8), (0.1, -1.0), (1.0, -0.7), (0.8, 1.1), (0.0, 0.8), (-1.0, 1.0)],
+        "#bfe3f5",
+      )
+      pen.close_path()
+      stroke(pen, 0.12, "#3d7fa8")
+      for stripe in [-0.35, 0.35] {
+        line(pen, [(-0.85, stripe), (0.85, stripe)], 0.16, "#ffffff")
+      }
+    })
+
+    line(pen, [(0.1, -0.55), (x, y)], 0.13, @fur())
+    disc(pen, x, y, 0.1, pink)
+    @stand(pen, 0.04 * across, -0.95 + 0.03 * down, 0.35, "#2f7d5b")
+  })
 }

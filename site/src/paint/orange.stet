@@ -29,6 +29,32 @@ pub fn paint(pen: Pen, room: Room, angle: Angle, seconds: F64) {
   }
 }
 
+// A polished orange has a halo, a streak of light, and stars that twinkle in turn.
+pub fn gleam(pen: Pen, seconds: F64) {
+  for width in [0.12, 0.26] {
+    trace_circle(pen, 0.0, 0.0, 1.04 + width / 2.0)
+    stroke(pen, width, "#ffe45c80")
+  }
+
+  pen.begin_path()
+  pen.arc(0, 0, 0.8, 3.45, 4.2)
+  stroke(pen, 0.12, "#ffffff")
+  for n, (x, y) in [(-0.62, -0.66), (0.86, 0.12), (-0.5, 0.74)] {
+    placed(pen, x, y, 0.3 + 0.12 * (3.0 * seconds + 2.1 * F64(n)).cos(), () => star(pen))
+  }
+}
+
+fn star(pen: Pen) {
+  pen.fill_style = "#fffbe0"
+  pen.begin_path()
+  pen.move_to(0, -1)
+  for (x, y) in [(1.0, 0.0), (0.0, 1.0), (-1.0, 0.0), (0.0, -1.0)] {
+    pen.quadratic_curve_to(0, 0, x, y)
+  }
+
+  pen.fill()
+}
+
 fn rind(pen: Pen, number: Int) {
   hue = 26 + number * 5 % 8
   shading = pen.create_radial_gradient(-0.35, -0.45, 0.05, -0.1, -0.15, 1.2)

@@ -44,6 +44,7 @@ pub fn Picture.paint(self, pen: Pen) {
   for (shape, point) in layout.back_to_front(@pieces, @camera) { @paint_shape(pen, shape, point) }
   @paint_polish_bubbles(pen)
   @paint_arrows(pen)
+  @paint_polisher(pen)
   @paint_popups(pen)
 
   market.awning(pen, @width, @height, @hour)
@@ -78,7 +79,8 @@ fn Picture.paint_shape(self, pen: Pen, shape: Shape, point: Point) {
     :dimple(_, gain) => {
       around(pen, point, @camera.marker_radius(), () => marks.dimple(pen, gain, @seconds))
     }
-    :polish(_, _) => {}
+    // These are painted over the whole heap.
+    :polish(_, _) | :polisher(_, _) => {}
     :leaver(room) => {
       mouse = Mouse { number: room.number, seconds: @seconds }
       around(pen, point, 0.26 * @camera.scale, () => mouse.float(pen))
@@ -96,6 +98,7 @@ fn Picture.paint_fruit(self, pen: Pen, fruit: Fruit) {
   pen.rotate(fruit.spin)
   orange.paint(pen, fruit.room, @camera.angle, @seconds)
   if @chute.find(fruit.at) is some(position) { marks.ring(pen, position == 0, @seconds) }
+  if fruit.is_polished { orange.gleam(pen, @seconds) }
   if @is_spread() and fruit.room.kind != :hall { marks.worth(pen, fruit.cheer) }
 }
 
@@ -118,22 +121,21 @@ fn Picture.paint_passages(self, pen: Pen) {
 
 fn Picture.paint_polish_bubbles(self, pen: Pen) {
   for bubble in reverse layout.polish_bubbles(@pieces, @camera, @focus) {
-    around(
-      pen,
-      bubble.point,
-      @camera.marker_radius(),
-      () => marks.polish(pen, bubble.gain, bubble.is_behind),
-    )
+    around(pen, bubble.point, @camera.marker_radius(), () => {
+      marks.polish(pen, bubble.gain, bubble.is_behind, is_tried: bubble.at == @focus)
+    })
+  }
+}
 
-    // The ring round the orange itself can't be seen.
-    if bubble.is_behind and bubble.at == @chute.first() {
-      around(
-        pen,
-        bubble.point,
-        1.25 * @camera.number_radius(),
-        () => marks.ring(pen, true, @seconds),
-      )
-    }
+fn Picture.paint_polisher(self, pen: Pen) {
+  for piece in @pieces {
+    :polisher(size, seconds) = piece.shape else continue
+    point = @camera.project(piece.center)
+    around(pen, point, max(@camera.orange_radius(), 26.0), () => {
+      // It stands on the side that the hand doesn't come from.
+      if point.x < @camera.origin.x { pen.scale(-1, 1) }
+      Mouse { number: 1, seconds }.rub(pen, size)
+    })
   }
 }
 
@@ -154,8 +156,10 @@ fn Picture.paint_popups(self, pen: Pen) {
 fn Picture.paint_hand(self, pen: Pen, arm: Hand, point: Point) {
   // The arm is swung toward the nearer side of the screen, where it hides less of the table.
   shoulder = @camera.project(arm.reach)
-  direction = (shoulder.y - @camera.origin.y).atan2(1.8 * (shoulder.x - @camera.origin.x))
-  wanted = if arm.is_holding { point } else { @point_of(arm.shopper.target) }
+  (across, down) = (shoulder.x - @camera.origin.x, shoulder.y - @camera.origin.y)
+  direction = down.atan2(1.8 * across)
+  gap = if arm.is_holding { 0.0 } else { layout.pointing_distance }
+  wanted = Point { x: point.x - gap * across, y: point.y - gap * down }
   around(pen, wanted, @camera.orange_radius(), () => {
     hand.paint(pen, townsfolk.of(arm.shopper), direction, arm.is_holding, @seconds)
   })

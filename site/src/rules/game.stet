@@ -151,6 +151,12 @@ pub fn Game.sale_leaves_cloth(self) -> Bool {
     and @cloths < max_cloths
 }
 
+// The orange that has been polished, until it's sold.
+pub fn Game.polished(self) -> Spot? {
+  shopper = try @shopper
+  if shopper.is_tempted { shopper.target } else { none }
+}
+
 pub type Refusal = older_day | no_shopper | already_tempted | wants_kitchen | no_cloths
 
 // Why nothing can be polished now. It's none if something can.

@@ -15,6 +15,7 @@ pub data Fruit {
   cheer: Int,
   is_buried: Bool,
   is_trial: Bool,
+  is_polished: Bool,
   spin: F64 = 0.0,
 }
 
@@ -33,10 +34,11 @@ pub type Shape =
   | polish(at: Spot, gain: Int)
   | hand(Hand)
   | leaver(Room)
+  | polisher(size: F64, seconds: F64)
 
 pub data Piece { shape: Shape, center: Vector }
 
-pub fn at_rest(heap: Heap, trial: Spot? = none) -> List<Piece> {
+pub fn at_rest(heap: Heap, trial: Spot? = none, polished: Spot? = none) -> List<Piece> {
   var pieces = List<Piece>()
   for at, room in heap.rooms {
     center = center_of(at, heap.side)
@@ -46,6 +48,7 @@ pub fn at_rest(heap: Heap, trial: Spot? = none) -> List<Piece> {
       cheer: cheer.of_room(heap, at),
       is_buried: cheer.is_buried(heap, at),
       is_trial: at == trial,
+      is_polished: at == polished,
     }
 
     pieces.push(Piece { shape: :orange(fruit), center })
@@ -80,13 +83,15 @@ pub fn polish_markers(game: Game) -> List<Piece> {
 
 pub fn pointing_hand(game: Game) -> List<Piece> {
   shopper = game.shopper else return []
-  hand = Hand { shopper, reach: outward(shopper.target, game.heap.side) }
-  [
-    Piece {
-      shape: :hand(hand),
-      center: center_of(shopper.target, game.heap.side) + hand.reach * 2.5,
-    },
-  ]
+  side = game.heap.side
+  [hand_at(shopper, center_of(shopper.target, side), outward(shopper.target, side))]
+}
+
+// A pointing hand's center is this far from what it points at.
+pub const pointing_distance = 2.5
+
+pub fn hand_at(shopper: Shopper, wanted: Vector, reach: Vector) -> Piece {
+  Piece { shape: :hand(Hand { shopper, reach }), center: wanted + reach * pointing_distance }
 }
 
 pub fn back_to_front(pieces: [Piece], camera: Camera) -> List<(Shape, Point)> {

@@ -23,7 +23,8 @@ pub fn Playback.new(settled: Game, placed: Spot) -> Playback {
     settled,
     placed,
     chute,
-    still: layout.at_rest(settled.heap) + layout.pointing_hand(settled),
+    still: layout.at_rest(settled.heap, polished: settled.polished())
+      + layout.pointing_hand(settled),
   }
 }
 
@@ -38,7 +39,7 @@ pub fn Playback.duration(self) -> F64 {
 
 pub fn is_pulling(seconds: F64) -> Bool { seconds >= pull_starts }
 
-pub type Cue = thud(layer: Int) | squeak | till | fanfare
+pub type Cue = thud(layer: Int) | squeak | till | ting | fanfare
 
 // The sounds that fall after the time `from`, up to and including `to`.
 pub fn Playback.cues(self, from: F64, to: F64) -> List<Cue> {

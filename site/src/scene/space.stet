@@ -11,6 +11,12 @@ pub fn Vector.length(self) -> F64 { (@x * @x + @y * @y + @z * @z).sqrt() }
 
 pub fn Vector.toward(self, other: Vector, share: F64) -> Vector { self + (other - self) * share }
 
+// Turns round the middle of the tray.
+pub fn Vector.turned(self, radians: F64) -> Vector {
+  (cos, sin) = (radians.cos(), radians.sin())
+  Vector { x: @x * cos - @y * sin, y: @x * sin + @y * cos, z: @z }
+}
+
 pub fn up(height: F64) -> Vector { Vector { z: height } }
 
 pub fn center_of(at: Spot, side: Int) -> Vector {

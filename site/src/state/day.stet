@@ -7,6 +7,7 @@ import ../rules/goals
 import ../rules/spot { Spot }
 import ../rules/stall { Stall }
 import ../scene/playback { Playback }
+import ../scene/rubbing { Rubbing }
 import ./popups
 import ./sound
 import ./turntable
@@ -30,6 +31,10 @@ pub live star_goals = goals.for_day(Game(@opening.0, @opening.1, rules: @opening
 // A turn takes effect at once, but the page acts it out before it shows the result.
 pub var acting: Playback? = none
 pub var acted_seconds = 0.0
+
+// A polish is acted out too, but no fruit moves, so the player needn't wait for it.
+pub var polishing: Rubbing? = none
+pub var polished_seconds = 0.0
 
 // The game as the page shows it.
 pub live game = @acting?.settled else @latest
@@ -60,13 +65,20 @@ pub fn play(move: Move) {
   sound.prepare()
   turn = Playback(settled, move.at)
   if turn.chute.first() is some(sold) { turntable.face(sold, settled.heap.side, slack: 1.4) }
+  @polishing = none
   @acting = turn
   @acted_seconds = 0.0
 }
 
 pub fn polish(at: Spot) {
-  if @latest.after_polish(at) is none { return }
-  _ = save(it => it.play(Entry.polish(at)))
+  from = @latest.shopper?.target else return
+  shopper = @latest.after_polish(at)?.shopper else return
+  if not save(it => it.play(Entry.polish(at))) { return }
+  sound.prepare()
+  side = @latest.heap.side
+  turntable.face(at, side, slack: 1.4)
+  @polishing = Rubbing { shopper, from, side }
+  @polished_seconds = 0.0
 }
 
 pub fn undo() {
@@ -92,6 +104,7 @@ pub fn go_back() {
 }
 
 pub fn advance(seconds: F64) {
+  if @polishing is not none { advance_polish(seconds) }
   turn = @acting else return
   for cue in turn.cues(@acted_seconds, @acted_seconds + seconds) { sound.play(cue) }
   @acted_seconds += seconds
@@ -100,8 +113,15 @@ pub fn advance(seconds: F64) {
   stop_acting()
 }
 
-// Drops whatever is still being shown of the last turn.
+fn advance_polish(seconds: F64) {
+  for cue in rubbing.cues(@polished_seconds, @polished_seconds + seconds) { sound.play(cue) }
+  @polished_seconds += seconds
+  if @polished_seconds >= rubbing.duration { @polishing = none }
+}
+
+// Drops whatever is still being shown of the last move.
 fn interrupt() {
+  @polishing = none
   stop_acting()
   popups.show([])
 }

@@ -2,6 +2,7 @@
 import ../rules/spot { Spot }
 import ../scene/layout { Piece }
 import ../scene/playback
+import ../scene/rubbing
 import ./aim
 import ./day
 
@@ -25,7 +26,10 @@ pub live hour = time_of_day()
 
 fn between_turns() -> List<Piece> {
   others = @markers.filter(piece => not (piece.shape is :dimple(at, _) and at == @trial_spot))
-  layout.at_rest(aim.outlook.heap, trial: @trial_spot) + others + layout.pointing_hand(day.game)
+  is_dull = day.polishing is not none and not rubbing.has_gleam(day.polished_seconds)
+  polished = if is_dull { none } else { day.game.polished() }
+  actors = day.polishing?.pieces(day.polished_seconds) else layout.pointing_hand(day.game)
+  layout.at_rest(aim.outlook.heap, trial: @trial_spot, polished: polished) + others + actors
 }
 
 // The sun goes down as the pyramid goes up.

@@ -21,6 +21,9 @@ pub fn play(cue: Cue) {
       tone(1900.0, bend: 1.4, length: 0.07, delay: 0.09 * F64(n), volume: 0.04)
     }
     :till => for n, pitch in [1319.0, 1760.0] { tone(pitch, delay: 0.08 * F64(n), volume: 0.07) }
+    :ting => for n, pitch in [1568.0, 2093.0, 2637.0] {
+      tone(pitch, delay: 0.06 * F64(n), volume: 0.04)
+    }
     :fanfare => for n, pitch in [523.0, 659.0, 784.0, 1047.0] { tone(pitch, delay: 0.13 * F64(n)) }
   }
 }

@@ -215,3 +215,36 @@ test "the Polish button shows without scrolling, and leaves the crate room for i
     expect tab.bounding_box(canvas()) == picture
   }
 }
+
+// Whether the mouse is by the pantry, the pantry gleams, and the finger is at the hall or at the
+// pantry.
+fn sights(tab: BrowserTab) -> List<Bool> {
+  skin = "#f3c9a8"
+  [
+    color_near(tab, pantry, 0.95, 0.75) == "#2f7d5b",
+    color_near(tab, pantry, -0.5, 0.74) == "#fffbe0",
+    color_near(tab, Spot(3, 1, 0), 2.0, 0.3) == skin,
+    color_near(tab, pantry, -2.0, 0.87) == skin,
+  ]
+}
+
+test "a mouse rubs the orange, which then gleams, and the hand crosses over" {
+  tab = open_market()
+  polish(tab, pantry)
+  wait(500ms)
+  expect sights(tab) == [true, false, true, false]
+  wait(2s)
+  expect sights(tab) == [false, true, false, true]
+}
+
+test "Undo calls the mouse off, and reduced motion skips to the end" {
+  tab = open_market()
+  polish(tab, pantry)
+  tab.click("Undo")
+  wait(500ms)
+  expect sights(tab) == [false, false, true, false]
+  tab.set_reduced_motion(true)
+  polish(tab, pantry)
+  wait(300ms)
+  expect sights(tab) == [false, true, false, true]
+}
