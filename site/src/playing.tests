@@ -31,14 +31,18 @@ pub fn open_market() -> BrowserTab {
   tab
 }
 
-// Opens the page on a day that Granny has played for this many turns.
-pub fn partway(stall: Stall, seed: Int, turns: Int) -> BrowserTab {
+// A day that Granny has played for this many turns, without polishing.
+pub fn played_by_granny(stall: Stall, seed: Int, turns: Int) -> Diary {
   var played = Diary { ..first_visit, stall, seed }
   for _ in 0..turns {
     played.moves.push(Entry.turn(goals.grannys_move(played.replay()) else break))
   }
 
-  open_saved(json.encode(played))
+  played
+}
+
+pub fn partway(stall: Stall, seed: Int, turns: Int) -> BrowserTab {
+  open_saved(json.encode(played_by_granny(stall, seed, turns)))
 }
 
 // Little Nell is about to buy a hall that's hidden behind the heap.
