@@ -1,5 +1,6 @@
 import widgets/dialog
 import widgets/shortcuts
+import ../rules/game { max_cloths, morning_cloths }
 import ../rules/room { Kind }
 import ../state/keys
 import ../words
@@ -25,9 +26,21 @@ pub view Help(on.close) {
         "They're blue in front of the heap, and white behind it."
       </p>
       <p>
+        <b>"Tempt the shopper. "</b>
+        "Press Polish, and spend a cloth on any other orange on the rim of the bottom layer. "
+        "They'll buy that one instead, and its bubble says how much better or worse that is. "
+        "It takes no turn, but each shopper can be tempted only once, and never away from a kitchen."
+      </p>
+      <p>
+        <b>"Mind your cloths. "</b>
+        "Every morning has {morning_cloths}. When an unpolished room is sold that's neither a hall "
+        "nor a kitchen, its mice leave another, unless you already have {max_cloths}. "
+        "Spare cloths score nothing."
+      </p>
+      <p>
         <b>"Think ahead. "</b>
         "Only the cheer at the end counts, and today's lookout may be tomorrow's cellar. "
-        "For three stars, match Granny Pith, who has played the same day before you."
+        "For three stars, match Granny Pith, who has played the same day before you, by the same rules."
       </p>
       <ul>
         for kind in Kind.all {

@@ -248,3 +248,11 @@ test "Undo calls the mouse off, and reduced motion skips to the end" {
   wait(300ms)
   expect sights(tab) == [false, true, false, true]
 }
+
+test "Help explains polishing" {
+  tab = open_market()
+  tab.click("Help")
+  for words in ["Tempt the shopper.", "Every morning has 2.", "unless you already have 3."] {
+    expect tab.has_text(css(".help"), words)
+  }
+}
