@@ -59,6 +59,7 @@ spec fn has_shopper_in_time(game: Game) -> Bool {
 pub fn Game.new(stall: Stall, seed: Int, rules: Rules = newest_rules) -> Game {
   claim result.stall == stall and result.heap.side == stall.side
   claim result.rules == rules and (rules == :original or result.cloths == 2)
+  claim result.shopper?.is_tempted != true
   claim has_shopper_in_time(result)
 
   var rng = random.new(seed)
@@ -287,6 +288,9 @@ pub fn Game.after_sale(self) -> Game {
   claim result.sold == if preview.is_empty() { @sold } else { @sold + [@heap.rooms[preview[0]]] }
   claim result.cloths == @cloths + (if @sale_leaves_cloth() { 1 } else { 0 })
 
+  // The next shopper can be tempted afresh.
+  claim result.shopper?.is_tempted != true
+
   shopper = @shopper else return self
   var next = Game { ..self, shopper: none }
   if @sale_leaves_cloth() { next.cloths += 1 }
@@ -348,4 +352,24 @@ pub fn Game.after_turn(self, move: Move) -> Game? {
 
   settled = try @after_settling(move)
   if settled.is_sale_due() { settled.after_sale() } else { settled }
+}
+
+// The same game, as an older day would have it.
+spec fn without_cloths(game: Game) -> Game {
+  require game.shopper?.is_tempted != true
+
+  Game { ..game, rules: :original, cloths: 0 }
+}
+
+// Until something is polished, cloths make no difference to what a turn deals, sells or scores.
+pub proof fn unused_cloths_change_nothing(game: Game, move: Move) {
+  require game.shopper?.is_tempted != true
+  claim without_cloths(game).cheer() == game.cheer()
+  claim if game.after_turn(move) is some(next) {
+    next.shopper?.is_tempted != true
+      and without_cloths(game).after_turn(move) is some(older)
+      and identical(older, without_cloths(next))
+  }
+
+  proof maps_go_by_entries()
 }
