@@ -218,6 +218,26 @@ pub fn Game.after_polish(self, at: Spot) -> Game? {
   Game { ..copy self, cloths: @cloths - 1, shopper }
 }
 
+pub type ShineRefusal = older_day | no_shopper | too_late | no_cloths
+
+// Why no shoes can be shined now. It's none if they can.
+pub fn Game.shine_refusal(self) -> ShineRefusal? {
+  if @rules == :original { return :older_day }
+  shopper = @shopper else return :no_shopper
+
+  // They have to buy before the pyramid is whole, since that ends the day.
+  if shopper.turns_left + 1 >= @heap.missing() { return :too_late }
+  if @cloths == 0 { :no_cloths } else { none }
+}
+
+// The game with the shopper's shoes shined. It's none if that isn't allowed.
+pub fn Game.after_shine(self) -> Game? {
+  if @is_sale_due() or @shine_refusal() is not none { return none }
+  var shopper = try @shopper
+  shopper.turns_left += 1
+  Game { ..copy self, cloths: @cloths - 1, shopper }
+}
+
 // A move needs a slot of the crate and a dimple, and has to wait for a sale that's due.
 spec fn is_allowed(game: Game, move: Move) -> Bool {
   game.shopper?.turns_left != 0

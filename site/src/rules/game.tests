@@ -1,5 +1,5 @@
 import ./goals
-import ./samples { after_plain_moves }
+import ./samples { after_plain_moves, played_plainly }
 
 fn after_first_dimple(game: Game, slot: Int = 0) -> Game {
   game.after_turn(Move { slot, at: game.heap.dimples()[0] }) else panic("a dimple was refused")
@@ -101,4 +101,83 @@ test "nothing can be polished on an older day, or without a shopper or a cloth" 
   expect after_plain_moves(:barrow, 5, 15).polish_refusal() == :no_shopper
   spent = polished(polished(Game(:barrow, 8), 0, 0).after_sale(), 1, 3).after_sale()
   expect spent.polish_refusal() == :no_cloths
+}
+
+fn shined(game: Game) -> Game { game.after_shine() else panic("a shine was refused") }
+
+// The first day's lookout, bedroom and two pantries, the last of which goes on top.
+const four_moves: List<Move> = [
+  Move { slot: 2, at: Spot(3, 3, 0) },
+  Move { slot: 1, at: Spot(2, 3, 0) },
+  Move { slot: 0, at: Spot(3, 2, 0) },
+  Move { slot: 0, at: Spot(0, 1, 1) },
+]
+
+fn after_moves(start: Game, moves: [Move]) -> Game {
+  var game = start
+  for move in moves {
+    game = game.after_turn(move) else panic("a dimple was refused")
+  }
+
+  game
+}
+
+test "a shine puts the sale off by a turn, and the next shopper waits the usual time" {
+  morning = shined(Game(:barrow, 8))
+  expect morning.shopper == Shopper { number: 0, target: Spot(3, 1, 0), turns_left: 4 }
+  expect (morning.cloths, morning.cheer(), morning.heap.missing()) == (1, 15, 13)
+
+  waiting = after_moves(morning, four_moves[..3])
+  expect waiting.sold == [] and waiting.cheer() == 25 and waiting.crate[0] == :pantry
+  game = after_moves(morning, four_moves)
+  expect game.sold.map(room => room.kind) == [:hall]
+  expect game.cheer() == 33 and game.shopper?.turns_left == 3
+}
+
+test "a shopper can be both tempted and shined, in either order" {
+  morning = Game(:barrow, 8)
+  both = each(shined(polished(morning, 1, 3)), polished(shined(morning), 1, 3))
+  expect both.cloths == 0 and both.shopper?.turns_left == 4
+  expect (both.cheer(), both.after_sale().cheer()) == (15, 10)
+  game = after_moves(both, four_moves)
+  expect (game.sold[0].kind, game.cheer(), game.cloths) == (:pantry, 22, 0)
+}
+
+test "a shopper who wants a kitchen can be shined" {
+  game = shined(after_plain_moves(:square, 2, 3))
+  expect game.shopper == Shopper { number: 1, target: Spot(4, 3, 0), turns_left: 4 }
+  expect game.cloths == 1
+  (waiting, paid) = (played_plainly(game, 3), played_plainly(game, 4))
+  expect (waiting.sold.size, waiting.cheer()) == (1, 35)
+  expect (paid.sold[1].kind, paid.cheer()) == (:kitchen, 49)
+}
+
+test "the same shopper can be shined for as long as there are cloths" {
+  game = shined(shined(shined(after_plain_moves(:barrow, 5, 3))))
+  expect game.shopper?.turns_left == 6 and game.cloths == 0
+  expect game.shine_refusal() == :no_cloths and game.after_shine() is none
+}
+
+test "a shine makes room for the cloth that the sale leaves" {
+  full = after_plain_moves(:barrow, 5, 8)
+  expect full.cloths == 3 and not full.sale_leaves_cloth()
+  expect shined(full).cloths == 2 and shined(full).sale_leaves_cloth()
+  game = played_plainly(shined(full), 2)
+  expect (game.sold[2].kind, game.cheer(), game.cloths) == (:lookout, 68, 3)
+}
+
+test "nothing can be shined on an older day, without a shopper, or while they're buying" {
+  (older, alone) = (Game(:barrow, 8, rules: :original), after_plain_moves(:barrow, 5, 15))
+  expect older.shine_refusal() == :older_day and older.after_shine() is none
+  expect alone.cloths == 3 and alone.shine_refusal() == :no_shopper and alone.after_shine() is none
+  buying = after_moves(Game(:barrow, 8), four_moves[..2]).after_settling(four_moves[2])
+  expect buying is some(game) and game.after_shine() is none
+}
+
+test "no shine keeps a shopper waiting until the pyramid is whole" {
+  game = shined(after_plain_moves(:barrow, 5, 12))
+  expect game.shopper?.turns_left == 4 and (game.heap.missing(), game.cloths) == (5, 2)
+  expect game.shine_refusal() == :too_late and game.after_shine() is none
+  evening = played_plainly(game, 6)
+  expect evening.is_over() and evening.sold.size == 5
 }

@@ -58,7 +58,11 @@ pub fn random_day(stall: Stall, seed: Int) -> List<Turn> {
 
 // The game after this many of the moves that Granny makes when she isn't polishing.
 pub fn after_plain_moves(stall: Stall, seed: Int, turns: Int) -> Game {
-  var game = Game(stall, seed)
+  played_plainly(Game(stall, seed), turns)
+}
+
+pub fn played_plainly(start: Game, turns: Int) -> Game {
+  var game = start
   for _ in 0..turns {
     game = game.after_turn(goals.grannys_move(game) else break) else panic("a dimple was refused")
   }
