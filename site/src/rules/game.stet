@@ -31,6 +31,7 @@ pub type Game {
   pub readonly sold: List<Room> = [],
   bag: List<Kind> = [],
   rng: Rng,
+  shopper_rng: Rng,
 }
   // A shopper always points at an orange, and it's one on the bottom.
   claim if @shopper is some(shopper) { @heap.has(shopper.target) and shopper.target.layer == 0 }
@@ -65,12 +66,13 @@ pub fn Game.new(stall: Stall, seed: Int, rules: Rules = newest_rules) -> Game {
   var rng = random.new(seed)
   heap = morning_heap(stall, edit rng)
   cloths = if rules == :original { 0 } else { morning_cloths }
-  var game = Game { stall, rules, heap, cloths, rng }
+  var game = Game { stall, rules, heap, cloths, rng, shopper_rng: rng }
   for _ in 0..crate_size {
     kind = game.deal()
     game.crate.push(kind)
   }
 
+  game.draw_for_shopper()
   game.call_shopper()
   game
 }
@@ -104,6 +106,16 @@ fn Game.deal(edit self) -> Kind {
   @bag.pop() else panic("a stall's bag is never empty")
 }
 
+fn Game.turns_played(self) -> Int { @heap.rooms.size + @sold.size - @stall.stocked }
+
+// The bag and the shoppers take their random numbers from one stream. A shopper's is set aside on
+// the turn when they'd usually come, so that a late sale can't change how the bag is shuffled.
+fn Game.draw_for_shopper(edit self) {
+  if not @stall.expects_shopper(@turns_played()) { return }
+  @shopper_rng = @rng
+  _ = @rng.next()
+}
+
 // Nobody comes if the pyramid will be finished before they could buy.
 fn Game.call_shopper(edit self) {
   if @heap.missing() <= @stall.patience { return }
@@ -112,7 +124,7 @@ fn Game.call_shopper(edit self) {
   choices = if kitchens.is_empty() { rim } else { kitchens }
 
   // Every stall starts with more fruit than would fit without the rim, so there's always a choice.
-  target = choices[@rng.below(choices.size)]
+  target = choices[@shopper_rng.below(choices.size)]
   @shopper = Shopper { number: @sold.size, target, turns_left: @stall.patience }
 }
 
@@ -290,6 +302,7 @@ pub fn Game.after_settling(self, move: Move) -> Game? {
   if edit next.shopper is some(shopper) { shopper.turns_left -= 1 }
   dealt = next.deal()
   next.crate[move.slot] = dealt
+  next.draw_for_shopper()
   next
 }
 

@@ -181,3 +181,33 @@ test "no shine keeps a shopper waiting until the pyramid is whole" {
   evening = played_plainly(game, 6)
   expect evening.is_over() and evening.sold.size == 5
 }
+
+// The rooms that are dealt in a day of random moves. On average, the player tries to shine before
+// one turn in `rarity`, or never if that's none.
+fn rooms_dealt(stall: Stall, seed: Int, rarity: Int?) -> List<Kind> {
+  var game = Game(stall, seed), player = random.new(seed), dealt = List<Kind>()
+  while not game.is_over() {
+    while rarity is some(n) and player.below(n) == 0 { game = game.after_shine() else break }
+
+    at = player.choice(game.heap.dimples()) else panic("there's no dimple")
+    move = Move { slot: player.below(3), at }
+    game = after_moves(game, [move])
+    dealt.push(game.crate[move.slot])
+  }
+
+  expect game.shopper is none
+  dealt
+}
+
+test "however it's shined, a day deals the same rooms in the same order, and leaves nobody waiting" (
+  stall: Stall,
+  seed: u16,
+) {
+  plain = rooms_dealt(stall, seed, none)
+  for rarity in [1, 3, 10] {
+    dealt = rooms_dealt(stall, seed, rarity)
+
+    // Longer waits can leave time for fewer shoppers, which makes the day shorter.
+    expect dealt == plain[..dealt.size]
+  }
+}

@@ -1,11 +1,18 @@
 // The three sizes of game.
 import ./room { Kind }
+import ./spot { pyramid }
 
 // A day starts with `stocked` oranges on the tray, and each shopper waits `patience` turns.
 pub table Stall | title: Str      | side: Int | stocked: Int | patience: Int {
   barrow        | "Corner barrow" | 4         | 17           | 3
   square        | "Market square" | 5         | 32           | 3
   arcade        | "Grand arcade"  | 6         | 54           | 4
+}
+
+// Whether a shopper comes after this many turns, on a day when no shoes are shined.
+pub fn Stall.expects_shopper(self, turns: Int) -> Bool {
+  rooms = @stocked + turns - turns / @patience
+  turns % @patience == 0 and pyramid(@side).size - rooms > @patience
 }
 
 // Rooms are dealt from this bag, which is shuffled again when it runs out, so no kind stays away
