@@ -10,14 +10,18 @@ const first_seed = 8
 
 pub data Best { stall: Stall, cheer: Int, stars: Int }
 
-// Either kind of move. This isn't a variant, so that a turn is saved as it always was. A polish has
-// no use for its slot, but an earlier version couldn't read the records without it.
-pub data Entry { slot: Int, at: Spot, is_polish: Bool = false }
+// Any kind of move. This isn't a variant, so that a turn is saved as it always was. A polish has no
+// use for its slot, nor a shine for either field, but an earlier version couldn't read the records
+// without them.
+pub data Entry { slot: Int, at: Spot, is_polish: Bool = false, is_shine: Bool = false }
 pub Entry is Json { omits_defaults = true }
 
 pub fn Entry.turn(move: Move) -> Entry { Entry { slot: move.slot, at: move.at } }
 
 pub fn Entry.polish(at: Spot) -> Entry { Entry { slot: 0, at, is_polish: true } }
+
+// The crate has no such slot, so an earlier version skips this, and never takes it for a turn.
+pub fn Entry.shine() -> Entry { Entry { slot: -1, at: Spot(0, 0, 0), is_shine: true } }
 
 pub data Day { stall: Stall, seed: Int, rules: Rules = :original, moves: List<Entry> }
 
@@ -37,25 +41,27 @@ pub const first_visit = Diary { rules: newest_rules }
 
 // It's none if the move isn't allowed.
 fn after_entry(game: Game, entry: Entry) -> Game? {
-  // Once a shopper has been tempted, no move shifts their hand or costs a cloth, until they've
-  // bought that orange.
+  // Once a shopper has been tempted, no move shifts their hand, and only a shine costs a cloth,
+  // until they've bought that orange.
   claim if game.shopper is some(waiting) and waiting.is_tempted and result is some(next) {
-    next.cloths == game.cloths
+    next.cloths == game.cloths - (if entry.is_shine { 1 } else { 0 })
       and (next.sold == game.sold + [game.heap.rooms[waiting.target]]
         or (next.shopper is some(later) and later.is_tempted and later.target == waiting.target))
   }
 
-  Entry { slot, at, is_polish } = entry
-  if is_polish { game.after_polish(at) } else { game.after_turn(Move { slot, at }) }
+  Entry { slot, at, is_polish, is_shine } = entry
+  if is_polish { return game.after_polish(at) }
+  if is_shine { game.after_shine() } else { game.after_turn(Move { slot, at }) }
 }
 
 pub proof fn entries_replay_as_made(game: Game, move: Move, at: Spot) {
   claim identical(after_entry(game, Entry.turn(move)), game.after_turn(move))
   claim identical(after_entry(game, Entry.polish(at)), game.after_polish(at))
+  claim identical(after_entry(game, Entry.shine()), game.after_shine())
 }
 
-// Each move is a whole turn or a polish on the game that the earlier ones left, unless it isn't
-// allowed there.
+// Each move is a whole turn, a polish or a shine on the game that the earlier ones left, unless it
+// isn't allowed there.
 spec fn played(morning: Game, moves: [Entry]) -> Game {
   last = moves.last() else return morning
   before = played(morning, moves[..moves.size - 1])

@@ -75,3 +75,50 @@ test "in a day full of saved polishes, each shopper is tempted at most once, and
     expect game.cloths == cloths and cloths >= 0
   }
 }
+
+test "a saved shine that isn't allowed is skipped" {
+  moves = List.filled(3, Entry.shine())
+  game = Diary { ..first_visit, moves }.replay()
+  expect game.shopper?.turns_left == 5 and game.cloths == 0
+  expect Diary { rules: :original, moves }.replay().shopper?.turns_left == 3
+}
+
+// It counts for itself, from the rules in README.md.
+test "in a day full of shines and polishes, the countdown and the cloths add up" (
+  stall: Stall,
+  seed: u16,
+) {
+  var game = Game(stall, seed), player = random.new(seed)
+  var cloths = 2, wait = stall.patience, is_tempted = false
+  loop {
+    at = player.choice(game.heap.dimples()) else break
+    match player.below(8) {
+      0 => {
+        next = after_entry(game, Entry.shine())
+        expect (next is not none) == (cloths > 0 and 0 < wait < game.heap.missing() - 1)
+        game = next else continue
+        (cloths, wait) = (cloths - 1, wait + 1)
+      }
+      1 => {
+        game = after_entry(game, Entry.polish(player.choice(game.polishable()) else continue))
+          else panic("a polish was refused")
+        (cloths, is_tempted) = (cloths - 1, true)
+      }
+      else => {
+        sale = game.sold.size
+        game = after_entry(game, Entry { slot: player.below(3), at }) else panic("no such dimple")
+        expect (game.sold.size > sale) == (wait == 1)
+        if wait > 0 { wait -= 1 }
+        if game.sold.get(sale) is some(room) {
+          if room.kind is not :hall | :kitchen and not is_tempted { cloths = min(cloths + 1, 3) }
+          if game.heap.missing() > stall.patience { wait = stall.patience }
+          is_tempted = false
+        }
+      }
+    }
+
+    expect game.cloths == cloths and (game.shopper?.turns_left else 0) == wait
+  }
+
+  expect game.is_over() and wait == 0
+}

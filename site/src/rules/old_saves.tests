@@ -126,13 +126,21 @@ test "a save with a polish comes back as the same day" {
   expect (sales(game), game.cheer(), game.cloths) == ("P", 18, 1)
 }
 
+test "a save with a shine comes back as the same day" {
+  shine = `{"slot":-1,"at":{"column":0,"row":0,"layer":0},"is_shine":true}`
+  turns = OldSave { ..barrow_day, moves: "2330 1230 0320 0011" }.text_with_rules("polishing")
+  game = json.decode<Diary>(turns.replace(`"moves":[`, "\"moves\":[{shine},")).replay()
+  expect (sales(game), game.cheer(), game.cloths, game.shopper?.turns_left) == ("h", 33, 1, 3)
+}
+
 // A checksum of every crate, shopper and preview in many days of random play, and of how each
 // ended. It notices a change that's too rare to show in the three days above.
-fn checksum_of_days(stall: Stall, rules: Rules) -> u32 {
+fn checksum_of_days(stall: Stall, rules: Rules, shines: Bool = false) -> u32 {
   var story = ""
   for seed in 0..40 {
     var game = Game(stall, seed, rules: rules), player = random.new(-seed)
     while not game.is_over() {
+      if shines and player.below(4) == 0 and game.after_shine() is some(next) { game = next }
       for kind in game.crate { story.add(letter(kind)) }
       for at in game.chute() { story.add("{at.column}{at.row}{at.layer}") }
       dimples = game.heap.dimples()
@@ -150,4 +158,10 @@ test "forty days on each stall still play out as they first did, if nothing is p
   rules = each(Rules.original, Rules.polishing)
   expect Stall.all.map(stall => checksum_of_days(stall, rules))
     == [1697850535, 3468279841, 352462531]
+}
+
+// These were recorded when shines were added.
+test "forty days on each stall still play out as they first did with shines" {
+  expect Stall.all.map(stall => checksum_of_days(stall, :polishing, shines: true))
+    == [2739119766, 2616207478, 1564217737]
 }
