@@ -154,6 +154,10 @@ pub fn polish(tab: BrowserTab, at: Spot) {
   click_here(tab)
 }
 
+pub fn shine(tab: BrowserTab) { tab.click("Shine shoes") }
+
+pub fn countdown(tab: BrowserTab) -> Text { tab.texts(css(".shopper .badge"))[0] }
+
 // The preview's list, any cloth that it promises, and its cheer.
 pub fn preview(tab: BrowserTab) -> List<Text> {
   tab.texts(css(".shopper li span, .shopper > .gain, #outcome"))

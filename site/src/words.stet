@@ -1,6 +1,6 @@
 // What the page calls things.
 import ./rules/cheer
-import ./rules/game { Refusal, marmalade_price }
+import ./rules/game { Refusal, ShineRefusal, marmalade_price }
 import ./rules/heap { Heap }
 import ./rules/room { Kind }
 import ./rules/spot { Spot }
@@ -85,6 +85,13 @@ pub table why_no_polish_briefly(refusal: Refusal) -> Str {
   :already_tempted => "Already tempted"
   :wants_kitchen   => "Wants a kitchen"
   :no_cloths       => "Needs a cloth"
+}
+
+pub table why_no_shine(refusal: ShineRefusal) -> Str {
+  :older_day  => "Shining starts with the next day."
+  :no_shopper => "There's no shopper to shine for."
+  :too_late   => "They have to buy before the pyramid is finished."
+  :no_cloths  => "A shine needs a cloth."
 }
 
 pub table unreadable_save(has_older_save: Bool) -> Str {

@@ -77,6 +77,14 @@ pub fn drop_cloth() {
   if @has_cloth { toggle_cloth() }
 }
 
+pub live can_shine = day.acting is none and day.game.shine_refusal() is none
+
+pub fn shine() {
+  if not @can_shine { return }
+  drop_cloth()
+  day.shine()
+}
+
 pub fn point_at(at: Spot?, with_mouse: Point? = none) {
   @mouse = with_mouse
   @target = if at is some(spot) { target_at(spot) } else { none }

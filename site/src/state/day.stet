@@ -81,6 +81,12 @@ pub fn polish(at: Spot) {
   @polished_seconds = 0.0
 }
 
+pub fn shine() {
+  if @latest.after_shine() is none { return }
+  if not save(it => it.play(Entry.shine())) { return }
+  @polishing = none
+}
+
 pub fn undo() {
   // Undo's key works in the morning too, where a save would end the notice of an unreadable one.
   if not @can_undo { return @saved.read_again() }

@@ -8,6 +8,7 @@ pub type Order =
   | choose(slot: Int)
   | polish
   | cancel
+  | shine
   | step(direction: Int)
   | visit(direction: Int)
   | turn_left
@@ -24,6 +25,7 @@ pub const commands: List<Command<Order>> = [
   Command { id: Order.step(-1), label: "Previous dimple", keys: "down" },
   Command { id: Order.polish, label: "Polish (the dimples' keys then pick an orange)", keys: "c" },
   Command { id: Order.cancel, label: "Put the cloth away", keys: "escape" },
+  Command { id: Order.shine, label: "Shine shoes", keys: "s" },
   Command { id: Order.visit(1), label: "Look in on the next room", keys: "r" },
   Command { id: Order.visit(-1), label: "Look in on the previous room", keys: "shift+r" },
   Command { id: Order.turn_left, label: "Turn left", keys: "left" },
@@ -51,6 +53,8 @@ pub fn press(event: KeyEvent) {
       Window.focus("heap")
     }
     :cancel => aim.drop_cloth()
+    // A key that's held down would spend every cloth.
+    :shine => if not event.repeat { aim.shine() }
     :visit(direction) => aim.visit(direction)
     :turn_left => turntable.turn_left()
     :turn_right => turntable.turn_right()

@@ -5,6 +5,7 @@ import ../state/day
 import ../state/turntable
 import ../townsfolk
 import ../words
+import ./shine { ShineButton }
 
 pub view ShopperNote() {
   <section class="note shopper" aria-label="Shopper">
@@ -17,6 +18,7 @@ pub view ShopperNote() {
         </span>
       </header>
       <q class="muted">{person.remark}</q>
+      <ShineButton/>
       <Steps outlook={aim.outlook}/>
       if aim.outlook.sale_leaves_cloth() {
         <p class="gain">"The sold room's mice will leave a cloth."</p>
@@ -28,6 +30,7 @@ pub view ShopperNote() {
     } else {
       <h2>"No more shoppers today"</h2>
       <p class="muted">"Every room stays where it is."</p>
+      <ShineButton/>
     }
     if day.game.polish_refusal() is some(refusal) {
       <p class="muted refusal">{words.why_no_polish(refusal)}</p>
