@@ -85,6 +85,14 @@ pub fn shine() {
   if @latest.after_shine() is none { return }
   if not save(it => it.play(Entry.shine())) { return }
   @polishing = none
+  sparkle()
+}
+
+// The countdown sparkles for as long as this runs.
+pub action sparkle() {
+  restart if running
+
+  await sleep(1200ms)
 }
 
 pub fn undo() {
@@ -128,6 +136,7 @@ fn advance_polish(seconds: F64) {
 // Drops whatever is still being shown of the last move.
 fn interrupt() {
   @polishing = none
+  sparkle.stop()
   stop_acting()
   popups.show([])
 }

@@ -32,6 +32,11 @@ pub view Help(on.close) {
         "It takes no turn, but each shopper can be tempted only once, and never away from a kitchen."
       </p>
       <p>
+        <b>"Keep them waiting. "</b>
+        "Shine shoes spends a cloth to make the shopper wait one more turn, without taking yours, "
+        "so long as they can still buy before the pyramid is finished."
+      </p>
+      <p>
         <b>"Mind your cloths. "</b>
         "Every morning has {morning_cloths}. When an unpolished room is sold that's neither a hall "
         "nor a kitchen, its mice leave another, unless you already have {max_cloths}. "
@@ -40,7 +45,7 @@ pub view Help(on.close) {
       <p>
         <b>"Think ahead. "</b>
         "Only the cheer at the end counts, and today's lookout may be tomorrow's cellar. "
-        "For three stars, match Granny Pith, who has played the same day before you, by the same rules."
+        "For three stars, match Granny Pith, who has played the same day before you, but never shines shoes."
       </p>
       <ul>
         for kind in Kind.all {

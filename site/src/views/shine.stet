@@ -23,3 +23,11 @@ fn caption() -> Text {
   if day.game.shine_refusal() is some(refusal) { return words.why_no_shine(refusal) }
   if day.acting is not none { "Fruit is moving." } else { "One cloth for one more turn." }
 }
+
+// It goes inside a countdown, and twinkles at its corner.
+pub view Sparkle() {
+  if day.sparkle.running {
+    // Each shine starts the twinkle again.
+    <span class="sparkle" key={day.game.cloths}><Icon name={icons.sparkles}/></span>
+  }
+}

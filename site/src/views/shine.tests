@@ -161,3 +161,27 @@ test "two tabs spend the same cloths, and one that has missed a save only catche
   expect saved_diary(first).moves == [Entry.shine(), Entry.shine()]
   expect wait_and_cloths(second) == ("Buys in 5 turns", "0 cloths")
 }
+
+test "the countdown sparkles for a moment after a shine, and Undo puts that out" {
+  sparkle = css(".shopper .badge .sparkle")
+  tab = open_market()
+  tab.set_reduced_motion(each(false, true))
+  expect tab.count(sparkle) == 0
+  shine(tab)
+  wait(500ms)
+  expect tab.is_visible(sparkle) and tab.count(css(".reminder .sparkle")) == 1
+  wait(1s)
+  expect tab.count(sparkle) == 0
+  shine(tab)
+  expect tab.count(sparkle) == 1
+  tab.click("Undo")
+  expect tab.count(sparkle) == 0
+}
+
+test "Help explains shining, and lists its key" {
+  tab = open_market()
+  tab.click("Help")
+  expect tab.has_text(css(".help"), "Shine shoes spends a cloth to make the shopper wait")
+  tab.click(css(".help summary"))
+  expect tab.has_text(css(".help dl"), "Shine shoes")
+}

@@ -1,4 +1,5 @@
 header, footer { display: flex; align-items: center; justify-content: space-between; gap: 0.5rem }
+.badge { position: relative }
 q { font-style: italic }
 ol { display: grid; gap: 0.125rem; margin: 0.375rem 0; padding: 0 }
 li { display: flex; align-items: center; gap: 0.5rem; margin: 0 }

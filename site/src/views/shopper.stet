@@ -5,7 +5,7 @@ import ../state/day
 import ../state/turntable
 import ../townsfolk
 import ../words
-import ./shine { ShineButton }
+import ./shine { ShineButton, Sparkle }
 
 pub view ShopperNote() {
   <section class="note shopper" aria-label="Shopper">
@@ -15,6 +15,7 @@ pub view ShopperNote() {
         <h2>{person.title}</h2>
         <span class="badge" class.danger={shopper.turns_left <= 1}>
           {words.countdown(shopper.turns_left)}
+          <Sparkle/>
         </span>
       </header>
       <q class="muted">{person.remark}</q>

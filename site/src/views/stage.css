@@ -58,6 +58,7 @@ canvas.aiming { cursor: pointer }
 }
 
 .reminder {
+  position: relative;
   padding: 0.125rem 0.625rem;
   border-radius: 1rem;
   background: #43230f;

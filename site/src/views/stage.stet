@@ -13,6 +13,7 @@ import ../state/scenery
 import ../state/turntable
 import ../townsfolk
 import ../words
+import ./shine { Sparkle }
 
 // While only the mice are moving, the canvas is painted just this often, to spare the battery.
 const idle_frame_rate = 20.0
@@ -159,6 +160,7 @@ pub view Stage() {
       <div class="awning">
         <p class="reminder" aria-hidden="true">
           "{townsfolk.of(shopper).title} · {words.countdown(shopper.turns_left)}"
+          <Sparkle/>
         </p>
         if @is_sale_hidden {
           <button on.click={turntable.face(shopper.target, day.game.heap.side)}>
