@@ -49,11 +49,12 @@ pub type Game {
 
 // Somebody is waiting, unless the pyramid would be finished before they could buy.
 spec fn has_shopper_in_time(game: Game) -> Bool {
-  if game.shopper is some(waiting) {
-    waiting.turns_left <= game.stall.patience
-  } else {
-    game.heap.missing() <= game.stall.patience
-  }
+  game.shopper is not none or game.heap.missing() <= game.stall.patience
+}
+
+// Whoever is waiting has all of the stall's usual time, and no more.
+spec fn has_usual_wait(game: Game) -> Bool {
+  if game.shopper is some(waiting) { waiting.turns_left == game.stall.patience }
 }
 
 // The same seed and the same moves always give the same day.
@@ -61,7 +62,7 @@ pub fn Game.new(stall: Stall, seed: Int, rules: Rules = newest_rules) -> Game {
   claim result.stall == stall and result.heap.side == stall.side
   claim result.rules == rules and (rules == :original or result.cloths == 2)
   claim result.shopper?.is_tempted != true
-  claim has_shopper_in_time(result)
+  claim has_shopper_in_time(result) and has_usual_wait(result)
 
   var rng = random.new(seed)
   heap = morning_heap(stall, edit rng)
@@ -242,8 +243,34 @@ pub fn Game.shine_refusal(self) -> ShineRefusal? {
   if @cloths == 0 { :no_cloths } else { none }
 }
 
+// A shine needs a cloth, and a shopper who is still waiting, whatever they're pointing at. They
+// must still have fewer turns to wait afterward than there are places to fill.
+spec fn is_shine_allowed(game: Game) -> Bool {
+  game.cloths > 0
+    and game.shopper is some(waiting)
+    and waiting.turns_left > 0
+    and waiting.turns_left + 1 < game.heap.missing()
+}
+
 // The game with the shopper's shoes shined. It's none if that isn't allowed.
 pub fn Game.after_shine(self) -> Game? {
+  claim (result is not none) == is_shine_allowed(self)
+
+  // It spends one cloth and adds one turn. All else stays, including what's still to be dealt.
+  claim if result is some(next) {
+    next.cloths == @cloths - 1
+      and identical(next, Game { ..self, cloths: next.cloths, shopper: next.shopper })
+  }
+
+  claim if result is some(next) and @shopper is some(waiting) {
+    next.shopper is some(later)
+      and later.turns_left == waiting.turns_left + 1
+      and later == Shopper { ..waiting, turns_left: later.turns_left }
+  }
+
+  claim if result is some(next) { next.cheer() == @cheer() and next.chute() == @chute() }
+  claim if result is some(next) { deal_alike(self, next) }
+
   if @is_sale_due() or @shine_refusal() is not none { return none }
   var shopper = try @shopper
   shopper.turns_left += 1
@@ -375,6 +402,12 @@ pub fn Game.after_turn(self, move: Move) -> Game? {
   // The preview said so, whichever room was settled.
   claim if has_sale and result is some(next) { (next.cloths > @cloths) == @sale_leaves_cloth() }
 
+  // However long the last shopper waited, the next waits the usual time.
+  claim if has_sale and result is some(next) { has_usual_wait(next) }
+
+  // The day never ends on a shopper who hasn't bought.
+  claim if result is some(next) and @shopper is not none { not next.is_over() }
+
   // Shoppers keep coming, and the tray stays the same size.
   claim if has_shopper_in_time(self) and result is some(next) { has_shopper_in_time(next) }
   claim if result is some(next) { next.stall == @stall and next.heap.side == @heap.side }
@@ -385,6 +418,23 @@ pub fn Game.after_turn(self, move: Move) -> Game? {
 
   settled = try @after_settling(move)
   if settled.is_sale_due() { settled.after_sale() } else { settled }
+}
+
+// Both have dealt as many rooms, from the same bag and the same stream of random numbers.
+spec fn deal_alike(one: Game, other: Game) -> Bool {
+  one.stall == other.stall
+    and one.turns_played() == other.turns_played()
+    and one.bag == other.bag
+    and identical(one.rng, other.rng)
+}
+
+// Two such games deal the same room on every later turn, whatever is settled, and whenever their
+// shoppers buy. So a shine changes none of the rooms to come, even after the bag's next shuffle.
+pub proof fn later_deals_match(one: Game, move: Move, other: Game, other_move: Move) {
+  require deal_alike(one, other)
+  claim if one.after_turn(move) is some(next) and other.after_turn(other_move) is some(other_next) {
+    next.crate[move.slot] == other_next.crate[other_move.slot] and deal_alike(next, other_next)
+  }
 }
 
 // The same game, as an older day would have it.
