@@ -1,8 +1,11 @@
 // A press that comes just after the one that began a day.
 import test_tabs { BrowserTab, css, wait }
 import ../playing {
-  canvas, click_here, cloths, countdown, open_market, open_phone, saved_diary, shine,
+  begin, canvas, click_here, cloths, countdown, open_market, open_phone, open_saved, point_of,
+  saved_diary,
 }
+import ../rules/old_saves { barrow_day }
+import ../rules/spot { Spot }
 
 with test_tabs
 
@@ -48,4 +51,77 @@ test "a double tap on a stall shines no shoes, but a tap a second later does" {
   tab.tap("Shine shoes")
   expect cloths(tab)[0] == "1 cloth" and countdown(tab) == "Buys in 5 turns"
   expect not tab.is_visible(back)
+}
+
+type Pointer = mouse | finger
+
+fn press_at(tab: BrowserTab, pointer: Pointer, x: F64, y: F64) {
+  match pointer {
+    :mouse => click_at(tab, css("main"), x, y)
+    :finger => tap_at(tab, css("main"), x, y)
+  }
+}
+
+fn after_a_whole_day() -> BrowserTab {
+  tab = open_saved(barrow_day.text())
+  tab.set_reduced_motion(true)
+  tab
+}
+
+test "for half a second, no press makes a move, whatever it's on and whatever is in hand" {
+  set_time_limit(5m)
+  (pointer, is_again, delay) = each((Pointer.mouse, true, 0ms), (Pointer.finger, false, 500ms))
+  has_cloth = each(false, true)
+  tab = after_a_whole_day()
+  if is_again { tab.click("Try this day again") } else { begin(tab, :barrow) }
+  wait(delay)
+  morning = saved_diary(tab)
+  game = morning.replay()
+  spots = if has_cloth { game.polishable() } else { game.heap.dimples() }
+  buttons = tab.bounding_boxes(css("button:not(.last-day)"))
+  points = buttons.map(it => (it.x + it.width / 2.0, it.y + it.height / 2.0))
+    + spots.map(at => point_of(tab, at)).map(it => (it.x, it.y))
+  for (x, y) in points {
+    // This leaves the move one press away, and Escape closes any dialog that the press opens.
+    if has_cloth { tab.press("c") }
+    tab.press("up")
+    expect tab.is_enabled(css(".inspector .primary"))
+    for _ in 0..2 { press_at(tab, pointer, x, y) }
+    tab.press("escape")
+    expect saved_diary(tab) == morning
+  }
+}
+
+test "a press counts from when it goes down, and one that's later than half a second is a move" {
+  set_time_limit(5m)
+  (delay, moves) = each((500ms, 0), (501ms, 1))
+  target = each(canvas(), css("#settle"), "Shine shoes")
+  tab = after_a_whole_day()
+  tab.click("Try this day again")
+  tab.press("up")
+  wait(delay)
+  dimple = point_of(tab, Spot(3, 3, 0))
+  if target == canvas() { tab.point_at(target, dimple.x, dimple.y) } else { tab.hover(target) }
+  tab.pointer_down()
+  wait(1s)
+  tab.pointer_up()
+  expect saved_diary(tab).moves.size == moves
+}
+
+test "the keys work at once, on buttons too" {
+  set_time_limit(5m)
+  (target, key) =
+    each((canvas(), "enter"), (canvas(), "s"), (css("#settle"), "enter"), ("Shine shoes", "space"))
+  tab = after_a_whole_day()
+  tab.click("Try this day again")
+  tab.press("up")
+  tab.press_in(target, key)
+  expect saved_diary(tab).moves.size == 1
+}
+
+test "a click works at once on a day that a key began" {
+  tab = after_a_whole_day()
+  tab.press_in("Try this day again", "enter")
+  tab.click("Shine shoes")
+  expect saved_diary(tab).moves.size == 1
 }
