@@ -1,7 +1,10 @@
 import icons { Icon }
 import widgets/tooltips
+import ./rules/diary
+import ./state/aim
 import ./state/day
 import ./state/keys
+import ./state/presses
 import ./state/sound
 import ./views/census { Census }
 import ./views/closing { Closing }
@@ -18,11 +21,19 @@ import ./words
 // Every change to the saved day is checked against the one that the player was looking at.
 claim never uses Storage.set except [day.save, sound.toggle]
 
+// Every move goes through one of these, which refuse a press that comes too early in the day.
+claim never uses diary.Diary.play except [aim.make_move, aim.shine]
+
 view Page() {
   var is_choosing_stall = false
   var shows_help = false
 
-  <main class="market" on.keydown={keys.press(event)} on.keyup={keys.release(event)}>
+  <main
+    class="market"
+    on.pointerdown={presses.note_down(event)}
+    on.keydown={keys.press(event)}
+    on.keyup={keys.release(event)}
+  >
     <header class="sign">
       <h1>"Mice " <i>"in the"</i> " Oranges"</h1>
       <p class="muted">

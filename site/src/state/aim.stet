@@ -6,6 +6,7 @@ import ../rules/spot { Spot, pyramid }
 import ../rules/stall { Stall }
 import ../scene/camera { Point }
 import ./day
+import ./presses { Press }
 import ./turntable
 
 pub var slot = 0
@@ -79,8 +80,8 @@ pub fn drop_cloth() {
 
 pub live can_shine = day.acting is none and day.game.shine_refusal() is none
 
-pub fn shine() {
-  if not @can_shine { return }
+pub fn shine(press: Press) {
+  if not @can_shine or presses.is_early(press) { return }
   drop_cloth()
   day.shine()
 }
@@ -91,13 +92,13 @@ pub fn point_at(at: Spot?, with_mouse: Point? = none) {
 }
 
 // A finger can't hover, so its first tap shows what would happen, and its second makes the move.
-pub fn tap(at: Spot?) {
-  if at == @focus { make_move() } else { point_at(at) }
+pub fn tap(at: Spot?, press: Press) {
+  if at == @focus { make_move(press) } else { point_at(at) }
 }
 
-pub fn make_move() {
+pub fn make_move(press: Press) {
   at = @focus else return
-  if @trial is none { return }
+  if @trial is none or presses.is_early(press) { return }
   point_at(none)
   if @has_cloth {
     drop_cloth()

@@ -9,6 +9,7 @@ import ../rules/stall { Stall }
 import ../scene/playback { Playback }
 import ../scene/rubbing { Rubbing }
 import ./popups
+import ./presses { Press }
 import ./sound
 import ./turntable
 
@@ -103,14 +104,18 @@ pub fn undo() {
 }
 
 // Returns false if the tab had to catch up instead.
-pub fn begin(stall: Stall) -> Bool { begin_day(stall, Random.below(1_000_000_000)) }
+pub fn begin(stall: Stall, press: Press) -> Bool {
+  begin_day(stall, Random.below(1_000_000_000), press)
+}
 
-pub fn start_over() { _ = begin_day(@diary.stall, @diary.seed) }
+pub fn start_over(press: Press) { _ = begin_day(@diary.stall, @diary.seed, press) }
 
-fn begin_day(stall: Stall, seed: Int) -> Bool {
+fn begin_day(stall: Stall, seed: Int, press: Press) -> Bool {
   interrupt()
   turntable.reset()
-  save(it => it.begin(stall, seed))
+  if not save(it => it.begin(stall, seed)) { return false }
+  presses.note_new_day(press)
+  true
 }
 
 pub fn go_back() {

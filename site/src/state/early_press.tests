@@ -1,8 +1,8 @@
 // A press that comes just after the one that began a day.
 import test_tabs { BrowserTab, css, wait }
 import ../playing {
-  begin, canvas, click_here, cloths, countdown, open_market, open_phone, open_saved, point_of,
-  saved_diary,
+  begin, canvas, click_here, cloths, countdown, hover, open_market, open_phone, open_saved,
+  point_of, saved_diary,
 }
 import ../rules/old_saves { barrow_day }
 import ../rules/spot { Spot }
@@ -25,6 +25,7 @@ fn tap_at(tab: BrowserTab, target: Str, x: F64, y: F64) {
 }
 
 test "a double click on a stall gives its morning, with the last day on offer" {
+  set_time_limit(3m)
   tab = open_market()
   for key in ["up", "enter"] { tab.press(key) }
   tab.click("New day")
@@ -37,6 +38,7 @@ test "a double click on a stall gives its morning, with the last day on offer" {
 }
 
 test "a double tap on a stall shines no shoes, but a tap a second later does" {
+  set_time_limit(3m)
   tab = open_phone(375, 667)
   for key in ["up", "enter"] { tab.press(key) }
   tab.tap("New day")
@@ -81,12 +83,15 @@ test "for half a second, no press makes a move, whatever it's on and whatever is
   buttons = tab.bounding_boxes(css("button:not(.last-day)"))
   points = buttons.map(it => (it.x + it.width / 2.0, it.y + it.height / 2.0))
     + spots.map(at => point_of(tab, at)).map(it => (it.x, it.y))
-  for (x, y) in points {
+  for i, (x, y) in points {
     // This leaves the move one press away, and Escape closes any dialog that the press opens.
     if has_cloth { tab.press("c") }
     tab.press("up")
     expect tab.is_enabled(css(".inspector .primary"))
-    for _ in 0..2 { press_at(tab, pointer, x, y) }
+    press_at(tab, pointer, x, y)
+
+    // On the heap, a finger takes two taps.
+    if i >= buttons.size { press_at(tab, pointer, x, y) }
     tab.press("escape")
     expect saved_diary(tab) == morning
   }
@@ -106,6 +111,16 @@ test "a press counts from when it goes down, and one that's later than half a se
   wait(1s)
   tab.pointer_up()
   expect saved_diary(tab).moves.size == moves
+}
+
+test "a click that was too early doesn't spoil the next one" {
+  tab = after_a_whole_day()
+  tab.click("Try this day again")
+  for moves in [0, 1] {
+    hover(tab, Spot(3, 3, 0))
+    click_here(tab)
+    expect saved_diary(tab).moves.size == moves
+  }
 }
 
 test "the keys work at once, on buttons too" {

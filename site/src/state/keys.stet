@@ -54,7 +54,7 @@ pub fn press(event: KeyEvent) {
     }
     :cancel => aim.drop_cloth()
     // A key that's held down would spend every cloth.
-    :shine => if not event.repeat { aim.shine() }
+    :shine => if not event.repeat { aim.shine(:key) }
     :visit(direction) => aim.visit(direction)
     :turn_left => turntable.turn_left()
     :turn_right => turntable.turn_right()

@@ -50,6 +50,7 @@ test "the new day's first move ends the offer, even if it's undone" {
   set_time_limit(3m)
   tab = open_square()
   begin(tab, :barrow)
+  wait(1s)
   tab.click("Next dimple")
   expect tab.is_visible(back)
   tab.click(css("#settle"))

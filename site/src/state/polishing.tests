@@ -42,6 +42,7 @@ test "choosing leaves the last day on offer, but a polish ends that, even if it'
   tab.click(back)
   tab.click("Try this day again")
   expect tab.is_visible(back) and not is_choosing(tab)
+  wait(1s)
   polish(tab, pantry)
   tab.click("Undo")
   expect not tab.is_visible(back)

@@ -1,6 +1,7 @@
 // Takes the crate's place when the pyramid is finished.
 import ../rules/goals
 import ../state/day
+import ../state/presses
 import ../words
 
 table verdict(stars: Int) -> Str {
@@ -23,7 +24,7 @@ pub view Closing(on.new_day) {
       </p>
     </div>
     <footer class="row">
-      <button on.click={day.start_over()}>"Try this day again"</button>
+      <button on.click={day.start_over(presses.of_click(event))}>"Try this day again"</button>
       <button class="primary" on.click={on.new_day()}>"Another day"</button>
     </footer>
   </section>

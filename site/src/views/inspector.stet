@@ -5,6 +5,7 @@ import ../rules/heap { Heap }
 import ../rules/spot { Spot }
 import ../state/aim
 import ../state/day
+import ../state/presses
 import ../words
 import ./portrait { Portrait }
 
@@ -44,7 +45,11 @@ pub view Inspector() {
           <Icon name={icons.chevron_right}/>
         </button>
         if aim.has_cloth {
-          <button class="primary" disabled={aim.trial is none} on.click={aim.make_move()}>
+          <button
+            class="primary"
+            disabled={aim.trial is none}
+            on.click={aim.make_move(presses.of_click(event))}
+          >
             "Polish this one"
             if aim.trial is some(trial) { " {words.signed(trial.sale_gain_over(day.game))}" }
           </button>
@@ -53,7 +58,7 @@ pub view Inspector() {
             id="settle"
             class="primary"
             disabled={aim.trial is none}
-            on.click={aim.make_move()}
+            on.click={aim.make_move(presses.of_click(event))}
           >
             "Settle here"
             if aim.trial is some(trial) { " {words.signed(trial.cheer() - day.game.cheer())}" }

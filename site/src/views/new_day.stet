@@ -1,6 +1,7 @@
 import widgets/dialog
 import ../rules/stall { Stall }
 import ../state/day
+import ../state/presses
 import ../words
 
 table blurb(stall: Stall) -> Str {
@@ -17,7 +18,7 @@ pub view NewDay(on.close) {
         <button
           class="plain note stall"
           id={stall.name}
-          on.click={if day.begin(stall) { on.close() }}
+          on.click={if day.begin(stall, presses.of_click(event)) { on.close() }}
         >
           <Outline side={stall.side}/>
           <span>

@@ -2,6 +2,7 @@
 import icons { Icon }
 import ../state/aim
 import ../state/day
+import ../state/presses
 import ../words
 
 pub view ShineButton() {
@@ -11,7 +12,7 @@ pub view ShineButton() {
       class="small"
       aria-describedby="shine-caption"
       aria-disabled={not aim.can_shine}
-      on.click={aim.shine()}
+      on.click={aim.shine(presses.of_click(event))}
     >
       <Icon name={icons.footprints}/>"Shine shoes"
     </button>

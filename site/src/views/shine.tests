@@ -137,6 +137,7 @@ test "a shine ends the offer of the last day, and a day with only a shine can be
   back = "Back to the last day"
   tab = open_saved(barrow_day.text())
   tab.click("Try this day again")
+  wait(1s)
   expect tab.is_visible(back)
   shine(tab)
   expect not tab.is_visible(back)

@@ -9,6 +9,7 @@ import ../scene/layout
 import ../state/aim
 import ../state/day
 import ../state/popups
+import ../state/presses
 import ../state/scenery
 import ../state/turntable
 import ../townsfolk
@@ -111,11 +112,13 @@ fn move_pointer(event: PointerEvent) {
 }
 
 fn lift_pointer(event: PointerEvent) {
-  is_tap = @pointers.lift(event) and event.button == 0
+  if @pointers.lift(event) and event.button == 0 {
+    press = presses.of_release(event)
 
-  // With reduced motion, a new dimple can come under the mouse in the middle of a double click.
-  if is_tap and not (is_mouse(event) and @clicks.is_double(event)) {
-    aim.tap(spot_under(event.x, event.y))
+    // With reduced motion, a new dimple can come under the mouse in the middle of a double click.
+    // A click that's too early for a move doesn't make the next one a double.
+    is_double = is_mouse(event) and not presses.is_early(press) and @clicks.is_double(event)
+    if not is_double { aim.tap(spot_under(event.x, event.y), press) }
   }
 
   if is_mouse(event) { point_with(event) }
@@ -147,7 +150,7 @@ pub view Stage() {
       role="application"
       tabindex="0"
       aria-label="The heap of oranges. Up and Down choose a dimple, and Enter settles a room there. After C, they choose an orange and polish it. R looks in on each room."
-      on.keydown.enter={aim.make_move()}
+      on.keydown.enter={aim.make_move(:key)}
       on.mount={await animate(element)}
       on.pointerdown={@pointers.press(event)}
       on.pointermove={move_pointer(event)}
