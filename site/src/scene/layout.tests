@@ -1,4 +1,5 @@
 import math { pi }
+import random
 import ../rules/samples { after_plain_moves, full_heap, random_day }
 import ../rules/spot { pyramid }
 import ../rules/stall { Stall }
@@ -93,6 +94,61 @@ test "a second tap hits the trial orange wherever the first hit its marker" {
   y = point.y + view.marker_radius() - 0.5
   expect spot_under(markers(game, 0), view, point.x, y) == at
   expect spot_under(at_rest(tried.heap, trial: at), view, point.x, y) == at
+}
+
+// The oranges and the bubbles, with the first room of the crate being tried here if it can be.
+fn trying(game: Game, focus: Spot?) -> List<Piece> {
+  tried = if focus is some(at) { game.after_settling(Move { slot: 0, at }) } else { none }
+  oranges = at_rest(tried?.heap else game.heap, trial: if tried is none { none } else { focus })
+  oranges.filter(it => it.shape is :orange(_))
+    + markers(game, 0).filter(it => not (it.shape is :dimple(at, _) and at == focus))
+}
+
+// The dimple whose colored disc is left showing at this point, once the oranges and the discs have
+// all been painted.
+fn disc_showing(pieces: [Piece], view: Camera, point: Point) -> Spot? {
+  var showing: Spot? = none
+  for (shape, center) in back_to_front(pieces, view) {
+    distance = center.distance_to(point)
+    if shape is :orange(fruit) and distance <= fruit.radius(view) { showing = none }
+    if shape is :dimple(at, _) and distance <= view.number_radius() { showing = at }
+  }
+
+  showing
+}
+
+test "a disc that shows means its dimple, and a point goes on meaning what it has chosen" {
+  set_time_limit(5m)
+  (stall, spread) = (each(Stall.barrow, Stall.square, Stall.arcade), each(0.0, 1.0))
+  (width, height) = each((220.0, 220.0), (320.0, 294.0), (375.0, 345.0), (912.0, 628.0))
+  var player = random.new(1), discs_hit = 0
+  for number, turn in random_day(stall, 1) {
+    // From straight ahead, a whole row is equally near.
+    yaw = if number % 4 == 0 { 0.0 } else { 2.0 * pi * player.float() }
+    angle = camera.Angle { yaw, pitch: 0.15 + 1.05 * player.float() }
+    view = Camera(angle, stall.side, width, height, spread: spread)
+    var scenes = Map<Spot, List<Piece>>()
+    for at in turn.before.heap.dimples() { scenes[at] = trying(turn.before, at) }
+    untried = trying(turn.before, none)
+    for at, tried in scenes {
+      center = view.project(center_of(at, stall.side))
+      for _ in 0..20 {
+        point = center.moved(2.0 * pi * player.float(), 1.5 * view.marker_radius() * player.float())
+        for pieces in [untried, tried] {
+          chosen = spot_under(pieces, view, point.x, point.y)
+          if disc_showing(pieces, view, point) is some(shown) {
+            expect chosen == shown
+            discs_hit += 1
+          }
+
+          next = if chosen is some(spot) { scenes.get(spot) else untried } else { untried }
+          expect spot_under(next, view, point.x, point.y) == chosen
+        }
+      }
+    }
+  }
+
+  expect discs_hit > 100
 }
 
 test "an orange is covered exactly when the line from its center to the player meets another" {
