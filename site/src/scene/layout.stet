@@ -21,6 +21,9 @@ pub data Fruit {
 
 // When the heap is spread out, the halls shrink further, to keep out of the way.
 pub fn Fruit.radius(self, camera: Camera) -> F64 {
+  // A trial orange hides all that its bubble's disc did, or another's could come up under the
+  // pointer.
+  if @is_trial { return max(camera.orange_radius(), camera.number_radius()) }
   camera.orange_radius() * (if @room.kind == :hall { 1.0 - 0.42 * camera.spread } else { 1.0 })
 }
 
@@ -94,8 +97,11 @@ pub fn hand_at(shopper: Shopper, wanted: Vector, reach: Vector) -> Piece {
   Piece { shape: :hand(Hand { shopper, reach }), center: wanted + reach * pointing_distance }
 }
 
+// Those that are equally near go from left to right, so that trying a room doesn't reorder them.
 pub fn back_to_front(pieces: [Piece], camera: Camera) -> List<(Shape, Point)> {
-  pieces.map(piece => (piece.shape, camera.project(piece.center))).sorted_by(it => it.1.depth)
+  pieces
+    .map(piece => (piece.shape, camera.project(piece.center)))
+    .sorted_by(it => (it.1.depth, it.1.x))
 }
 
 // Whether an orange is painted over this point.
@@ -136,18 +142,42 @@ pub fn spot_under(pieces: [Piece], camera: Camera, x: F64, y: F64, focus: Spot? 
     if bubble.point.distance_to(Point { x, y }) <= camera.number_radius() { return bubble.at }
   }
 
+  // A pale ring never takes a point from a disc.
+  reach = if is_on_disc(pieces, camera, x, y) {
+    camera.number_radius()
+  } else {
+    camera.marker_radius()
+  }
+
   for (shape, point) in reverse back_to_front(pieces, camera) {
     distance = (point.x - x).hypot(point.y - y)
     match shape {
       :orange(fruit) if distance <= fruit.radius(camera) => return fruit.at
       // A trial orange replaces a marker, and has to be at least as easy to hit.
-      :orange(fruit) if fruit.is_trial and distance <= camera.marker_radius() => return fruit.at
-      :dimple(at, _) if distance <= camera.marker_radius() => return at
+      :orange(fruit) if fruit.is_trial and distance <= reach => return fruit.at
+      :dimple(at, _) if distance <= reach => return at
       else => {}
     }
   }
 
   none
+}
+
+// Whether a dimple's colored disc would show at this point, if no room were being tried. In Peek
+// inside, it can show through a faded orange.
+fn is_on_disc(pieces: [Piece], camera: Camera, x: F64, y: F64) -> Bool {
+  pieces.any(piece => {
+    if not piece.is_over_dimple() { return false }
+    center = camera.project(piece.center)
+    point = Point { ..center, x, y }
+    center.distance_to(point) <= camera.number_radius()
+      and (camera.spread > 0.0
+        or not is_hidden(pieces.filter(it => not it.is_over_dimple()), camera, point))
+  })
+}
+
+fn Piece.is_over_dimple(self) -> Bool {
+  @shape is :dimple(_, _) or (@shape is :orange(fruit) and fruit.is_trial)
 }
 
 // Whether another orange is painted over the center of the one at this spot.

@@ -134,6 +134,18 @@ test "a disc that shows means its dimple, and a point goes on meaning what it ha
       center = view.project(center_of(at, stall.side))
       for _ in 0..20 {
         point = center.moved(2.0 * pi * player.float(), 1.5 * view.marker_radius() * player.float())
+
+        // In Peek inside, a number can be read through a faded orange too.
+        is_on_a_number = scenes.any((other, _) => {
+          view.project(center_of(other, stall.side)).distance_to(point) <= view.number_radius()
+        })
+
+        is_off_the_room =
+          center.distance_to(point) > max(view.orange_radius(), view.number_radius())
+        if spread == 1.0 and is_on_a_number and is_off_the_room {
+          expect spot_under(tried, view, point.x, point.y) != at
+        }
+
         for pieces in [untried, tried] {
           chosen = spot_under(pieces, view, point.x, point.y)
           if disc_showing(pieces, view, point) is some(shown) {
