@@ -18,6 +18,18 @@ function arePainted() {
   });
 }
 
+// The page's words, and a checksum of each canvas's pixels.
+function wholePage() {
+  const pictures = [...document.querySelectorAll("canvas")].map((canvas) => {
+    const pen = new OffscreenCanvas(canvas.width, canvas.height).getContext("2d");
+    pen.drawImage(canvas, 0, 0);
+    const { data } = pen.getImageData(0, 0, canvas.width, canvas.height);
+    return data.reduce((sum, byte) => (31 * sum + byte) % 1_000_000_007, 0);
+  });
+
+  return { words: document.body.innerText, pictures };
+}
+
 await withChromium(async (openTab, send) => {
   async function openWith(motion) {
     const tab = await openTab();
@@ -49,5 +61,22 @@ await withChromium(async (openTab, send) => {
     await restartGraphics(tab);
     assert.deepEqual(await tab.run(arePainted), Array(8).fill(true));
     await tab.close();
+  }
+
+  // With nothing moving, the whole page is as it was, whichever pictures it has. Here it has the
+  // room in hand and Help's too, and it's turned and peeked into. A second restart is like the first.
+  const tab = await openWith("reduce");
+  for (const key of ["ArrowUp", "Enter", "ArrowLeft", "p", "ArrowUp"]) {
+    await tab.press(key);
+    await tab.nextFrames();
+  }
+
+  await tab.clickOn(".menu button:nth-child(3)");
+  await tab.nextFrames();
+  const before = await tab.run(wholePage);
+  assert.equal(before.pictures.length, 16);
+  for (let restarts = 0; restarts < 2; restarts++) {
+    await restartGraphics(tab);
+    assert.deepEqual(await tab.run(wholePage), before);
   }
 }, accelerated);
