@@ -12,8 +12,14 @@ pub view Portrait(kind: Kind) {
     width="192"
     height="192"
     aria-hidden="true"
-    on.mount={paint(element, kind)}
+    on.mount={keep_painted(element, kind)}
   ></canvas>
+}
+
+// After its graphics restart, the browser gives the canvas back empty.
+fn keep_painted(canvas: HTMLCanvasElement, kind: Kind) {
+  paint(canvas, kind)
+  canvas.on_contextrestored(_ => paint(canvas, kind))
 }
 
 fn paint(canvas: HTMLCanvasElement, kind: Kind) {

@@ -23,6 +23,7 @@ var width = 800.0
 var height = 600.0
 var hour = scenery.hour
 var idle_seconds = 0.0
+var is_blank = false
 var pointers = gestures.Pointers.new()
 var clicks = gestures.Taps.new()
 
@@ -35,15 +36,19 @@ live is_sale_hidden = day.acting is none
 
 fn animate(canvas: HTMLCanvasElement) {
   pen = canvas.get_context("2d") else return
+
+  // After its graphics restart, the browser gives the canvas back empty.
+  canvas.on_contextrestored(_ => @is_blank = true)
   var painted: Picture? = none
   var last_frame = await Window.next_frame()
   loop {
-    was_wiped = fit(canvas)
+    if fit(canvas) { @is_blank = true }
     wanted = current_picture()
-    if was_wiped or wanted != painted {
+    if @is_blank or wanted != painted {
       pen.set_transform(F64(canvas.width) / @width, 0, 0, F64(canvas.height) / @height, 0, 0)
       wanted.paint(pen)
       painted = wanted
+      @is_blank = false
     }
 
     // A hidden tab gets no frames, so a long gap counts as a short one.
