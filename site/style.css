@@ -60,6 +60,7 @@ dialog h2 { color: var(--rind); font-size: 1.5rem }
 .notes {
   grid-area: notes;
   display: grid;
+  grid-template-columns: minmax(0, 1fr);
   align-content: start;
   gap: 0.625rem;
   padding: 0.25rem 1rem 1rem;
@@ -71,6 +72,7 @@ dialog h2 { color: var(--rind); font-size: 1.5rem }
 .menu {
   grid-area: menu;
   display: flex;
+  flex-wrap: wrap;
   align-items: center;
   justify-content: space-between;
   padding: 0 0.5rem;
@@ -95,9 +97,18 @@ dialog h2 { color: var(--rind); font-size: 1.5rem }
 
 @media (max-width: 860px) {
   .market {
-    grid-template: "sign" auto "stage" min(92vw, 60svh) "counter" auto "notes" 1fr "menu" 3.25rem
+    grid-template:
+      "sign" auto
+      "stage" min(92vw, max(60svh, 12rem))
+      "counter" auto
+      "notes" 1fr
+      "menu" minmax(3.25rem, auto)
       / minmax(0, 1fr);
   }
+}
+
+@media (max-width: 359px) {
+  .menu button { padding-inline: 0.375rem }
 }
 
 /* A phone, held either way. */
@@ -121,11 +132,16 @@ dialog h2 { color: var(--rind); font-size: 1.5rem }
 }
 
 /* Held sideways, a phone gives the heap its whole height, and at least as much width, which is more
-   than it has upright. The heap and the menu stay put while the notes are scrolled to. */
-@media (orientation: landscape) and (max-width: 1000px) and (max-height: 500px) {
+   than it has upright. But in a squarer window, the heap leaves enough for what's beside it. The
+   heap and the menu stay put while the notes are scrolled to. */
+@media (orientation: landscape) and (min-width: 480px) and (max-width: 1000px) and (max-height: 500px) {
   .market {
-    grid-template: "stage sign" auto "stage counter" auto "stage notes" 1fr "stage menu" 3rem
-      / minmax(100svh, 1fr) minmax(0, 23rem);
+    grid-template:
+      "stage sign" auto
+      "stage counter" auto
+      "stage notes" 1fr
+      "stage menu" minmax(3rem, auto)
+      / minmax(min(100svh, 100% - 15rem), 1fr) minmax(0, 23rem);
   }
 
   .counter { padding: 0.5rem }

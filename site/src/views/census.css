@@ -1,7 +1,7 @@
 .census {
   --portrait: 1.75rem;
   display: grid;
-  grid-template-columns: 1fr 1fr;
+  grid-template-columns: repeat(auto-fit, minmax(max(7rem, 40%), 1fr));
   gap: 0.25rem 1.25rem;
   margin: 0;
   padding: 0.25rem;

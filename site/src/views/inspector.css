@@ -7,5 +7,5 @@
   min-height: 5.25rem;
 }
 
-footer { display: flex; gap: 0.375rem; margin-top: 0.5rem }
+footer { display: flex; flex-wrap: wrap; gap: 0.375rem; margin-top: 0.5rem }
 footer .primary { flex: 1 }

@@ -29,7 +29,7 @@ canvas.aiming { cursor: pointer }
   pointer-events: auto;
 }
 
-.peek { margin-inline-end: auto }
+.peek { flex-shrink: 1; min-width: 0; margin-inline-end: auto }
 .tools .peek[aria-pressed="true"] { background: #ffc93c; color: #43230f }
 
 /* The camera keeps the heap below the awning, so a button here covers no dimple. */
@@ -71,7 +71,7 @@ canvas.aiming { cursor: pointer }
   .reminder { display: none }
 }
 
-@media (orientation: landscape) and (max-width: 1000px) and (max-height: 500px) {
+@media (orientation: landscape) and (min-width: 480px) and (max-width: 1000px) and (max-height: 500px) {
   .stage { position: sticky; top: 0; height: 100svh }
   .reminder { display: block }
 }
