@@ -77,8 +77,12 @@ class Tab {
     await this.click(box.x + box.width / 2, box.y + box.height / 2);
   }
 
-  async press(key, code = key) {
-    for (const type of ["keyDown", "keyUp"]) await this.send("Input.dispatchKeyEvent", { type, key, code });
+  // `key` is what's typed, and `code` is its place, by the name that a US keyboard has for it.
+  async press(key, code = key, { shift = false, repeats = 0 } = {}) {
+    const send = (type, autoRepeat) =>
+      this.send("Input.dispatchKeyEvent", { type, key, code, autoRepeat, modifiers: shift ? 8 : 0 });
+    for (let n = 0; n <= repeats; n++) await send("keyDown", n > 0);
+    await send("keyUp", false);
   }
 }
 
