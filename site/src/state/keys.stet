@@ -38,8 +38,12 @@ pub const commands: List<Command<Order>> = [
 
 var listener = shortcuts.Listener()
 
+pub fn order_of(edit heard: shortcuts.Listener, event: KeyEvent) -> Order? {
+  heard.press(event, commands)
+}
+
 pub fn press(event: KeyEvent) {
-  order = @listener.press(event, commands) else return
+  order = order_of(edit @listener, event) else return
   match order {
     :choose(slot) => aim.choose(slot)
     :step(direction) => {
