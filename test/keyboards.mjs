@@ -28,4 +28,13 @@ await withChromium(async (openTab) => {
     await french.press("&", "Digit1");
     assert.deepEqual(await french.texts(inHand), ["Pantry"]);
   }
+
+  // The DevTools protocol can't hold AltGr.
+  for (const [modifierAltGraph, room] of [[true, "Pantry"], [false, "Lookout"]]) {
+    await french.run(
+      (init) => document.querySelector("main").dispatchEvent(new KeyboardEvent("keydown", init)),
+      { key: "#", code: "Digit3", bubbles: true, modifierAltGraph },
+    );
+    assert.deepEqual(await french.texts(inHand), [room]);
+  }
 });

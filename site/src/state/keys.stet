@@ -1,4 +1,5 @@
 // The keyboard's shortcuts.
+import browser
 import widgets/shortcuts { Command }
 import ./aim
 import ./day
@@ -38,12 +39,28 @@ pub const commands: List<Command<Order>> = [
 
 var listener = shortcuts.Listener()
 
-pub fn order_of(edit heard: shortcuts.Listener, event: KeyEvent) -> Order? {
-  heard.press(event, commands)
+// A character that's neither a digit nor a letter from A to Z stands for what a US keyboard has in
+// its place.
+pub fn order_of(edit heard: shortcuts.Listener, event: KeyEvent, is_alt_graph: Bool = false) -> Order? {
+  // The name of a key that types nothing, such as Dead or F1, counts as plain too.
+  is_plain = event.key.chars.all(it => it is 'a'..='z' | 'A'..='Z' | '0'..='9')
+  is_chord = event.ctrl or event.alt or event.meta or is_alt_graph
+  key = if is_plain or is_chord { event.key } else { us_key(event.code) else event.key }
+  heard.press(KeyEvent { ..event, key }, commands)
+}
+
+fn us_key(code: Str) -> Text? {
+  name = try (code.strip_prefix("Key") else code.strip_prefix("Digit"))
+  name.lower_ascii()
+}
+
+// The right Alt key of many layouts doesn't set `alt`.
+fn has_alt_graph(event: KeyEvent) -> Bool {
+  browser.event_of(event.handle)?.as<KeyboardEvent>()?.get_modifier_state("AltGraph") else false
 }
 
 pub fn press(event: KeyEvent) {
-  order = order_of(edit @listener, event) else return
+  order = order_of(edit @listener, event, is_alt_graph: has_alt_graph(event)) else return
   match order {
     :choose(slot) => aim.choose(slot)
     :step(direction) => {
