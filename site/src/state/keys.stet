@@ -41,7 +41,11 @@ var listener = shortcuts.Listener()
 
 // A character that's neither a digit nor a letter from A to Z stands for what a US keyboard has in
 // its place.
-pub fn order_of(edit heard: shortcuts.Listener, event: KeyEvent, is_alt_graph: Bool = false) -> Order? {
+pub fn order_of(
+  edit heard: shortcuts.Listener,
+  event: KeyEvent,
+  is_alt_graph: Bool = false,
+) -> Order? {
   // The name of a key that types nothing, such as Dead or F1, counts as plain too.
   is_plain = event.key.chars.all(it => it is 'a'..='z' | 'A'..='Z' | '0'..='9')
   is_chord = event.ctrl or event.alt or event.meta or is_alt_graph
