@@ -2,7 +2,7 @@ import test_tabs { role, wait }
 import ./paint/interior { wallpaper }
 import ./playing {
   canvas, choose, click_here, color_near, crate, hover, inspected, open_market, partway, point_of,
-  settle, wallpaper_at,
+  settle, touch, wallpaper_at,
 }
 import ./rules/spot { Spot }
 import ./scene/camera { Angle }
@@ -47,18 +47,16 @@ test "a drag that starts on a dimple turns the tray, and settles nothing" {
 test "a finger takes two taps to settle a room, and an interrupted one doesn't count" {
   tab = open_market()
   point = point_of(tab, Spot(3, 3, 0))
-  tab.finger_down(canvas(), point.x, point.y)
-  tab.finger_up()
+  touch(tab, Spot(3, 3, 0))
   tab.finger_down(canvas(), point.x, point.y)
   tab.cancel_touch()
   expect crate(tab)[0] == "Pantry"
-  tab.finger_down(canvas(), point.x, point.y)
-  tab.finger_up()
+  touch(tab, Spot(3, 3, 0))
   expect crate(tab)[0] == "Playroom"
 }
 
 test "peeking inside shows the room that has twelve doors" {
-  tab = partway(:barrow, 8, 18)
+  tab = open_market(saved: partway(:barrow, 8, 18))
   heart = Spot(1, 1, 1)
   hover(tab, heart)
   expect inspected(tab)[1] != "Storey 2 · 12 doors"

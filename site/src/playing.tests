@@ -20,15 +20,41 @@ import ./rules/stall { Stall }
 import ./scene/camera { Angle, Camera, Point }
 import ./scene/space { center_of }
 
+pub const back = "Back to the last day"
+
 pub fn canvas() -> Text { css("#heap") }
 
-pub fn open_market() -> BrowserTab {
+// Opens the day that's `saved`, or else the one that the browser already has. A phone has this
+// width and height, and a touch screen, which gets larger buttons.
+pub fn open_market(saved: Str? = none, phone: (Int, Int)? = none) -> BrowserTab {
   tab = open_blank_tab()
-  tab.resize(1280, 760)
+  if phone is not none { tab.add_touch_screen() }
+  (width, height) = phone else (1280, 760)
+  tab.resize(width, height)
   tab.set_frame_rate(4)
   tab.visit("/")
   wait(500ms)
+
+  // A test can't reach the saved day until a page is open.
+  if saved is some(text) {
+    save_elsewhere(tab, text)
+    wait(500ms)
+  }
+
   tab
+}
+
+// Saves as another tab would. One that's frozen, or in the browser's back/forward cache, doesn't
+// hear of that.
+pub fn save_elsewhere(tab: BrowserTab, text: Str, is_heard: Bool = true) {
+  tab.store(:unsent, "diary", text, is_heard: is_heard)
+}
+
+pub fn saved_text(tab: BrowserTab) -> Text? { tab.stored(:unsent, "diary") }
+
+// Like the page, this falls back on the first day if nothing readable is saved.
+pub fn saved_diary(tab: BrowserTab) -> Diary {
+  json.try_decode<Diary>(saved_text(tab) else "") else first_visit
 }
 
 // A day that Granny has played for this many turns, without polishing.
@@ -41,35 +67,13 @@ pub fn played_by_granny(stall: Stall, seed: Int, turns: Int) -> Diary {
   played
 }
 
-pub fn partway(stall: Stall, seed: Int, turns: Int) -> BrowserTab {
-  open_saved(json.encode(played_by_granny(stall, seed, turns)))
+// The same, as it's saved.
+pub fn partway(stall: Stall, seed: Int, turns: Int) -> Text {
+  json.encode(played_by_granny(stall, seed, turns))
 }
 
 // Little Nell is about to buy a hall that's hidden behind the heap.
-pub fn open_square() -> BrowserTab { partway(:square, 2, 14) }
-
-// A second tab on the saved day. A touch screen gets larger buttons.
-pub fn open_phone(width: Int, height: Int) -> BrowserTab {
-  tab = open_blank_tab()
-  tab.add_touch_screen()
-  tab.resize(width, height)
-  tab.set_frame_rate(4)
-  tab.visit("/")
-  wait(500ms)
-  tab
-}
-
-pub fn open_saved(text: Str) -> BrowserTab {
-  tab = open_market()
-  tab.store(:unsent, "diary", text)
-  wait(500ms)
-  tab
-}
-
-// Like the page, this falls back on the first day if nothing readable is saved.
-pub fn saved_diary(tab: BrowserTab) -> Diary {
-  json.try_decode<Diary>(tab.stored(:unsent, "diary") else "") else first_visit
-}
+pub fn hidden_sale() -> Text { partway(:square, 2, 14) }
 
 fn side_of(tab: BrowserTab) -> Int { saved_diary(tab).stall.side }
 
@@ -94,10 +98,26 @@ pub fn click_here(tab: BrowserTab) {
   tab.pointer_up()
 }
 
+pub type Pointer = mouse | finger
+
+// Clicks or taps a point of the target. The point is measured from the window's corner.
+pub fn press_at(tab: BrowserTab, pointer: Pointer, target: Str, x: F64, y: F64) {
+  box = tab.bounding_box(target)
+  match pointer {
+    :mouse => {
+      tab.point_at(target, x - box.x, y - box.y)
+      click_here(tab)
+    }
+    :finger => {
+      tab.finger_down(target, x - box.x, y - box.y)
+      tab.finger_up()
+    }
+  }
+}
+
 pub fn touch(tab: BrowserTab, at: Spot) {
-  point = point_of(tab, at)
-  tab.finger_down(canvas(), point.x, point.y)
-  tab.finger_up()
+  (box, point) = (tab.bounding_box(canvas()), point_of(tab, at))
+  press_at(tab, :finger, canvas(), box.x + point.x, box.y + point.y)
 }
 
 pub fn choose(tab: BrowserTab, slot: Int) { tab.click(css(".crate button:nth-child({slot + 1})")) }
@@ -119,6 +139,11 @@ pub fn cheer_shown(tab: BrowserTab) -> Text { tab.texts(css("#cheer"))[0] }
 pub fn inspected(tab: BrowserTab) -> List<Text> { tab.texts(css(".about h2, .about p")) }
 
 pub fn crate(tab: BrowserTab) -> List<Text> { tab.texts(css(".crate strong")) }
+
+// The room of the crate that's pressed, or else Polish.
+pub fn in_hand(tab: BrowserTab) -> List<Text> {
+  tab.texts(css(".counter [aria-pressed=true] strong"))
+}
 
 pub fn color_at(tab: BrowserTab, x: F64, y: F64) -> Text {
   color = tab.color_at(canvas(), x, y)

@@ -1,7 +1,7 @@
 // These read the doors back from the canvas. They find which rooms touch by measuring, and don't
 // ask the rules or the layout.
 import test_tabs { BrowserTab, TestColor, wait }
-import ../playing { camera_of, canvas, color_at, hover, open_saved, saved_diary }
+import ../playing { camera_of, canvas, color_at, hover, open_market, point_of, saved_diary }
 import ../rules/game { Game }
 import ../rules/old_saves { arcade_day, barrow_day, square_day }
 import ../rules/spot { Spot, pyramid }
@@ -47,8 +47,6 @@ fn Pair.along(self, share: F64) -> Point {
   }
 }
 
-fn distance(a: Point, b: Point) -> F64 { (a.x - b.x).hypot(a.y - b.y) }
-
 // Where the farther orange's rind meets the nearer one's. Oranges are drawn a little small.
 fn Pair.doorway(self) -> Point { @along(0.465) }
 
@@ -58,13 +56,13 @@ fn Sight.hides(self, point: Point) -> Bool {
   for at in heap.rooms.keys() + heap.dimples() {
     center = @point_of(at)
     if center.depth < point.depth { continue }
-    if distance(center, point) < radius + 2.0 { return true }
+    if center.distance_to(point) < radius + 2.0 { return true }
     has_leaf = heap.rooms.get(at) is some(room) and room.number % 3 == 0
     stalk = Point { x: center.x, y: center.y - 0.9 * radius }
-    if has_leaf and distance(stalk, point) < 0.6 * radius { return true }
+    if has_leaf and stalk.distance_to(point) < 0.6 * radius { return true }
   }
 
-  @game.chute().any(at => distance(@point_of(at), point) < 1.3 * radius)
+  @game.chute().any(at => @point_of(at).distance_to(point) < 1.3 * radius)
 }
 
 fn shows_lamplight(tab: BrowserTab, point: Point) -> Bool {
@@ -74,7 +72,7 @@ fn shows_lamplight(tab: BrowserTab, point: Point) -> Bool {
 test "a door is painted where two rooms touch, and not where one of them is missing" {
   set_time_limit(3m)
   (save, turns) = each((barrow_day, 12), (square_day, 20), (arcade_day, 40))
-  tab = open_saved(save.text(turns: turns))
+  tab = open_market(saved: save.text(turns: turns))
   sight = Sight(tab)
   in_view = sight.pairs(2.0).filter(pair => not sight.hides(pair.doorway()))
   expect in_view.count(pair => pair.has_door) >= 5
@@ -84,7 +82,7 @@ test "a door is painted where two rooms touch, and not where one of them is miss
 
 test "the doors are right from the tray's other three sides too" {
   set_time_limit(3m)
-  tab = open_saved(square_day.text(turns: 20))
+  tab = open_market(saved: square_day.text(turns: 20))
   tab.set_reduced_motion(true)
   for quarter in 1..=3 {
     for _ in 0..2 { tab.press("left") }
@@ -97,7 +95,7 @@ test "the doors are right from the tray's other three sides too" {
 }
 
 fn peek_at(saved_text: Str) -> BrowserTab {
-  tab = open_saved(saved_text)
+  tab = open_market(saved: saved_text)
   tab.set_reduced_motion(true)
   tab.click("Peek inside")
   wait(500ms)
@@ -107,7 +105,7 @@ fn peek_at(saved_text: Str) -> BrowserTab {
 // How far a point is from the line between the pair.
 fn Pair.distance_to(self, point: Point) -> F64 {
   reach = (point.x - @far.x) * (@near.x - @far.x) + (point.y - @far.y) * (@near.y - @far.y)
-  distance(point, @along((reach / distance(@far, @near).powi(2)).clamp(0.0, 1.0)))
+  point.distance_to(@along((reach / @far.distance_to(@near).powi(2)).clamp(0.0, 1.0)))
 }
 
 // The points between a pair that are clear of the rooms, their tags and all the other passages.
@@ -118,13 +116,13 @@ fn Sight.clear_points(self, pair: Pair, passages: [Pair]) -> List<Point> {
     for at in heap.rooms.keys() + heap.dimples() {
       center = @point_of(at)
       tag = Point { x: center.x + 0.75 * radius, y: center.y + 0.7 * radius }
-      if distance(center, point) < radius + 5.0 or distance(tag, point) < 0.46 * radius + 5.0 {
+      if center.distance_to(point) < radius + 5.0 or tag.distance_to(point) < 0.46 * radius + 5.0 {
         return false
       }
     }
 
     passages.all(other => other == pair or other.distance_to(point) > 8.0)
-      and @game.chute().all(at => distance(@point_of(at), point) > 3.0 * radius)
+      and @game.chute().all(at => @point_of(at).distance_to(point) > 3.0 * radius)
   })
 }
 
@@ -136,7 +134,7 @@ fn is_cream_over(color: TestColor, behind: TestColor) -> Bool {
 }
 
 fn shows_passage(tab: BrowserTab, pair: Pair, point: Point) -> Bool {
-  length = distance(pair.far, pair.near)
+  length = pair.far.distance_to(pair.near)
   (across, down) = ((pair.far.y - pair.near.y) / length, (pair.near.x - pair.far.x) / length)
   [left, middle, right] = [-4.0, 0.0, 4.0].map(
     aside => tab.color_at(canvas(), point.x + aside * across, point.y + aside * down)

@@ -1,6 +1,6 @@
 import test_tabs { BrowserTab, css, wait }
 import ../paint/interior { wallpaper }
-import ../playing { canvas, open_market, open_saved, saved_diary, touch, wallpaper_at }
+import ../playing { canvas, open_market, save_elsewhere, saved_diary, touch, wallpaper_at }
 import ../rules/old_saves { OldSave, barrow_day }
 
 with test_tabs
@@ -8,7 +8,7 @@ with test_tabs
 const summit = Spot(0, 0, 3)
 
 test "a room that was tapped doesn't fade the next day's heap" {
-  tab = open_saved(barrow_day.text())
+  tab = open_market(saved: barrow_day.text())
   touch(tab, summit)
   tab.tap("Try this day again")
   tab.tap("Peek inside")
@@ -17,7 +17,7 @@ test "a room that was tapped doesn't fade the next day's heap" {
 }
 
 test "a room that was tapped and then undone isn't left in hand, for one tap to settle" {
-  tab = open_saved(barrow_day.text())
+  tab = open_market(saved: barrow_day.text())
   touch(tab, summit)
   tab.tap("Undo")
   expect tab.is_disabled(css("#settle"))
@@ -41,7 +41,7 @@ test "however the game changes, a finger points at what it tapped or at nothing"
   tab.set_reduced_motion(true)
   for turns in 1..=18 {
     for place in 0..3 {
-      tab.store(:unsent, "diary", barrow_day.text(turns: turns))
+      save_elsewhere(tab, barrow_day.text(turns: turns))
       diary = saved_diary(tab)
       shown = diary.replay()
       at = [diary.moves.last()?.at, shown.chute().last(), shown.heap.dimples().first()][place]
@@ -49,7 +49,7 @@ test "however the game changes, a finger points at what it tapped or at nothing"
       touch(tab, at else continue)
       tapped = aimed(tab)
       expect tapped != :nothing
-      tab.store(:unsent, "diary", OldSave { ..barrow_day, seed }.text(turns: turns + turns_later))
+      save_elsewhere(tab, OldSave { ..barrow_day, seed }.text(turns: turns + turns_later))
       expect aimed(tab) == :nothing or (seed == barrow_day.seed and aimed(tab) == tapped)
     }
   }

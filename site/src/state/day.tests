@@ -1,6 +1,7 @@
 import test_tabs { css, wait }
 import ../playing {
-  cheer_shown, click_here, crate, hover, open_market, open_saved, saved_diary, settle,
+  cheer_shown, click_here, crate, hover, open_market, save_elsewhere, saved_diary, saved_text,
+  settle,
 }
 import ../rules/old_saves { OldSave, arcade_day, barrow_day, square_day }
 import ../rules/spot { Spot }
@@ -21,14 +22,13 @@ test "a day outlasts a reload, and so does Undo" {
 test "a move is saved where a killed browser won't lose it" {
   tab = open_market()
   settle(tab, 2, Spot(3, 3, 0))
-  expect tab.stored(:unsent, "diary")
-    == OldSave { ..barrow_day, moves: "2330" }.text_with_rules("polishing")
+  expect saved_text(tab) == OldSave { ..barrow_day, moves: "2330" }.text_with_rules("polishing")
 }
 
 test "the page opens an old save as the day that it was" {
   set_time_limit(3m)
   (save, cheer) = each((barrow_day, "157"), (square_day, "226"), (arcade_day, "425"))
-  tab = open_saved(save.text())
+  tab = open_market(saved: save.text())
   tab.reload()
   expect cheer_shown(tab) == cheer and tab.is_visible("0 places to fill")
   expect tab.texts(css(".goal"))[2] == cheer
@@ -51,8 +51,8 @@ test "a day and its records carry on from where earlier versions saved them" {
 }
 
 test "a damaged save opens as a day that can be played" {
-  tab = open_saved(
-    each(
+  tab = open_market(
+    saved: each(
       "not a diary",
       `{"stall":"barrow","seed":8,"moves":[{"slot":7,"at":{"column":3,"row":3,"layer":0}}]}`,
       `{"moves":[{"slot":0,"at":{"column":9223372036854775807,"row":0,"layer":1}}]}`,
@@ -83,11 +83,10 @@ test "a second tab follows the first, and both add to the same day" {
   expect (cheer_shown(first), cheer_shown(second)) == ("22", "22")
 }
 
-// A tab that's frozen, or in the browser's back/forward cache, doesn't hear what others save.
 test "a move isn't played on a day that another tab has changed since its preview" {
   tab = open_market()
   hover(tab, Spot(3, 3, 0))
-  tab.store(:unsent, "diary", barrow_day.text(turns: 2), is_heard: false)
+  save_elsewhere(tab, barrow_day.text(turns: 2), is_heard: false)
   click_here(tab)
   expect saved_diary(tab).moves.size == 2
   wait(1s)
@@ -95,31 +94,31 @@ test "a move isn't played on a day that another tab has changed since its previe
 }
 
 test "a day that another tab has replaced earns no stars for the new one's stall" {
-  tab = open_saved(barrow_day.text(turns: 17))
+  tab = open_market(saved: barrow_day.text(turns: 17))
   hover(tab, Spot(0, 0, 3))
-  tab.store(:unsent, "diary", arcade_day.text(turns: 0), is_heard: false)
+  save_elsewhere(tab, arcade_day.text(turns: 0), is_heard: false)
   click_here(tab)
   expect saved_diary(tab).bests == [] and saved_diary(tab).moves == []
 }
 
 test "Undo doesn't take back a move that this tab has never shown" {
-  tab = open_saved(barrow_day.text(turns: 1))
+  tab = open_market(saved: barrow_day.text(turns: 1))
   newer = each(barrow_day.text(turns: 2), OldSave { ..barrow_day, seed: 9 }.text(turns: 1))
-  tab.store(:unsent, "diary", newer, is_heard: false)
+  save_elsewhere(tab, newer, is_heard: false)
   tab.click("Undo")
-  expect tab.stored(:unsent, "diary") == newer
+  expect saved_text(tab) == newer
 }
 
 test "Undo's key brings a tab that's still at the morning up to date" {
   tab = open_market()
-  tab.store(:unsent, "diary", barrow_day.text(turns: 2), is_heard: false)
+  save_elsewhere(tab, barrow_day.text(turns: 2), is_heard: false)
   tab.press("ctrl+z")
   expect tab.is_visible("11 places to fill")
 }
 
 test "trying a day again doesn't erase one that this tab has never shown" {
-  tab = open_saved(barrow_day.text())
-  tab.store(:unsent, "diary", square_day.text(turns: 30), is_heard: false)
+  tab = open_market(saved: barrow_day.text())
+  save_elsewhere(tab, square_day.text(turns: 30), is_heard: false)
   tab.click("Try this day again")
   expect saved_diary(tab).moves.size == 30 and tab.is_visible("3 places to fill")
 }
@@ -127,7 +126,7 @@ test "trying a day again doesn't erase one that this tab has never shown" {
 test "a new day ends one that another tab was playing only after a warning" {
   warning = "Starting a new day ends the one that you're playing."
   tab = open_market()
-  tab.store(:unsent, "diary", square_day.text(turns: 30), is_heard: false)
+  save_elsewhere(tab, square_day.text(turns: 30), is_heard: false)
   tab.click("New day")
   expect not tab.is_visible(warning)
   tab.click(css("#barrow"))

@@ -1,37 +1,22 @@
 // A press that comes just after the one that began a day.
 import test_tabs { BrowserTab, css, wait }
 import ../playing {
-  begin, canvas, click_here, cloths, countdown, hover, open_market, open_phone, open_saved,
-  point_of, saved_diary,
+  Pointer, back, begin, canvas, click_here, cloths, countdown, hover, open_market, point_of,
+  press_at, saved_diary,
 }
 import ../rules/old_saves { barrow_day }
 import ../rules/spot { Spot }
 
 with test_tabs
 
-const back = "Back to the last day"
-
-// The point is measured from the window's corner.
-fn click_at(tab: BrowserTab, target: Str, x: F64, y: F64) {
-  box = tab.bounding_box(target)
-  tab.point_at(target, x - box.x, y - box.y)
-  click_here(tab)
-}
-
-fn tap_at(tab: BrowserTab, target: Str, x: F64, y: F64) {
-  box = tab.bounding_box(target)
-  tab.finger_down(target, x - box.x, y - box.y)
-  tab.finger_up()
-}
-
 test "a double click on a stall gives its morning, with the last day on offer" {
   set_time_limit(3m)
   tab = open_market()
   for key in ["up", "enter"] { tab.press(key) }
   tab.click("New day")
-  click_at(tab, css("#arcade"), 510.0, 486.0)
+  press_at(tab, :mouse, css("#arcade"), 510.0, 486.0)
   wait(120ms)
-  click_at(tab, canvas(), 511.0, 486.0)
+  press_at(tab, :mouse, canvas(), 511.0, 486.0)
   expect tab.is_visible("37 places to fill") and cloths(tab)[0] == "2 cloths"
   tab.click(back)
   expect tab.is_visible("12 places to fill")
@@ -39,10 +24,10 @@ test "a double click on a stall gives its morning, with the last day on offer" {
 
 test "a double tap on a stall shines no shoes, but a tap a second later does" {
   set_time_limit(3m)
-  tab = open_phone(375, 667)
+  tab = open_market(phone: (375, 667))
   for key in ["up", "enter"] { tab.press(key) }
   tab.tap("New day")
-  tap_at(tab, css("#arcade"), 90.0, 405.0)
+  press_at(tab, :finger, css("#arcade"), 90.0, 405.0)
   wait(350ms)
 
   // Just where this button lies depends on the day that's dealt.
@@ -55,17 +40,8 @@ test "a double tap on a stall shines no shoes, but a tap a second later does" {
   expect not tab.is_visible(back)
 }
 
-type Pointer = mouse | finger
-
-fn press_at(tab: BrowserTab, pointer: Pointer, x: F64, y: F64) {
-  match pointer {
-    :mouse => click_at(tab, css("main"), x, y)
-    :finger => tap_at(tab, css("main"), x, y)
-  }
-}
-
 fn after_a_whole_day() -> BrowserTab {
-  tab = open_saved(barrow_day.text())
+  tab = open_market(saved: barrow_day.text())
   tab.set_reduced_motion(true)
   tab
 }
@@ -88,10 +64,10 @@ test "for half a second, no press makes a move, whatever it's on and whatever is
     if has_cloth { tab.press("c") }
     tab.press("up")
     expect tab.is_enabled(css(".inspector .primary"))
-    press_at(tab, pointer, x, y)
+    press_at(tab, pointer, css("main"), x, y)
 
     // On the heap, a finger takes two taps.
-    if i >= buttons.size { press_at(tab, pointer, x, y) }
+    if i >= buttons.size { press_at(tab, pointer, css("main"), x, y) }
     tab.press("escape")
     expect saved_diary(tab) == morning
   }

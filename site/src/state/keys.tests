@@ -1,6 +1,6 @@
 import test_tabs { wait }
 import ../paint/interior { wallpaper }
-import ../playing { canvas, inspected, open_market, open_saved, point_of, wallpaper_at }
+import ../playing { canvas, inspected, open_market, point_of, wallpaper_at }
 import ../rules/old_saves { barrow_day }
 import ../rules/spot { Spot, pyramid }
 import ../scene/camera { Angle }
@@ -14,7 +14,7 @@ test "the keyboard can look in on a room" {
 }
 
 test "looking in on a buried room opens the heap to show it" {
-  tab = open_saved(barrow_day.text())
+  tab = open_market(saved: barrow_day.text())
   for _ in 0..5 { tab.press("r") }
   expect tab.attribute("Peek inside", "aria-pressed") == "false"
   tab.press("r")
@@ -33,7 +33,7 @@ test "the keyboard can tilt the tray as far as a drag can" {
 
 test "all that a mouse can find out by pointing, the keys that Help lists can find out too" {
   set_time_limit(5m)
-  tab = open_saved(barrow_day.text(turns: each(7, 18)))
+  tab = open_market(saved: barrow_day.text(turns: each(7, 18)))
   tab.resize(390, 800)
   tab.set_reduced_motion(true)
   tab.press("p")

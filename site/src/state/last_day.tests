@@ -3,8 +3,8 @@ import json
 import test_tabs { css, wait }
 import ../paint/interior { wallpaper }
 import ../playing {
-  begin, canvas, cheer_shown, crate, open_market, open_phone, open_saved, open_square, saved_diary,
-  settle, wallpaper_at,
+  back, begin, canvas, cheer_shown, crate, hidden_sale, open_market, save_elsewhere, saved_diary,
+  saved_text, settle, wallpaper_at,
 }
 import ../rules/diary { Best, Diary }
 import ../rules/old_saves { barrow_day }
@@ -12,11 +12,9 @@ import ../rules/spot { Spot }
 
 with test_tabs
 
-const back = "Back to the last day"
-
 test "the last day comes back with its Undo, after a look at two stalls and a reload" {
   set_time_limit(3m)
-  tab = open_square()
+  tab = open_market(saved: hidden_sale())
   ended = saved_diary(tab)
   begin(tab, :arcade)
   begin(tab, :barrow)
@@ -36,7 +34,7 @@ test "the last day comes back with its Undo, after a look at two stalls and a re
 
 test "a finished village comes back after Try this day again, and its record stays" {
   record = [Best { stall: :barrow, cheer: 157, stars: 3 }]
-  tab = open_saved(barrow_day.text(turns: 17))
+  tab = open_market(saved: barrow_day.text(turns: 17))
   settle(tab, 0, Spot(0, 0, 3))
   expect saved_diary(tab).bests == record
   tab.click("Try this day again")
@@ -48,7 +46,7 @@ test "a finished village comes back after Try this day again, and its record sta
 
 test "the new day's first move ends the offer, even if it's undone" {
   set_time_limit(3m)
-  tab = open_square()
+  tab = open_market(saved: hidden_sale())
   begin(tab, :barrow)
   wait(1s)
   tab.click("Next dimple")
@@ -69,7 +67,7 @@ test "there's no last day until one that has a move is ended" {
 }
 
 test "the last day is drawn from the opening view" {
-  tab = open_saved(barrow_day.text())
+  tab = open_market(saved: barrow_day.text())
   tab.click("Try this day again")
   tab.click("Turn left")
   tab.click("Peek inside")
@@ -95,30 +93,30 @@ test "in a tab that has missed another's save, going back only brings it up to d
     (barrow_day.text(turns: 0), 13, false),
     (begun_again(5), 13, true),
   )
-  tab = open_saved(begun_again(18))
-  tab.store(:unsent, "diary", newer, is_heard: false)
+  tab = open_market(saved: begun_again(18))
+  save_elsewhere(tab, newer, is_heard: false)
   tab.click(back)
   expect tab.is_visible("{missing} places to fill") and tab.is_visible(back) == is_offered
-  expect tab.stored(:unsent, "diary") == newer
+  expect saved_text(tab) == newer
 }
 
 test "a move doesn't end an offer that this tab has never shown" {
   tab = open_market()
-  tab.store(:unsent, "diary", begun_again(18), is_heard: false)
+  save_elsewhere(tab, begun_again(18), is_heard: false)
   settle(tab, 2, Spot(3, 3, 0))
   tab.click(back)
   expect cheer_shown(tab) == "157"
 }
 
 test "a second tab follows the first back to the last day" {
-  (first, second) = (open_saved(barrow_day.text()), open_market())
+  (first, second) = (open_market(saved: barrow_day.text()), open_market())
   second.click("Try this day again")
   first.click(back)
   expect cheer_shown(second) == "157" and not second.is_visible(back)
 }
 
 test "the last day comes back when nothing can be saved" {
-  tab = open_saved(barrow_day.text())
+  tab = open_market(saved: barrow_day.text())
   tab.set_storage_full(true)
   tab.click("Try this day again")
   tab.press("ctrl+z")
@@ -129,8 +127,7 @@ test "the last day comes back when nothing can be saved" {
 test "the offer covers no words, and the heap stays put when it goes" {
   set_time_limit(3m)
   (width, height) = each((360, 640), (667, 375), (1280, 760))
-  open_saved(begun_again(5)).close()
-  tab = open_phone(width, height)
+  tab = open_market(saved: begun_again(5), phone: (width, height))
   (button, picture) = (tab.bounding_box(back), tab.bounding_box(canvas()))
   expect not tab.bounding_boxes(css("h1, .score p")).any(box => box.overlaps(button))
   tab.click(back)

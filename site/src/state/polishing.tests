@@ -2,8 +2,8 @@
 import json
 import test_tabs { BrowserTab, css, wait }
 import ../playing {
-  begin, cheer_shown, cloths, open_market, open_saved, played_by_granny, polish, polish_button,
-  preview, saved_diary,
+  back, begin, cheer_shown, cloths, open_market, played_by_granny, polish, polish_button, preview,
+  save_elsewhere, saved_diary, saved_text,
 }
 import ../rules/diary { Best, Diary, Entry, first_visit }
 import ../rules/old_saves { barrow_day }
@@ -12,7 +12,6 @@ import ../rules/spot { Spot }
 with test_tabs
 
 const pantry = Spot(1, 3, 0)
-const back = "Back to the last day"
 const older_day = "Polishing starts with the next day."
 
 fn is_choosing(tab: BrowserTab) -> Bool { tab.attribute(polish_button(), "aria-pressed") == "true" }
@@ -21,22 +20,22 @@ fn first_day(turns: Int) -> Text { barrow_day.text_with_rules("polishing", turns
 
 test "any change to the day ends the choosing, even if it's taken back" {
   set_time_limit(3m)
-  tab = open_saved(first_day(1))
+  tab = open_market(saved: first_day(1))
   tab.click(polish_button())
   expect is_choosing(tab)
   match each(0..3) {
     0 => tab.click("Undo")
     1 => begin(tab, :barrow)
-    else => tab.store(:unsent, "diary", first_day(2))
+    else => save_elsewhere(tab, first_day(2))
   }
 
   expect not is_choosing(tab)
-  tab.store(:unsent, "diary", first_day(1))
+  save_elsewhere(tab, first_day(1))
   expect not is_choosing(tab) and cloths(tab)[0] == "2 cloths"
 }
 
 test "choosing leaves the last day on offer, but a polish ends that, even if it's undone" {
-  tab = open_saved(barrow_day.text())
+  tab = open_market(saved: barrow_day.text())
   tab.click("Try this day again")
   tab.click(polish_button())
   tab.click(back)
@@ -57,7 +56,7 @@ test "a day whose only move is a polish can be gone back to" {
 }
 
 test "a polish ends the notice of an unreadable save" {
-  tab = open_saved("not a diary")
+  tab = open_market(saved: "not a diary")
   for key in ["c", "escape"] { tab.press(key) }
   expect tab.is_visible(css(".unreadable"))
   polish(tab, pantry)
@@ -81,15 +80,15 @@ test "in a tab that has missed another's save, a polish only brings it up to dat
   (newer, missing, left) =
     each((first_day(1), 12, "2 cloths"), (barrow_day.text(turns: 0), 13, "0 cloths"))
   tab = open_market()
-  tab.store(:unsent, "diary", newer, is_heard: false)
+  save_elsewhere(tab, newer, is_heard: false)
   polish(tab, pantry)
-  expect tab.stored(:unsent, "diary") == newer and not is_choosing(tab)
+  expect saved_text(tab) == newer and not is_choosing(tab)
   expect tab.is_visible("{missing} places to fill") and cloths(tab)[0] == left
 }
 
 test "the page opens a save without the polishes that aren't allowed" {
   moves = [(1, 1), (3, 3), (3, 1), (0, 3), (1, 3)].map(it => Entry.polish(Spot(it.0, it.1, 0)))
-  tab = open_saved(json.encode(Diary { ..first_visit, moves }))
+  tab = open_market(saved: json.encode(Diary { ..first_visit, moves }))
   expect cloths(tab)[0] == "1 cloth" and preview(tab).last() == "As things stand: 15 → 16 cheer"
 }
 
@@ -101,7 +100,7 @@ fn older_square(turns: Int) -> Text {
 
 test "an older day keeps its stars, has no cloths and sets a record, and the next has new rules" {
   set_time_limit(5m)
-  tab = open_saved(older_square(14))
+  tab = open_market(saved: older_square(14))
   tab.set_reduced_motion(true)
   tab.press("c")
   expect cheer_shown(tab) == "95" and tab.texts(css(".goal")) == ["189", "229", "270"]
@@ -109,7 +108,7 @@ test "an older day keeps its stars, has no cloths and sets a record, and the nex
     and tab.is_visible(older_day)
     and not is_choosing(tab)
 
-  tab.store(:unsent, "diary", older_square(32))
+  save_elsewhere(tab, older_square(32))
   last = played_by_granny(:square, 2, 33).moves[32]
   for key in ["{last.slot + 1}", "up", "enter"] { tab.press(key) }
   wait(300ms)

@@ -1,6 +1,6 @@
 // What the page says of a save that it can't read.
 import test_tabs { BrowserTab, css, role }
-import ../playing { begin, cheer_shown, open_market, settle }
+import ../playing { back, begin, cheer_shown, open_market, save_elsewhere, saved_text, settle }
 import ../rules/old_saves { OldSave, barrow_day }
 import ../rules/spot { Spot }
 
@@ -12,7 +12,7 @@ const damaged = "not a diary"
 // `older` is where earlier versions saved.
 fn open_with(newer: Str?, older: Str? = none) -> BrowserTab {
   tab = open_market()
-  tab.store(:unsent, "diary", newer, is_heard: false)
+  if newer is some(text) { save_elsewhere(tab, text, is_heard: false) }
   tab.store(:local, "diary", older, is_heard: false)
   tab.reload()
   tab
@@ -45,7 +45,7 @@ test "a new day ends the notice, but Undo's key and the Sound button don't" {
   tab.reload()
   expect tab.is_visible(sentence)
   begin(tab, :barrow)
-  expect not tab.is_visible(sentence) and not tab.is_visible("Back to the last day")
+  expect not tab.is_visible(sentence) and not tab.is_visible(back)
 }
 
 test "a move ends the notice, even if it can't be saved" {
@@ -58,10 +58,10 @@ test "a move ends the notice, even if it can't be saved" {
 
 test "a tab whose save is damaged in the middle of a day has lost nothing, and plays on" {
   tab = open_with(barrow_day.text(turns: 2))
-  tab.store(:unsent, "diary", damaged)
+  save_elsewhere(tab, damaged)
   expect tab.is_visible("11 places to fill") and not tab.is_visible(sentence)
   tab.click("Undo")
-  expect tab.stored(:unsent, "diary") == barrow_day.text_with_rules("original", turns: 1)
+  expect saved_text(tab) == barrow_day.text_with_rules("original", turns: 1)
 }
 
 test "a save that's empty, cut short or of another shape can't be read either" {

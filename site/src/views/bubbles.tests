@@ -1,6 +1,6 @@
 // Pointing at bubbles that overlap.
 import test_tabs { BrowserTab, css, wait }
-import ../playing { canvas, cheer_shown, open_phone, partway }
+import ../playing { canvas, cheer_shown, open_market, partway, press_at }
 
 with test_tabs
 
@@ -9,26 +9,25 @@ const plus_three = (124.0, 310.0)
 const plus_two = (120.0, 294.0)
 
 fn peek_into_square() -> BrowserTab {
-  partway(:square, 2, 0).close()
-  tab = open_phone(375, 667)
+  tab = open_market(saved: partway(:square, 2, 0), phone: (375, 667))
   for button in ["Peek inside", "Turn left", "Turn left", "Turn left"] { tab.tap(button) }
   wait(2s)
   tab
 }
 
-fn tap(tab: BrowserTab, point: (F64, F64)) {
-  box = tab.bounding_box(canvas())
-  tab.finger_down(canvas(), point.0 - box.x, point.1 - box.y)
-  tab.finger_up()
-  wait(1s)
+fn tap_each(tab: BrowserTab, points: [(F64, F64)]) {
+  for (x, y) in points {
+    press_at(tab, :finger, canvas(), x, y)
+    wait(1s)
+  }
 }
 
 test "a tap on another bubble tries the room there, and a second settles it" {
   set_time_limit(3m)
   tab = peek_into_square()
-  for point in [plus_three, plus_two] { tap(tab, point) }
+  tap_each(tab, [plus_three, plus_two])
   expect tab.is_visible("23 places to fill") and cheer_shown(tab) == "10"
-  tap(tab, plus_two)
+  tap_each(tab, [plus_two])
   expect tab.is_visible("22 places to fill") and cheer_shown(tab) == "12"
 }
 
@@ -36,7 +35,7 @@ test "two taps on a bubble add what it says" {
   set_time_limit(3m)
   (point, cheer) = each((plus_two, "12"), (plus_three, "13"))
   tab = peek_into_square()
-  for _ in 0..2 { tap(tab, point) }
+  tap_each(tab, [point, point])
   expect cheer_shown(tab) == cheer
 }
 

@@ -1,5 +1,5 @@
 import test_tabs { css, wait }
-import ../playing { cheer_shown, choose, open_market, open_saved, partway, saved_diary, settle }
+import ../playing { cheer_shown, choose, open_market, partway, saved_diary, settle }
 import ../rules/diary { Best, Diary }
 import ../rules/old_saves { barrow_day }
 import ../rules/spot { Spot }
@@ -34,7 +34,7 @@ test "a whole day played as Granny plays it earns three stars, which are remembe
 }
 
 test "a day that falls short earns fewer stars, and counts only once it's over" with test_tabs {
-  tab = open_saved(barrow_day.text(turns: 16))
+  tab = open_market(saved: barrow_day.text(turns: 16))
   settle(tab, 0, Spot(1, 1, 2))
   expect saved_diary(tab).bests == []
   settle(tab, 0, Spot(0, 0, 3))
@@ -45,7 +45,7 @@ test "a day that falls short earns fewer stars, and counts only once it's over" 
 }
 
 test "the last turn can be taken back" with test_tabs {
-  tab = partway(:barrow, 8, 18)
+  tab = open_market(saved: partway(:barrow, 8, 18))
   expect tab.is_visible("Another day")
   tab.click("Undo")
   expect tab.is_visible("1 place to fill") and tab.is_visible("No more shoppers today")
@@ -53,7 +53,7 @@ test "the last turn can be taken back" with test_tabs {
 }
 
 test "the rooms and the kitchens that were sold add up to the cheer" with test_tabs {
-  tab = partway(:square, 2, 33)
+  tab = open_market(saved: partway(:square, 2, 33))
   expect tab.has_text(css(".census"), "Kitchens sold")
   total = tab.texts(css(".census b")).sum(text => text.to_int() else panic("that isn't a number"))
   expect cheer_shown(tab) == "{total}"

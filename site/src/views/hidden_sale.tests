@@ -1,8 +1,8 @@
 // Making a sale plain when it's behind the heap.
 import test_tabs { BrowserTab, css, wait }
 import ../playing {
-  camera_of, canvas, color_at, color_near, hover, inspected, open_market, open_phone, open_square,
-  partway, saved_diary, touch,
+  camera_of, canvas, color_at, color_near, hidden_sale, hover, inspected, open_market, partway,
+  saved_diary, touch,
 }
 import ../rules/spot { Spot, pyramid }
 import ../scene/camera { Angle, Camera }
@@ -21,7 +21,7 @@ fn press(tab: BrowserTab, key: Str, times: Int) {
 test "Round the back turns the tray as Show me does, and makes no move" {
   set_time_limit(3m)
   (hall, turned) = (Spot(0, 2, 0), Angle { yaw: -1.171 })
-  tab = open_square()
+  tab = open_market(saved: hidden_sale())
   before = saved_diary(tab)
   expect tab.is_visible(round)
   tab.click(each(round, "Show me"))
@@ -44,7 +44,7 @@ test "Round the back comes and goes as the tray turns" {
 
 test "Round the back follows Peek inside, and a tilt" {
   set_time_limit(3m)
-  tab = open_square()
+  tab = open_market(saved: hidden_sale())
 
   // After one turn, the hall shows over its neighbor, but not from low down.
   for (key, times, is_shown) in [
@@ -82,8 +82,7 @@ test "Round the back is absent while fruit is moving" {
 
 test "Round the back is on the picture, and clear of every place where a dimple could be" {
   set_time_limit(3m)
-  open_square().close()
-  tab = open_phone(390, 844)
+  tab = open_market(saved: hidden_sale(), phone: (390, 844))
   for (width, height) in [(1280, 760), (320, 568), (390, 844), (844, 390), (667, 375)] {
     tab.resize(width, height)
     (button, picture) = (tab.bounding_box(round), tab.bounding_box(canvas()))
@@ -130,7 +129,7 @@ test "each arrow has a solid digit: blue on white behind the heap, and white on 
     ("left", 2, 2.121, white, blue),
     ("right", 2, -1.021, blue, white),
   )
-  tab = open_square()
+  tab = open_market(saved: hidden_sale())
   press(tab, key, turns)
   view = camera_of(tab, Angle { yaw })
   game = saved_diary(tab).replay()
@@ -150,7 +149,7 @@ test "an arrow steps aside from a bubble, so that its digit and the bubble's num
   set_time_limit(3m)
   (white, blue) = ("#ffffff", "#17508f")
   (has_cloth, at, color) = each((false, Spot(0, 2, 3), "#1f6b45"), (true, Spot(0, 1, 0), "#c0262d"))
-  tab = partway(:arcade, 5, 24)
+  tab = open_market(saved: partway(:arcade, 5, 24))
   if has_cloth { press(tab, "c", 1) }
   (game, view) = (saved_diary(tab).replay(), camera_of(tab, Angle {}))
   across_number = List.filled_by(27, n => color_near(tab, at, 0.03 * F64(n - 13), 0.0))

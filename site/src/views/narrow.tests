@@ -1,6 +1,6 @@
 // Windows from 320 pixels wide.
 import test_tabs { BrowserTab, css }
-import ../playing { open_phone }
+import ../playing { open_market, save_elsewhere }
 import ../rules/old_saves { barrow_day, square_day }
 
 with test_tabs
@@ -11,8 +11,8 @@ fn is_within(tab: BrowserTab, selector: Str, width: Int) -> Bool {
 
 test "a small phone has room for the menu, Help and New day" {
   set_time_limit(3m)
-  tab = open_phone(320, 568)
-  if each(false, true) { tab.store(:unsent, "diary", barrow_day.text()) }
+  tab = open_market(phone: (320, 568))
+  if each(false, true) { save_elsewhere(tab, barrow_day.text()) }
   expect not tab.overflows_horizontally(css("html"))
   expect tab.count(css(".menu button")) == 4 and is_within(tab, ".menu button", 320)
   for button in ["Help", "New day"] {
@@ -34,9 +34,9 @@ type Screen = morning | polishing | finished | offer | unreadable | new_day | he
 test "in any window, nothing scrolls sideways or is cut off, and a finger can hit the menu" {
   set_time_limit(5m)
   screen = Screen.all[each(0..Screen.all.size)]
-  tab = open_phone(375, 667)
-  if screen == :unreadable { tab.store(:unsent, "diary", "not a diary") }
-  if screen is :finished | :offer { tab.store(:unsent, "diary", square_day.text()) }
+  tab = open_market(phone: (375, 667))
+  if screen == :unreadable { save_elsewhere(tab, "not a diary") }
+  if screen is :finished | :offer { save_elsewhere(tab, square_day.text()) }
   match screen {
     :polishing => for key in ["c", "up"] { tab.press(key) }
     :offer => tab.tap("Try this day again")

@@ -1,7 +1,7 @@
 import test_tabs { BrowserTab, css, wait }
 import ../playing {
-  canvas, cheer_shown, choose, click_here, cloths, color_near, crate, hover, open_market,
-  open_phone, open_square, partway, polish, polish_button, preview, saved_diary, settle, touch,
+  canvas, cheer_shown, choose, click_here, cloths, color_near, crate, hidden_sale, hover, in_hand,
+  open_market, partway, polish, polish_button, preview, saved_diary, settle, touch,
 }
 import ../rules/spot { Spot }
 
@@ -20,8 +20,6 @@ const pantry_sale: List<Text> = [
   "Bedroom rolls down to storey 1",
   "As things stand: 15 → 10 cheer",
 ]
-
-fn in_hand(tab: BrowserTab) -> List<Text> { tab.texts(css(".counter [aria-pressed=true] strong")) }
 
 test "pointing at an orange previews its sale, and canceling costs nothing" {
   set_time_limit(3m)
@@ -106,7 +104,7 @@ test "a polish takes no turn, outlasts a reload, is sold, and has an Undo of its
 
 test "the keys alone polish a hidden orange, and its sale matches the preview" {
   set_time_limit(3m)
-  tab = open_square()
+  tab = open_market(saved: hidden_sale())
   tab.set_reduced_motion(true)
   expect preview(tab).last() == "As things stand: 95 → 96 cheer"
   for key in ["c", "up", "up", "up"] { tab.press(key) }
@@ -156,7 +154,7 @@ test "Escape cancels while a tooltip is showing too" {
 }
 
 test "a finger takes two taps to polish, even if it was already looking in on that room" {
-  tab = open_phone(390, 844)
+  tab = open_market(phone: (390, 844))
   touch(tab, pantry)
   tab.tap(polish_button())
   touch(tab, pantry)
@@ -176,9 +174,17 @@ test "choosing can't begin while fruit is moving" {
 test "the page says when the shopper wants a kitchen, or nobody is waiting" {
   set_time_limit(3m)
   (tab, caption, sentence) = if each(true, false) {
-    (partway(:square, 2, 3), "Wants a kitchen", "No polish can tempt a shopper from a kitchen.")
+    (
+      open_market(saved: partway(:square, 2, 3)),
+      "Wants a kitchen",
+      "No polish can tempt a shopper from a kitchen.",
+    )
   } else {
-    (partway(:barrow, 5, 15), "No shopper", "There's nobody to polish an orange for.")
+    (
+      open_market(saved: partway(:barrow, 5, 15)),
+      "No shopper",
+      "There's nobody to polish an orange for.",
+    )
   }
 
   expect cloths(tab)[1] == caption and tab.is_visible(sentence) and tab.is_disabled(polish_button())
@@ -187,7 +193,7 @@ test "the page says when the shopper wants a kitchen, or nobody is waiting" {
 test "the preview promises a cloth only if the village will get one" {
   set_time_limit(3m)
   (turns, is_promised) = each((2, true), (8, false))
-  tab = partway(:barrow, 5, turns)
+  tab = open_market(saved: partway(:barrow, 5, turns))
   tab.set_reduced_motion(true)
   expect preview(tab).has("The sold room's mice will leave a cloth.") == is_promised
   for key in ["up", "enter"] { tab.press(key) }
@@ -197,8 +203,7 @@ test "the preview promises a cloth only if the village will get one" {
 
 test "the Polish button shows without scrolling, and leaves the crate room for its words" {
   set_time_limit(3m)
-  open_square().close()
-  tab = open_phone(390, 844)
+  tab = open_market(saved: hidden_sale(), phone: (390, 844))
   for (width, height) in [
     (1280, 760), (870, 600), (570, 800), (320, 568), (390, 664), (844, 390), (667, 375),
   ] {

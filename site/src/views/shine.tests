@@ -1,8 +1,8 @@
 import json
 import test_tabs { BrowserTab, css, wait }
 import ../playing {
-  begin, cheer_shown, choose, cloths, countdown, crate, open_market, open_phone, open_saved,
-  partway, polish, preview, saved_diary, settle, shine, touch,
+  back, begin, cheer_shown, choose, cloths, countdown, crate, in_hand, open_market, partway, polish,
+  preview, save_elsewhere, saved_diary, settle, shine, touch,
 }
 import ../rules/diary { Diary, Entry, first_visit }
 import ../rules/old_saves { barrow_day }
@@ -15,8 +15,6 @@ const button = "Shine shoes"
 fn caption_shown(tab: BrowserTab) -> Text { tab.texts(css("#shine-caption"))[0] }
 
 fn wait_and_cloths(tab: BrowserTab) -> (Text, Text) { (countdown(tab), cloths(tab)[0]) }
-
-fn in_hand(tab: BrowserTab) -> List<Text> { tab.texts(css(".counter [aria-pressed=true] strong")) }
 
 test "a shine adds a turn for a cloth, outlasts a reload, and has an Undo of its own" {
   set_time_limit(3m)
@@ -57,7 +55,7 @@ test "the sale comes when the longer countdown ends, whether or not the orange i
 
 test "S shines for a shopper who wants a kitchen, and only once if it's held down" {
   set_time_limit(3m)
-  tab = partway(:square, 2, 3)
+  tab = open_market(saved: partway(:square, 2, 3))
   tab.key_down("s")
   tab.key_repeat("s")
   tab.key_up("s")
@@ -65,7 +63,7 @@ test "S shines for a shopper who wants a kitchen, and only once if it's held dow
 }
 
 test "the room in hand stays in hand, over the dimple that a finger chose" {
-  tab = open_phone(390, 844)
+  tab = open_market(phone: (390, 844))
   choose(tab, 2)
   touch(tab, Spot(3, 3, 0))
   tab.tap(button)
@@ -92,7 +90,7 @@ test "nothing is shined while fruit is moving" {
 
 test "three cloths make three shines, and a fourth needs a cloth" {
   set_time_limit(3m)
-  tab = partway(:barrow, 5, 3)
+  tab = open_market(saved: partway(:barrow, 5, 3))
   for _ in 0..3 { shine(tab) }
   tab.press("s")
   expect wait_and_cloths(tab) == ("Buys in 6 turns", "0 cloths") and tab.is_disabled(button)
@@ -102,7 +100,7 @@ test "three cloths make three shines, and a fourth needs a cloth" {
 test "a shine makes the preview promise a cloth, and the button stays where it is" {
   set_time_limit(3m)
   promise = "The sold room's mice will leave a cloth."
-  tab = partway(:barrow, 5, 8)
+  tab = open_market(saved: partway(:barrow, 5, 8))
   box = tab.bounding_box(button)
   expect cloths(tab)[0] == "3 cloths" and not preview(tab).has(promise)
   shine(tab)
@@ -111,17 +109,29 @@ test "a shine makes the preview promise a cloth, and the button stays where it i
 }
 
 test "the page opens a save without the shines that aren't allowed" {
-  tab = open_saved(json.encode(Diary { ..first_visit, moves: List.filled(3, Entry.shine()) }))
+  tab = open_market(saved: json.encode(Diary {
+    ..first_visit,
+    moves: List.filled(3, Entry.shine()),
+  }))
+
   expect wait_and_cloths(tab) == ("Buys in 5 turns", "0 cloths")
 }
 
 test "the page says why there's no shine without a shopper, on an older day, or at the day's end" {
   set_time_limit(3m)
   (tab, left, reason) = match each(0..3) {
-    0 => (partway(:barrow, 5, 15), "3 cloths", "There's no shopper to shine for.")
-    1 => (open_saved(barrow_day.text(turns: 1)), "0 cloths", "Shining starts with the next day.")
+    0 => (
+      open_market(saved: partway(:barrow, 5, 15)),
+      "3 cloths",
+      "There's no shopper to shine for.",
+    )
+    1 => (
+      open_market(saved: barrow_day.text(turns: 1)),
+      "0 cloths",
+      "Shining starts with the next day.",
+    )
     else => {
-      late = partway(:barrow, 5, 12)
+      late = open_market(saved: partway(:barrow, 5, 12))
       shine(late)
       (late, "2 cloths", "They have to buy before the pyramid is finished.")
     }
@@ -134,8 +144,7 @@ test "the page says why there's no shine without a shopper, on an older day, or 
 }
 
 test "a shine ends the offer of the last day, and a day with only a shine can be gone back to" {
-  back = "Back to the last day"
-  tab = open_saved(barrow_day.text())
+  tab = open_market(saved: barrow_day.text())
   tab.click("Try this day again")
   wait(1s)
   expect tab.is_visible(back)
@@ -149,12 +158,8 @@ test "a shine ends the offer of the last day, and a day with only a shine can be
 test "two tabs spend the same cloths, and one that has missed a save only catches up" {
   set_time_limit(3m)
   (first, second) = (open_market(), open_market())
-  first.store(
-    :unsent,
-    "diary",
-    json.encode(Diary { ..first_visit, moves: [Entry.shine()] }),
-    is_heard: false,
-  )
+  shined = json.encode(Diary { ..first_visit, moves: [Entry.shine()] })
+  save_elsewhere(first, shined, is_heard: false)
   shine(first)
   expect wait_and_cloths(first) == ("Buys in 4 turns", "1 cloth")
   for tab in [first, second, first, second] { tab.press("s") }

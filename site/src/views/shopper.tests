@@ -1,8 +1,8 @@
 import test_tabs { BrowserTab, css, wait }
 import ../paint/interior { wallpaper }
 import ../playing {
-  camera_of, cheer_shown, choose, click_here, color_at, color_near, hover, open_market, open_saved,
-  point_of, settle, wallpaper_at,
+  camera_of, cheer_shown, choose, click_here, color_at, color_near, hover, open_market, point_of,
+  settle, wallpaper_at,
 }
 import ../rules/old_saves { arcade_day, square_day }
 import ../rules/spot { Spot }
@@ -88,7 +88,7 @@ const long_line = [Spot(0, 4, 0), Spot(0, 3, 1), Spot(0, 2, 2), Spot(0, 1, 3), S
 const turned = Angle { yaw: -1.806 }
 
 fn before_long_sale() -> BrowserTab {
-  tab = open_saved(arcade_day.text(turns: 43))
+  tab = open_market(saved: arcade_day.text(turns: 43))
   tab.set_reduced_motion(true)
   for _ in 0..3 { tab.click("Turn right") }
   wait(300ms)
@@ -143,7 +143,7 @@ test "each of four rolls has a ring, and an arrow that points to where it will g
 
 test "an orange in hand that would be the highest is listed last, and rolls" {
   set_time_limit(3m)
-  tab = open_saved(square_day.text(turns: 27))
+  tab = open_market(saved: square_day.text(turns: 27))
   lower: List<Text> = [
     "Bedroom is sold",
     "Pantry rolls down to storey 1",
@@ -164,7 +164,7 @@ test "an orange in hand that would be the highest is listed last, and rolls" {
 test "on the canvas, the lower fruit has rolled while the highest still waits" {
   set_time_limit(3m)
   (sold, first, top) = (Spot(3, 4, 0), Spot(2, 3, 1), Spot(1, 1, 3))
-  tab = open_saved(square_day.text(turns: 29))
+  tab = open_market(saved: square_day.text(turns: 29))
   settle(tab, 2, Spot(1, 0, 3))
 
   // By now the arrows have gone, and nothing has rolled.

@@ -1,6 +1,8 @@
 // A phone that's held sideways.
 import test_tabs { BrowserTab, css }
-import ../playing { begin, camera_of, canvas, cheer_shown, choose, open_phone, open_square, touch }
+import ../playing {
+  begin, camera_of, cheer_shown, choose, hidden_sale, open_market, save_elsewhere, touch,
+}
 import ../rules/old_saves { barrow_day }
 import ../rules/spot { Spot }
 import ../rules/stall { Stall }
@@ -30,8 +32,7 @@ fn orange_width(tab: BrowserTab, pitch: F64 = 0.5) -> F64 {
 test "the heap, the crate, the cheer, the countdown and Undo show together" {
   set_time_limit(3m)
   (width, height) = each((844, 390), (667, 375), (932, 430))
-  open_square().close()
-  tab = open_phone(width, height)
+  tab = open_market(saved: hidden_sale(), phone: (width, height))
   expect tab.count(css("{essentials}, .reminder")) == 7
   expect show_together(tab, essentials, width, height)
   expect show_together(tab, ".reminder, .stage button, .menu button", width, height)
@@ -46,11 +47,11 @@ test "the heap, the crate, the cheer, the countdown and Undo show together" {
 test "they still do beside a notice or an offer, and the day's end fits too" {
   set_time_limit(3m)
   (width, height) = each((844, 390), (667, 375))
-  tab = open_phone(width, height)
-  tab.store(:unsent, "diary", "not a diary")
+  tab = open_market(phone: (width, height))
+  save_elsewhere(tab, "not a diary")
   expect tab.is_visible(css(".unreadable"))
   expect show_together(tab, "{essentials}, .unreadable", width, height)
-  tab.store(:unsent, "diary", barrow_day.text())
+  save_elsewhere(tab, barrow_day.text())
   expect show_together(tab, "{essentials}, .closing", width, height)
   begin(tab, :arcade)
   expect tab.is_visible(css(".last-day"))
@@ -60,7 +61,7 @@ test "they still do beside a notice or an offer, and the day's end fits too" {
 test "oranges are at least as large as on the same phone held upright" {
   set_time_limit(3m)
   (long, short) = each((844, 390), (667, 375))
-  tab = open_phone(long, short)
+  tab = open_market(phone: (long, short))
   for stall in Stall.all {
     begin(tab, stall)
     for pitch in [0.15, 0.5, 1.2] {
@@ -73,7 +74,7 @@ test "oranges are at least as large as on the same phone held upright" {
 }
 
 test "a turn can be played and undone" {
-  tab = open_phone(667, 375)
+  tab = open_market(phone: (667, 375))
   choose(tab, 2)
   for _ in 0..2 { touch(tab, Spot(3, 3, 0)) }
   expect cheer_shown(tab) == "19"

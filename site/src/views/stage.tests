@@ -1,7 +1,7 @@
 import random
 import test_tabs { css, wait }
 import ../playing {
-  canvas, click_here, hover, inspected, open_market, open_saved, point_of, saved_diary,
+  canvas, click_here, hover, inspected, open_market, point_of, save_elsewhere, saved_diary,
 }
 import ../rules/old_saves { OldSave, barrow_day }
 
@@ -19,7 +19,7 @@ test "a click settles a room, though the mouse came to its dimple while the last
 }
 
 test "a double click makes one move, even if a sale opens its dimple again at once" {
-  tab = open_saved(OldSave { ..barrow_day, moves: "1320 0230" }.text())
+  tab = open_market(saved: OldSave { ..barrow_day, moves: "1320 0230" }.text())
   tab.set_reduced_motion(true)
   tab.set_frame_rate(30)
   hover(tab, Spot(2, 1, 1))
@@ -61,7 +61,7 @@ type Upset = click | undo | turn | peek | other_tab
 test "whatever changes under a mouse that's lying still, it points as if it had just come there" {
   set_time_limit(5m)
   upset = Upset.all[each(0..Upset.all.size)]
-  tab = open_saved(barrow_day.text(turns: 9))
+  tab = open_market(saved: barrow_day.text(turns: 9))
   tab.resize(390, 800)
   tab.set_reduced_motion(true)
   var player = random.new(1), changes = 0
@@ -77,7 +77,7 @@ test "whatever changes under a mouse that's lying still, it points as if it had 
       :undo => tab.press("ctrl+z")
       :turn => tab.press("left")
       :peek => tab.press("p")
-      :other_tab => tab.store(:unsent, "diary", barrow_day.text(turns: 2 + player.below(16)))
+      :other_tab => save_elsewhere(tab, barrow_day.text(turns: 2 + player.below(16)))
     }
 
     wait(750ms)
