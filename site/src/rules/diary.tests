@@ -1,5 +1,6 @@
 import random
 import ./old_saves { barrow_day }
+import ./samples { random_move }
 import ./spot { Spot, pyramid }
 
 test "a saved move that breaks the rules is skipped" {
@@ -49,33 +50,6 @@ test "a saved polish that isn't allowed is skipped" {
   expect Diary { rules: :original, moves }.replay().shopper?.target == Spot(3, 1, 0)
 }
 
-test "in a day full of saved polishes, each shopper is tempted at most once, and the cloths add up" (
-  stall: Stall,
-  seed: u16,
-) {
-  var game = Game(stall, seed), player = random.new(seed), tempted = Set<Int>(), cloths = 2
-  spots = pyramid(stall.side)
-  loop {
-    at = player.choice(game.heap.dimples()) else break
-    if after_entry(game, Entry.polish(spots[player.below(spots.size)])) is some(next) {
-      expect not tempted.has(game.sold.size)
-      tempted.add(game.sold.size)
-      cloths -= 1
-      game = next
-    }
-
-    sale = game.sold.size
-    game = after_entry(game, Entry { slot: player.below(3), at }) else panic("a dimple was refused")
-    if game.sold.get(sale) is some(room)
-        and room.kind is not :hall | :kitchen
-        and not tempted.has(sale) {
-      cloths = min(cloths + 1, 3)
-    }
-
-    expect game.cloths == cloths and cloths >= 0
-  }
-}
-
 test "a saved shine that isn't allowed is skipped" {
   moves = List.filled(3, Entry.shine())
   game = Diary { ..first_visit, moves }.replay()
@@ -84,29 +58,34 @@ test "a saved shine that isn't allowed is skipped" {
 }
 
 // It counts for itself, from the rules in README.md.
-test "in a day full of shines and polishes, the countdown and the cloths add up" (
+test "in a day full of shines and polishes, the wait and the cloths add up, and nobody is tempted twice" (
   stall: Stall,
   seed: u16,
 ) {
   var game = Game(stall, seed), player = random.new(seed)
   var cloths = 2, wait = stall.patience, is_tempted = false
   loop {
-    at = player.choice(game.heap.dimples()) else break
-    match player.below(8) {
+    move = random_move(game, edit player) else break
+    match player.below(14) {
       0 => {
         next = after_entry(game, Entry.shine())
         expect (next is not none) == (cloths > 0 and 0 < wait < game.heap.missing() - 1)
         game = next else continue
         (cloths, wait) = (cloths - 1, wait + 1)
       }
-      1 => {
-        game = after_entry(game, Entry.polish(player.choice(game.polishable()) else continue))
-          else panic("a polish was refused")
+      // Most of these are tried anywhere in the pyramid, where few are allowed.
+      1..=7 => {
+        spots = if player.below(7) == 0 { game.polishable() } else { pyramid(stall.side) }
+        at = player.choice(spots) else continue
+        next = after_entry(game, Entry.polish(at))
+        expect (next is not none) == game.polishable().has(at)
+        game = next else continue
+        expect not is_tempted
         (cloths, is_tempted) = (cloths - 1, true)
       }
       else => {
         sale = game.sold.size
-        game = after_entry(game, Entry { slot: player.below(3), at }) else panic("no such dimple")
+        game = after_entry(game, Entry.turn(move)) else panic("no such dimple")
         expect (game.sold.size > sale) == (wait == 1)
         if wait > 0 { wait -= 1 }
         if game.sold.get(sale) is some(room) {
@@ -117,7 +96,7 @@ test "in a day full of shines and polishes, the countdown and the cloths add up"
       }
     }
 
-    expect game.cloths == cloths and (game.shopper?.turns_left else 0) == wait
+    expect game.cloths == cloths and cloths >= 0 and (game.shopper?.turns_left else 0) == wait
   }
 
   expect game.is_over() and wait == 0

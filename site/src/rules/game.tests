@@ -1,5 +1,5 @@
 import ./goals
-import ./samples { after_plain_moves, played_plainly }
+import ./samples { after_plain_moves, evening_of, played_plainly, random_day }
 
 fn after_first_dimple(game: Game, slot: Int = 0) -> Game {
   game.after_turn(Move { slot, at: game.heap.dimples()[0] }) else panic("a dimple was refused")
@@ -29,12 +29,10 @@ test "the barrow's shopper buys on every third turn" {
 }
 
 test "every day ends with a whole pyramid, however it's played" (stall: Stall, seed: u16) {
-  var game = Game(stall, seed), player = random.new(seed), turns = 0
-  while not game.is_over() {
-    at = player.choice(game.heap.dimples()) else panic("there's no dimple")
-    game = game.after_turn(Move { slot: player.below(3), at }) else panic("a dimple was refused")
-    turns += 1
-    if game.shopper is some(shopper) { expect shopper.target.is_on_rim(stall.side) }
+  day = random_day(stall, seed)
+  for played in day {
+    expect not played.before.is_over()
+    if played.after.shopper is some(shopper) { expect shopper.target.is_on_rim(stall.side) }
   }
 
   expected = match stall {
@@ -43,7 +41,8 @@ test "every day ends with a whole pyramid, however it's played" (stall: Stall, s
     :arcade => (48, 11)
   }
 
-  expect (turns, game.sold.size) == expected and game.shopper is none
+  evening = evening_of(day)
+  expect (day.size, evening.sold.size) == expected and evening.is_over() and evening.shopper is none
 }
 
 test "a kitchen on the rim draws the next shopper, who pays for it" (seed: u8) {
@@ -182,21 +181,10 @@ test "no shine keeps a shopper waiting until the pyramid is whole" {
   expect evening.is_over() and evening.sold.size == 5
 }
 
-// The rooms that are dealt in a day of random moves. On average, the player tries to shine before
-// one turn in `rarity`, or never if that's none.
-fn rooms_dealt(stall: Stall, seed: Int, rarity: Int?) -> List<Kind> {
-  var game = Game(stall, seed), player = random.new(seed), dealt = List<Kind>()
-  while not game.is_over() {
-    while rarity is some(n) and player.below(n) == 0 { game = game.after_shine() else break }
-
-    at = player.choice(game.heap.dimples()) else panic("there's no dimple")
-    move = Move { slot: player.below(3), at }
-    game = after_moves(game, [move])
-    dealt.push(game.crate[move.slot])
-  }
-
-  expect game.shopper is none
-  dealt
+fn rooms_dealt(stall: Stall, seed: Int, shine_rarity: Int?) -> List<Kind> {
+  day = random_day(stall, seed, shine_rarity: shine_rarity)
+  expect evening_of(day).is_over() and evening_of(day).shopper is none
+  day.map(it => it.after.crate[it.move.slot])
 }
 
 test "however it's shined, a day deals the same rooms in the same order, and leaves nobody waiting" (

@@ -1,15 +1,7 @@
-import random
+import ./samples { evening_of, random_day }
 import ./stall { Stall }
 
 expect [69, 70, 99, 100, 140].map(reached => stars([70, 85, 100], reached)) == [0, 1, 2, 3, 3]
-
-fn careless_cheer(morning: Game, seed: Int) -> Int {
-  var game = morning, player = random.new(seed)
-  loop {
-    at = player.choice(game.heap.dimples()) else return game.cheer()
-    game = game.after_turn(Move { slot: player.below(3), at }) else panic("a dimple was refused")
-  }
-}
 
 test "three stars can be earned, but not by careless play" {
   seed = each(1..=3)
@@ -18,7 +10,7 @@ test "three stars can be earned, but not by careless play" {
   evenings = [false, true].map(may_polish => granny_plays(morning, may_polish))
   expect evenings.all(it => it.is_over()) and evenings.any(it => stars(goals, it.cheer()) == 3)
   expect stars(goals, morning.cheer()) == 0
-  expect stars(goals, careless_cheer(morning, seed)) <= 1
+  expect stars(goals, evening_of(random_day(morning.stall, seed)).cheer()) <= 1
 }
 
 test "Granny's polishing raises a new day's stars, but not an older day's" {
@@ -43,7 +35,7 @@ test "the stars stay as they were when she does worse by polishing" {
   expect for_day(Game(:barrow, 8)) == [109, 133, 157]
 }
 
-// The ticket's words, done the slow way.
+// README.md's rule for Granny's polishes, done the slow way.
 fn model_polish(game: Game, move: Move) -> Spot? {
   if game.shopper?.turns_left != 1 { return none }
   var best: Spot? = none, to_beat = promise(game, move) + 4

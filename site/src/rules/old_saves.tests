@@ -134,7 +134,8 @@ test "a save with a shine comes back as the same day" {
 }
 
 // A checksum of every crate, shopper and preview in many days of random play, and of how each
-// ended. It notices a change that's too rare to show in the three days above.
+// ended. It notices a change that's too rare to show in the three days above. It has its own random
+// player, since the recorded answers depend on the order in which that one draws its numbers.
 fn checksum_of_days(stall: Stall, rules: Rules, shines: Bool = false) -> u32 {
   var story = ""
   for seed in 0..40 {

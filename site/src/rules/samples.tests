@@ -1,5 +1,5 @@
 // Heaps and days for tests to start from.
-import random
+import random { Rng }
 import ./game { Game, Move }
 import ./goals
 import ./heap { Heap }
@@ -40,21 +40,34 @@ pub fn ragged_heap(choices: [u8]) -> Heap {
   built
 }
 
-// `settled` is the game between the two halves of the turn.
-pub data Turn { before: Game, move: Move, settled: Game, after: Game }
+// Any room of the crate, in any dimple. It's none once the day is over.
+pub fn random_move(game: Game, edit player: Rng) -> Move? {
+  at = try player.choice(game.heap.dimples())
+  Move { slot: player.below(3), at }
+}
 
-// Every turn of a day that's played at random.
-pub fn random_day(stall: Stall, seed: Int) -> List<Turn> {
-  var before = Game(stall, seed), player = random.new(seed), turns = List<Turn>()
+// `settled` is the game between the two halves of the turn.
+pub data Played { before: Game, move: Move, settled: Game, after: Game }
+
+// Every turn of a day that's played at random. On average, the player tries to shine before one
+// turn in `shine_rarity`, or never if that's none.
+pub fn random_day(stall: Stall, seed: Int, shine_rarity: Int? = none) -> List<Played> {
+  var before = Game(stall, seed), player = random.new(seed), turns = List<Played>()
   loop {
-    at = player.choice(before.heap.dimples()) else return turns
-    move = Move { slot: player.below(3), at }
+    while shine_rarity is some(n) and player.below(n) == 0 {
+      before = before.after_shine() else break
+    }
+
+    move = random_move(before, edit player) else return turns
     settled = before.after_settling(move) else panic("a dimple was refused")
     after = before.after_turn(move) else panic("a dimple was refused")
-    turns.push(Turn { before, move, settled, after })
+    turns.push(Played { before, move, settled, after })
     before = after
   }
 }
+
+// How a day that's played at random ends.
+pub fn evening_of(day: [Played]) -> Game { day[day.size - 1].after }
 
 // The game after this many of the moves that Granny makes when she isn't polishing.
 pub fn after_plain_moves(stall: Stall, seed: Int, turns: Int) -> Game {
