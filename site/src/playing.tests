@@ -120,6 +120,12 @@ pub fn touch(tab: BrowserTab, at: Spot) {
   press_at(tab, :finger, canvas(), box.x + point.x, box.y + point.y)
 }
 
+// Presses a key this many times, and waits for the tray to come to rest.
+pub fn press_and_wait(tab: BrowserTab, key: Str, times: Int) {
+  for _ in 0..times { tab.press(key) }
+  wait(1500ms)
+}
+
 pub fn choose(tab: BrowserTab, slot: Int) { tab.click(css(".crate button:nth-child({slot + 1})")) }
 
 pub fn settle(tab: BrowserTab, slot: Int, at: Spot) {

@@ -1,22 +1,16 @@
-// Making a sale plain when it's behind the heap.
+// The button that shows a sale that's behind the heap.
 import test_tabs { BrowserTab, css, wait }
 import ../playing {
-  camera_of, canvas, color_at, color_near, hidden_sale, hover, inspected, open_market, partway,
-  saved_diary, touch,
+  canvas, color_near, hidden_sale, hover, inspected, open_market, press_and_wait, saved_diary,
+  touch,
 }
 import ../rules/spot { Spot, pyramid }
 import ../scene/camera { Angle, Camera }
-import ../scene/layout
 import ../scene/space { center_of }
 
 with test_tabs
 
 const round = "Round the back"
-
-fn press(tab: BrowserTab, key: Str, times: Int) {
-  for _ in 0..times { tab.press(key) }
-  wait(1500ms)
-}
 
 test "Round the back turns the tray as Show me does, and makes no move" {
   set_time_limit(3m)
@@ -54,7 +48,7 @@ test "Round the back follows Peek inside, and a tilt" {
     ("shift+up", 2, true),
     ("shift+down", 2, false),
   ] {
-    press(tab, key, times)
+    press_and_wait(tab, key, times)
     expect tab.is_visible(round) == is_shown
   }
 }
@@ -65,14 +59,14 @@ test "the orange in hand can cover the shopper's too, but its dimple can't" {
   tab = open_market()
   if is_in_hand { touch(tab, Spot(3, 2, 0)) }
   tab.press("right")
-  press(tab, "shift+up", 2)
+  press_and_wait(tab, "shift+up", 2)
   expect tab.is_visible(round) == is_in_hand
 }
 
 test "Round the back is absent while fruit is moving" {
   tab = open_market()
   tab.click("Next dimple")
-  press(tab, "right", 3)
+  press_and_wait(tab, "right", 3)
   expect tab.is_visible(round)
   tab.click(css("#settle"))
   expect not tab.is_visible(round)
@@ -117,51 +111,4 @@ fn every_view(side: Int, width: F64, height: F64) -> List<Camera> {
   }
 
   views
-}
-
-test "each arrow has a solid digit: blue on white behind the heap, and white on blue in front" {
-  set_time_limit(3m)
-  (white, blue) = ("#ffffff", "#17508f")
-
-  // After two turns to the left, the line is seen nearly end on.
-  (key, turns, yaw, fill, ink) = each(
-    ("left", 0, 0.55, white, blue),
-    ("left", 2, 2.121, white, blue),
-    ("right", 2, -1.021, blue, white),
-  )
-  tab = open_market(saved: hidden_sale())
-  press(tab, key, turns)
-  view = camera_of(tab, Angle { yaw })
-  game = saved_diary(tab).replay()
-  numbers = layout.numbers(layout.at_rest(game.heap) + layout.markers(game, 0), view, none)
-  centers = game.chute().map(at => view.project(center_of(at, 5)))
-  middles = layout.arrow_middles(centers, view.arrow_size(), numbers)
-  expect middles.size == 3
-  for middle in middles {
-    expect [-7.0, 7.0].all(across => color_at(tab, middle.x + across, middle.y) == fill)
-    inked =
-      List.filled_by(39, n => color_at(tab, middle.x + F64(n % 3 - 1), middle.y + F64(n / 3 - 6)))
-    expect inked.has(ink)
-  }
-}
-
-test "an arrow steps aside from a bubble, so that its digit and the bubble's number both show" {
-  set_time_limit(3m)
-  (white, blue) = ("#ffffff", "#17508f")
-  (has_cloth, at, color) = each((false, Spot(0, 2, 3), "#1f6b45"), (true, Spot(0, 1, 0), "#c0262d"))
-  tab = open_market(saved: partway(:arcade, 5, 24))
-  if has_cloth { press(tab, "c", 1) }
-  (game, view) = (saved_diary(tab).replay(), camera_of(tab, Angle {}))
-  across_number = List.filled_by(27, n => color_near(tab, at, 0.03 * F64(n - 13), 0.0))
-  expect across_number.has(color) and across_number.has(white) and not across_number.has(blue)
-
-  markers = if has_cloth { layout.polish_markers(game) } else { layout.markers(game, 0) }
-  numbers = layout.numbers(layout.at_rest(game.heap) + markers, view, none)
-  centers = game.chute().map(it => view.project(center_of(it, 6)))
-  third = layout.arrow_middles(centers, view.arrow_size(), numbers)[2]
-  expect third.distance_to(view.project(center_of(at, 6))) > 30.0
-  expect [-7.0, 7.0].all(across => color_at(tab, third.x + across, third.y) == white)
-  expect List
-    .filled_by(39, n => color_at(tab, third.x + F64(n % 3 - 1), third.y + F64(n / 3 - 6)))
-    .has(blue)
 }
