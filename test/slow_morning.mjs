@@ -14,9 +14,9 @@ await withChromium(async (openTab) => {
     await tab.send("Emulation.setCPUThrottlingRate", { rate });
 
     const start = Date.now();
-    await tab.click(510, 486, start);
+    await tab.click(510, 486, { time: start });
     await sleep(120);
-    await tab.click(511, 486, start + 120);
+    await tab.click(511, 486, { time: start + 120 });
     assert.deepEqual(
       await tab.texts("#missing, .last-day, #polish b"),
       ["37 places to fill", "Back to the last day", "2 cloths"],

@@ -135,6 +135,15 @@ pub fn settle(tab: BrowserTab, slot: Int, at: Spot) {
   wait(1s)
 }
 
+// Presses Up or Down and then Enter for each turn, and lets the fruit come to rest.
+pub fn play_by_keys(tab: BrowserTab, arrow: Str, turns: Int) {
+  for _ in 0..turns {
+    tab.press(arrow)
+    tab.press("enter")
+    wait(if tab.is_visible("Buying now") { 4s } else { 750ms })
+  }
+}
+
 pub fn begin(tab: BrowserTab, stall: Stall) {
   tab.click("New day")
   tab.click(css("#{stall.name}"))
@@ -188,6 +197,8 @@ pub fn polish(tab: BrowserTab, at: Spot) {
 pub fn shine(tab: BrowserTab) { tab.click("Shine shoes") }
 
 pub fn countdown(tab: BrowserTab) -> Text { tab.texts(css(".shopper .badge"))[0] }
+
+pub fn wait_and_cloths(tab: BrowserTab) -> (Text, Text) { (countdown(tab), cloths(tab)[0]) }
 
 // The preview's list, any cloth that it promises, and its cheer.
 pub fn preview(tab: BrowserTab) -> List<Text> {

@@ -63,12 +63,19 @@ class Tab {
     return this.run((it) => [...document.querySelectorAll(it)].map((found) => found.innerText), selector);
   }
 
-  // A press that's given a time, in ms, is stamped with it, however late it's sent or handled.
-  async click(x, y, time = Date.now()) {
-    const send = (type, more) =>
-      this.send("Input.dispatchMouseEvent", { type, x, y, timestamp: time / 1000, ...more });
-    await send("mouseMoved");
-    for (const type of ["mousePressed", "mouseReleased"]) await send(type, { button: "left", clickCount: 1 });
+  // `how` may give the `pointerType`, which is "mouse" or "pen", and a time in ms. An event that's
+  // given a time is stamped with it, however late it's sent or handled.
+  sendPointer(type, x, y, { time = Date.now(), ...how } = {}) {
+    return this.send("Input.dispatchMouseEvent", { type, x, y, timestamp: time / 1000, ...how });
+  }
+
+  hover(x, y, how) { return this.sendPointer("mouseMoved", x, y, how); }
+
+  async click(x, y, { button = "left", ...how } = {}) {
+    await this.hover(x, y, how);
+    for (const type of ["mousePressed", "mouseReleased"]) {
+      await this.sendPointer(type, x, y, { button, clickCount: 1, ...how });
+    }
   }
 
   async clickOn(selector) {

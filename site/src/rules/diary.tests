@@ -41,6 +41,18 @@ test "a last day that was on offer before the rules changed comes back with the 
   expect diary.rules == :original and diary.moves.size == 2
 }
 
+test "the last day is saved after the records, and a save may leave out any field of its own" {
+  last_day = `"last_day":{"stall":"square","seed":2,"rules":"original","moves":[]}`
+  expect json.encode(json.decode<Diary>("\{{last_day}}"))
+    == "\{\"stall\":\"barrow\",\"seed\":8,\"rules\":\"original\",\"moves\":[],\"bests\":[],{last_day}}"
+}
+
+test "a save can't be read if its last day lacks a stall, a seed or moves" {
+  last_day =
+    each(`{"seed":2,"moves":[]}`, `{"stall":"square","moves":[]}`, `{"stall":"square","seed":2}`)
+  expect json.try_decode<Diary>("\{\"last_day\":{last_day}}") is none
+}
+
 test "a saved polish that isn't allowed is skipped" {
   places = [(1, 1), (3, 3), (3, 1), (0, 3), (1, 3)]
   moves = places.map(it => Entry.polish(Spot(it.0, it.1, 0)))

@@ -1,7 +1,7 @@
 import test_tabs { css, wait }
 import ../playing {
-  cheer_shown, click_here, crate, hover, open_market, save_elsewhere, saved_diary, saved_text,
-  settle,
+  cheer_shown, click_here, crate, hover, open_market, preview, save_elsewhere, saved_diary,
+  saved_text, settle, wait_and_cloths,
 }
 import ../rules/old_saves { OldSave, arcade_day, barrow_day, square_day }
 import ../rules/spot { Spot }
@@ -23,6 +23,31 @@ test "a move is saved where a killed browser won't lose it" {
   tab = open_market()
   settle(tab, 2, Spot(3, 3, 0))
   expect saved_text(tab) == OldSave { ..barrow_day, moves: "2330" }.text_with_rules("polishing")
+}
+
+test "a polish, a shine and a turn are saved in the text that earlier versions wrote" {
+  tab = open_market()
+  for key in ["c", "down", "enter", "s", "3", "up", "up", "up", "enter"] { tab.press(key) }
+  wait(1s)
+  expect cheer_shown(tab) == "19" and wait_and_cloths(tab) == ("Buys in 3 turns", "0 cloths")
+  expect saved_text(tab)
+    == `{"stall":"barrow","seed":8,"rules":"polishing","moves":[`
+      + `{"slot":0,"at":{"column":1,"row":3,"layer":0},"is_polish":true},`
+      + `{"slot":-1,"at":{"column":0,"row":0,"layer":0},"is_shine":true},`
+      + `{"slot":2,"at":{"column":3,"row":3,"layer":0}}],"bests":[]}`
+}
+
+test "a hand-made move is only one kind of move, and is saved again as it was written" {
+  start = `{"stall":"barrow","seed":8,"rules":"polishing","moves":[`
+  polish = `{"slot":7,"at":{"column":0,"row":3,"layer":0},"is_polish":true,"is_shine":true}`
+  shine = `{"slot":2,"at":{"column":3,"row":3,"layer":0},"is_shine":true}`
+  tab = open_market(saved: "{start}{polish},{shine}]}")
+  sale = preview(tab)
+  expect tab.is_visible("13 places to fill") and sale.last() == "As things stand: 15 → 16 cheer"
+  expect wait_and_cloths(tab) == ("Buys in 4 turns", "0 cloths")
+  tab.click("Undo")
+  expect wait_and_cloths(tab) == ("Buys in 3 turns", "1 cloth") and preview(tab) == sale
+  expect saved_text(tab) == "{start}{polish}],\"bests\":[]}"
 }
 
 test "the page opens an old save as the day that it was" {

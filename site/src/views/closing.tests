@@ -1,8 +1,12 @@
-import test_tabs { css, wait }
-import ../playing { cheer_shown, choose, open_market, partway, saved_diary, settle }
+import test_tabs { BrowserTab, css, wait }
+import ../playing {
+  cheer_shown, choose, in_hand, open_market, partway, play_by_keys, saved_diary, settle,
+}
 import ../rules/diary { Best, Diary }
 import ../rules/old_saves { barrow_day }
 import ../rules/spot { Spot }
+
+fn verdict_shown(tab: BrowserTab) -> List<Text> { tab.texts(css(".closing .stars, .closing h2")) }
 
 test "a whole day played as Granny plays it earns three stars, which are remembered"
     with test_tabs {
@@ -40,8 +44,25 @@ test "a day that falls short earns fewer stars, and counts only once it's over" 
   settle(tab, 0, Spot(0, 0, 3))
   reached = cheer_shown(tab).to_int() else panic("that isn't a number")
   expect 133 <= reached < 157
-  expect tab.texts(css(".closing .stars, .closing h2")) == ["★★☆", "The talk of the market"]
+  expect verdict_shown(tab) == ["★★☆", "The talk of the market"]
   expect saved_diary(tab).bests == [Best { stall: :barrow, cheer: reached, stars: 2 }]
+}
+
+test "a day that's tried again keeps the slot in hand, and a worse one leaves the record"
+    with test_tabs {
+  set_time_limit(5m)
+  tab = open_market()
+  tab.set_reduced_motion(true)
+  tab.press("2")
+  play_by_keys(tab, "down", 18)
+  expect cheer_shown(tab) == "111" and verdict_shown(tab) == ["★☆☆", "A snug little hamlet"]
+  tab.click("Try this day again")
+  expect in_hand(tab) == ["Bedroom"]
+  tab.press("1")
+  play_by_keys(tab, "up", 18)
+  expect cheer_shown(tab) == "97" and verdict_shown(tab) == ["☆☆☆", "A roof over every head"]
+  tab.click("New day")
+  expect tab.texts(css("#barrow .gain")) == ["Best: 111 cheer ★☆☆"]
 }
 
 test "the last turn can be taken back" with test_tabs {

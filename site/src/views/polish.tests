@@ -1,7 +1,7 @@
 import test_tabs { BrowserTab, css, wait }
 import ../playing {
   canvas, cheer_shown, choose, click_here, cloths, color_near, crate, hidden_sale, hover, in_hand,
-  open_market, partway, polish, polish_button, preview, saved_diary, settle, touch,
+  open_market, partway, play_by_keys, polish, polish_button, preview, saved_diary, settle, touch,
 }
 import ../rules/spot { Spot }
 
@@ -240,6 +240,18 @@ test "a mouse rubs the orange, which then gleams, and the hand crosses over" {
   expect sights(tab) == [true, false, true, false]
   wait(2s)
   expect sights(tab) == [false, true, false, true]
+}
+
+test "a shine or a turn cuts the rubbing short" {
+  is_shine = each(true, false)
+  tab = open_market()
+  polish(tab, pantry)
+  wait(500ms)
+  expect sights(tab) == [true, false, true, false]
+  if is_shine { tab.press("s") } else { play_by_keys(tab, "up", 1) }
+  wait(250ms)
+  expect sights(tab) == [false, true, false, true]
+  expect tab.is_visible(css(".shopper .sparkle")) == is_shine
 }
 
 test "Undo calls the mouse off, and reduced motion skips to the end" {

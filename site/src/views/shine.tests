@@ -1,8 +1,8 @@
 import json
 import test_tabs { BrowserTab, css, wait }
 import ../playing {
-  back, begin, cheer_shown, choose, cloths, countdown, crate, in_hand, open_market, partway, polish,
-  preview, save_elsewhere, saved_diary, settle, shine, touch,
+  back, begin, cheer_shown, choose, cloths, countdown, crate, in_hand, open_market, partway,
+  play_by_keys, polish, preview, save_elsewhere, saved_diary, settle, shine, touch, wait_and_cloths,
 }
 import ../rules/diary { Diary, Entry, first_visit }
 import ../rules/old_saves { barrow_day }
@@ -13,8 +13,6 @@ with test_tabs
 const button = "Shine shoes"
 
 fn caption_shown(tab: BrowserTab) -> Text { tab.texts(css("#shine-caption"))[0] }
-
-fn wait_and_cloths(tab: BrowserTab) -> (Text, Text) { (countdown(tab), cloths(tab)[0]) }
 
 test "a shine adds a turn for a cloth, outlasts a reload, and has an Undo of its own" {
   set_time_limit(3m)
@@ -143,6 +141,21 @@ test "the page says why there's no shine without a shopper, on an older day, or 
   expect cloths(tab)[0] == left and saved_diary(tab) == saved
 }
 
+test "having no cloth is the last reason given, for a polish or a shine" {
+  set_time_limit(3m)
+  tab = open_market()
+  tab.press("s")
+  play_by_keys(tab, "up", 13)
+  for key in ["c", "up", "enter"] { tab.press(key) }
+  expect tab.is_visible("4 places to fill") and countdown(tab) == "Buys in 3 turns"
+  expect cloths(tab) == ["0 cloths", "Already tempted"]
+  expect caption_shown(tab) == "They have to buy before the pyramid is finished."
+
+  save_elsewhere(tab, partway(:square, 2, 3))
+  for _ in 0..2 { shine(tab) }
+  expect cloths(tab) == ["0 cloths", "Wants a kitchen"]
+}
+
 test "a shine ends the offer of the last day, and a day with only a shine can be gone back to" {
   tab = open_market(saved: barrow_day.text())
   tab.click("Try this day again")
@@ -182,6 +195,13 @@ test "the countdown sparkles for a moment after a shine, and Undo puts that out"
   expect tab.count(sparkle) == 1
   tab.click("Undo")
   expect tab.count(sparkle) == 0
+}
+
+test "a turn doesn't put a sparkle out" {
+  tab = open_market()
+  for key in ["s", "up", "enter"] { tab.press(key) }
+  wait(500ms)
+  expect tab.is_visible("12 places to fill") and tab.is_visible(css(".shopper .sparkle"))
 }
 
 test "Help explains shining, and lists its key" {

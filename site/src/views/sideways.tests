@@ -1,7 +1,7 @@
 // A phone that's held sideways.
 import test_tabs { BrowserTab, css }
 import ../playing {
-  begin, camera_of, cheer_shown, choose, hidden_sale, open_market, save_elsewhere, touch,
+  begin, camera_of, canvas, cheer_shown, choose, hidden_sale, open_market, save_elsewhere, touch,
 }
 import ../rules/old_saves { barrow_day }
 import ../rules/spot { Spot }
@@ -70,6 +70,21 @@ test "oranges are at least as large as on the same phone held upright" {
       tab.resize(long, short)
       expect orange_width(tab, pitch: pitch) >= upright
     }
+  }
+}
+
+test "under 480 pixels wide, the heap stays below the title, but a low window's crate is small" {
+  tab = open_market(phone: (479, 320))
+  for (width, height, heap_size, is_beside, portrait) in [
+    (479, 320, (479.0, 192.0), false, 40.0),
+    (480, 320, (240.0, 320.0), true, 40.0),
+    (479, 640, (479.0, 384.0), false, 52.0),
+  ] {
+    tab.resize(width, height)
+    (heap, title) = (tab.bounding_box(canvas()), tab.bounding_box(css("h1")))
+    expect (heap.width, heap.height) == heap_size
+    expect if is_beside { title.x >= heap.x + heap.width } else { heap.y >= title.y + title.height }
+    expect tab.bounding_boxes(css(".crate .portrait")).all(it => it.width == portrait)
   }
 }
 
