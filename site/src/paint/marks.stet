@@ -1,7 +1,8 @@
 // The marks that explain a move.
 import browser
-import ../scene/camera { Point, number_share }
-import ../scene/layout { Disc }
+import ../scene/arrows
+import ../scene/bubbles { Bubble }
+import ../scene/camera { Point, disc_share }
 import ../words
 import ./brush { Pen, around, cream, disc, ink, oval, placed, polygon, stroke, trace_circle }
 
@@ -26,8 +27,8 @@ pub fn dashed_ring(pen: Pen, radius: F64, width: F64, color: Str, seconds: F64) 
   pen.set_line_dash(List<F64>())
 }
 
-// A dimple's marker has a radius of 1, and says how the chosen room would change the cheer.
-pub fn dimple(pen: Pen, gain: Int, seconds: F64) {
+// A dimple's bubble has a radius of 1, and says how the chosen room would change the cheer.
+pub fn dimple_bubble(pen: Pen, gain: Int, seconds: F64) {
   disc(pen, 0.0, 0.0, 1.0, "#fffaf0a6")
   dashed_ring(pen, 1.0, 0.07, "#ffffff", seconds)
   gain_disc(pen, gain, color_of(gain), "#ffffff")
@@ -35,12 +36,12 @@ pub fn dimple(pen: Pen, gain: Int, seconds: F64) {
 
 // The bubble on an orange that can be polished. Like an arrow's, its two colors are swapped when
 // it's behind the heap.
-pub fn polish(pen: Pen, gain: Int, is_behind: Bool, is_tried: Bool) {
+pub fn polish_bubble(pen: Pen, gain: Int, is_behind: Bool, is_tried: Bool) {
   // The red ring round the orange itself may be hidden.
   if is_tried { disc(pen, 0.0, 0.0, 0.84, bad) }
   (fill, trim) = if is_behind { ("#ffffff", color_of(gain)) } else { (color_of(gain), "#ffffff") }
   gain_disc(pen, gain, fill, trim)
-  trace_circle(pen, 0.0, 0.0, number_share)
+  trace_circle(pen, 0.0, 0.0, disc_share)
   stroke(pen, 0.07, trim)
 }
 
@@ -49,7 +50,7 @@ fn color_of(gain: Int) -> Str {
 }
 
 fn gain_disc(pen: Pen, gain: Int, fill: Str, trim: Str) {
-  disc(pen, 0.0, 0.0, number_share, fill)
+  disc(pen, 0.0, 0.0, disc_share, fill)
   label(pen, words.signed(gain), 0.0, 0.0, if gain.abs() < 10 { 0.62 } else { 0.5 }, trim)
 }
 
@@ -64,7 +65,7 @@ pub fn ring(pen: Pen, is_sold: Bool, seconds: F64) {
 
 // `centers` follows the chute, and the arrows are numbered in the order that the oranges will move.
 // Their two colors are swapped when they're behind the heap.
-pub fn arrows(pen: Pen, centers: [Point], size: F64, are_behind: Bool, avoided: [Disc]) {
+pub fn arrows(pen: Pen, centers: [Point], size: F64, are_behind: Bool, avoided: [Bubble]) {
   // A test can't read a digit from the canvas, so the numbering is claimed.
   claim before digit(_, place, _, number, _, _) {
     arrow(from: centers[number], to: centers[number - 1], middle: place) called
@@ -73,7 +74,7 @@ pub fn arrows(pen: Pen, centers: [Point], size: F64, are_behind: Bool, avoided: 
   claim arrow.calls.size == max(centers.size - 1, 0) and digit.calls.size == arrow.calls.size
 
   (fill, trim) = if are_behind { ("#ffffff", rolling) } else { (rolling, "#ffffff") }
-  middles = layout.arrow_middles(centers, size, avoided)
+  middles = arrows.middles(centers, size, avoided)
   for i, middle in middles {
     arrow(pen, centers[i + 1], centers[i], middle, size, fill, trim)
   }

@@ -2,6 +2,7 @@
 import browser
 import ../rules/cheer { Change }
 import ../rules/spot { Spot }
+import ../scene/bubbles
 import ../scene/camera { Camera, Point }
 import ../scene/layout { Fruit, Hand, Piece, Shape }
 import ../scene/space { center_of, outward }
@@ -40,7 +41,7 @@ pub fn Picture.paint(self, pen: Pen) {
   if @is_finished { festival.fireworks(pen, @width, @height, @seconds) }
 
   @paint_shadows(pen)
-  if @is_spread() { @paint_passages(pen) }
+  if @camera.shows_inside() { @paint_passages(pen) }
   for (shape, point) in layout.back_to_front(@pieces, @camera) { @paint_shape(pen, shape, point) }
   @paint_polish_bubbles(pen)
   @paint_arrows(pen)
@@ -56,8 +57,6 @@ pub fn Picture.paint(self, pen: Pen) {
 
 fn Picture.point_of(self, at: Spot) -> Point { @camera.project(center_of(at, @side)) }
 
-fn Picture.is_spread(self) -> Bool { @camera.spread > 0.1 }
-
 fn Picture.paint_shadows(self, pen: Pen) {
   tray.lying_flat(pen, @camera, 0.0, () => {
     for piece in @pieces {
@@ -72,15 +71,15 @@ fn Picture.paint_shadows(self, pen: Pen) {
 fn Picture.paint_shape(self, pen: Pen, shape: Shape, point: Point) {
   match shape {
     :orange(fruit) => around(pen, point, fruit.radius(@camera), () => @paint_fruit(pen, fruit))
-    :door(a, b, is_buried) => if not is_buried and not @is_spread() {
+    :door(a, b, is_buried) => if not is_buried and not @camera.shows_inside() {
       door.paint(pen, @camera, @point_of(a), @point_of(b))
     }
     :hand(arm) => @paint_hand(pen, arm, point)
-    :dimple(_, gain) => {
-      around(pen, point, @camera.marker_radius(), () => marks.dimple(pen, gain, @seconds))
+    :dimple_bubble(_, gain) => {
+      around(pen, point, @camera.bubble_radius(), () => marks.dimple_bubble(pen, gain, @seconds))
     }
     // These are painted over the whole heap.
-    :polish(_, _) | :polisher(_, _) => {}
+    :polish_bubble(_, _) | :polisher(_, _) => {}
     :leaver(room) => {
       mouse = Mouse { number: room.number, seconds: @seconds }
       around(pen, point, 0.26 * @camera.scale, () => mouse.float(pen))
@@ -90,7 +89,7 @@ fn Picture.paint_shape(self, pen: Pen, shape: Shape, point: Point) {
 
 fn Picture.paint_fruit(self, pen: Pen, fruit: Fruit) {
   // A buried orange shows only through chinks, so it's left in shadow. That saves time too.
-  if fruit.is_buried and not @is_spread() { return disc(pen, 0.0, 0.0, 1.0, "#96400c") }
+  if fruit.is_buried and not @camera.shows_inside() { return disc(pen, 0.0, 0.0, 1.0, "#96400c") }
 
   if fruit.at == @focus { disc(pen, 0.0, 0.0, 1.09, "#ffffff") }
   if fruit.is_trial { pen.global_alpha = 0.8 }
@@ -99,12 +98,15 @@ fn Picture.paint_fruit(self, pen: Pen, fruit: Fruit) {
   orange.paint(pen, fruit.room, @camera.angle, @seconds)
   if @chute.find(fruit.at) is some(position) { marks.ring(pen, position == 0, @seconds) }
   if fruit.is_polished { orange.gleam(pen, @seconds) }
-  if @is_spread() and fruit.room.kind != :hall { marks.worth(pen, fruit.cheer) }
+  if @camera.shows_inside() and fruit.room.kind != :hall { marks.worth(pen, fruit.cheer) }
 }
 
 // While the player peeks at one room, all but it and its neighbors fade.
 fn Picture.is_faded(self, at: Spot) -> Bool {
-  @is_spread() and @focus is some(chosen) and at != chosen and not chosen.neighbors().has(at)
+  @camera.shows_inside()
+    and @focus is some(chosen)
+    and at != chosen
+    and not chosen.neighbors().has(at)
 }
 
 fn Picture.paint_passages(self, pen: Pen) {
@@ -120,9 +122,14 @@ fn Picture.paint_passages(self, pen: Pen) {
 }
 
 fn Picture.paint_polish_bubbles(self, pen: Pen) {
-  for bubble in reverse layout.polish_bubbles(@pieces, @camera, @focus) {
-    around(pen, bubble.point, @camera.marker_radius(), () => {
-      marks.polish(pen, bubble.gain, bubble.is_behind, is_tried: bubble.at == @focus)
+  for bubble in reverse bubbles.polishes_showing(@pieces, @camera, @focus) {
+    around(pen, bubble.center, @camera.bubble_radius(), () => {
+      marks.polish_bubble(
+        pen,
+        bubble.gain,
+        bubble.shows_through_heap,
+        is_tried: bubble.at == @focus,
+      )
     })
   }
 }
@@ -142,12 +149,12 @@ fn Picture.paint_polisher(self, pen: Pen) {
 fn Picture.paint_arrows(self, pen: Pen) {
   sold = @chute.first() else return
   are_behind = @camera.project(outward(sold, @side)).depth < -0.3
-  numbers = layout.numbers(@pieces, @camera, @focus)
-  marks.arrows(pen, @chute.map(at => @point_of(at)), @camera.arrow_size(), are_behind, numbers)
+  avoided = bubbles.showing(@pieces, @camera, @focus)
+  marks.arrows(pen, @chute.map(at => @point_of(at)), @camera.arrow_size(), are_behind, avoided)
 }
 
 fn Picture.paint_popups(self, pen: Pen) {
-  size = 0.55 * @camera.marker_radius()
+  size = 0.55 * @camera.bubble_radius()
   for change in @popups {
     around(pen, @point_of(change.at), size, () => marks.popup(pen, change.by, @popup_age))
   }

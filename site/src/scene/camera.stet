@@ -47,16 +47,23 @@ pub fn Camera.project(self, place: Vector) -> Point {
   }
 }
 
+// The heap glides into Peek inside and out of it. The pointer goes by the rules of Peek inside
+// whenever it's spread at all, but the picture shows the inside only beyond a tenth of the way. So
+// the two differ for a moment at one end of each glide, and never at rest.
+pub fn Camera.is_spread(self) -> Bool { @spread > 0.0 }
+
+pub fn Camera.shows_inside(self) -> Bool { @spread > 0.1 }
+
 // Oranges are drawn a little small, which leaves room to see the doors between them.
 pub fn Camera.orange_radius(self) -> F64 { (0.95 - 0.37 * @spread) * @scale }
 
-// A dimple's marker stays large enough to read on a small screen.
-pub fn Camera.marker_radius(self) -> F64 { max(0.7 * @orange_radius(), 18.0) }
+// A bubble stays large enough to read on a small screen. This reaches to the edge of its pale ring.
+pub fn Camera.bubble_radius(self) -> F64 { max(0.7 * @orange_radius(), 18.0) }
 
-// So does the disc that has a bubble's number, for either kind of bubble.
-pub const number_share = 0.64
+// The colored disc that has a bubble's number takes this share of its radius.
+pub const disc_share = 0.64
 
-pub fn Camera.number_radius(self) -> F64 { number_share * @marker_radius() }
+pub fn Camera.disc_radius(self) -> F64 { disc_share * @bubble_radius() }
 
-// So does an arrow's digit.
+// An arrow's digit stays large enough to read too.
 pub fn Camera.arrow_size(self) -> F64 { max(0.22 * @scale, 8.0) }

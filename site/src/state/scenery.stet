@@ -1,5 +1,6 @@
 // What the canvas should show now.
 import ../rules/spot { Spot }
+import ../scene/bubbles
 import ../scene/layout { Piece }
 import ../scene/playback
 import ../scene/rubbing
@@ -8,10 +9,10 @@ import ./day
 
 live trial_spot = if aim.trial is none or aim.has_cloth { none } else { aim.focus }
 
-live markers = if aim.has_cloth {
-  layout.polish_markers(day.game)
+live all_bubbles = if aim.has_cloth {
+  bubbles.for_polishes(day.game)
 } else {
-  layout.markers(day.game, aim.slot)
+  bubbles.for_dimples(day.game, aim.slot)
 }
 
 pub live pieces = day.acting?.pieces(day.acted_seconds) else between_turns()
@@ -25,7 +26,8 @@ pub live chute = if playback.is_pulling(day.acted_seconds) {
 pub live hour = time_of_day()
 
 fn between_turns() -> List<Piece> {
-  others = @markers.filter(piece => not (piece.shape is :dimple(at, _) and at == @trial_spot))
+  others =
+    @all_bubbles.filter(piece => not (piece.shape is :dimple_bubble(at, _) and at == @trial_spot))
   is_dull = day.polishing is not none and not rubbing.has_gleam(day.polished_seconds)
   polished = if is_dull { none } else { day.game.polished() }
   actors = day.polishing?.pieces(day.polished_seconds) else layout.pointing_hand(day.game)

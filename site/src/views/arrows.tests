@@ -4,6 +4,8 @@ import ../playing {
   camera_of, color_at, color_near, hidden_sale, open_market, partway, press_and_wait, saved_diary,
 }
 import ../rules/spot { Spot }
+import ../scene/arrows
+import ../scene/bubbles
 import ../scene/camera { Angle }
 import ../scene/layout
 import ../scene/space { center_of }
@@ -26,9 +28,9 @@ test "each arrow has a solid digit: blue on white behind the heap, and white on 
   press_and_wait(tab, key, turns)
   view = camera_of(tab, Angle { yaw })
   game = saved_diary(tab).replay()
-  numbers = layout.numbers(layout.at_rest(game.heap) + layout.markers(game, 0), view, none)
+  avoided = bubbles.showing(layout.at_rest(game.heap) + bubbles.for_dimples(game, 0), view, none)
   centers = game.chute().map(at => view.project(center_of(at, 5)))
-  middles = layout.arrow_middles(centers, view.arrow_size(), numbers)
+  middles = arrows.middles(centers, view.arrow_size(), avoided)
   expect middles.size == 3
   for middle in middles {
     expect [-7.0, 7.0].all(across => color_at(tab, middle.x + across, middle.y) == fill)
@@ -47,10 +49,10 @@ test "an arrow steps aside from a bubble, so that its digit and the bubble's num
   across_number = List.filled_by(27, n => color_near(tab, at, 0.03 * F64(n - 13), 0.0))
   expect across_number.has(color) and across_number.has(white) and not across_number.has(blue)
 
-  markers = if has_cloth { layout.polish_markers(game) } else { layout.markers(game, 0) }
-  numbers = layout.numbers(layout.at_rest(game.heap) + markers, view, none)
+  offers = if has_cloth { bubbles.for_polishes(game) } else { bubbles.for_dimples(game, 0) }
+  avoided = bubbles.showing(layout.at_rest(game.heap) + offers, view, none)
   centers = game.chute().map(it => view.project(center_of(it, 6)))
-  third = layout.arrow_middles(centers, view.arrow_size(), numbers)[2]
+  third = arrows.middles(centers, view.arrow_size(), avoided)[2]
   expect third.distance_to(view.project(center_of(at, 6))) > 30.0
   expect [-7.0, 7.0].all(across => color_at(tab, third.x + across, third.y) == white)
   expect List

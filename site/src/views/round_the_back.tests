@@ -91,7 +91,7 @@ test "Round the back is on the picture, and clear of every place where a dimple 
         // No shopper waits when only the summit is left.
         for at in pyramid(side).filter(it => it.layer < side - 1) {
           point = view.project(center_of(at, side))
-          expect max(left - point.x, 0.0).hypot(max(point.y - bottom, 0.0)) > view.marker_radius()
+          expect max(left - point.x, 0.0).hypot(max(point.y - bottom, 0.0)) > view.bubble_radius()
         }
       }
     }

@@ -6,6 +6,8 @@ import ../paint/picture { Picture }
 import ../rules/spot { Spot }
 import ../scene/camera { Camera, Point }
 import ../scene/layout
+import ../scene/picking
+import ../scene/space { center_of }
 import ../state/aim
 import ../state/day
 import ../state/popups
@@ -32,7 +34,11 @@ live under_mouse = if aim.mouse is some(point) { spot_under(point.x, point.y) } 
 
 live is_sale_hidden = day.acting is none
   and day.game.shopper is some(shopper)
-  and layout.is_covered(scenery.pieces, @camera, shopper.target)
+  and layout.is_hidden(
+    scenery.pieces,
+    @camera,
+    @camera.project(center_of(shopper.target, day.game.heap.side)),
+  )
 
 fn animate(canvas: HTMLCanvasElement) {
   pen = canvas.get_context("2d") else return
@@ -144,7 +150,7 @@ fn is_mouse(event: PointerEvent) -> Bool { not event.touch and not event.pen }
 fn spot_under(x: F64, y: F64) -> Spot? {
   // While a turn is acted out, oranges aren't drawn at their own spots.
   if day.acting is not none { return none }
-  layout.spot_under(scenery.pieces, @camera, x, y, focus: aim.focus)
+  picking.spot_under(scenery.pieces, @camera, Point { x, y }, focus: aim.focus)
 }
 
 pub view Stage() {
