@@ -22,7 +22,7 @@ import ./words
 claim never uses Storage.set except [day.save, sound.toggle]
 
 // Every move goes through one of these, which refuse a press that comes too early in the day.
-claim never uses diary.Diary.play except [aim.make_move, aim.shine]
+claim never uses diary.Diary.play except [aim.confirm, aim.shine]
 
 view Page() {
   var is_choosing_stall = false

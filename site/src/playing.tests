@@ -13,7 +13,7 @@
 // crate has a pantry, a bedroom and a lookout, and next come a playroom, a bedroom and a pantry.
 import json
 import test_tabs { BrowserTab, css, open_blank_tab, wait }
-import ./rules/diary { Diary, Entry, first_visit }
+import ./rules/diary { Diary, first_visit }
 import ./rules/goals
 import ./rules/spot { Spot }
 import ./rules/stall { Stall }
@@ -61,7 +61,7 @@ pub fn saved_diary(tab: BrowserTab) -> Diary {
 pub fn played_by_granny(stall: Stall, seed: Int, turns: Int) -> Diary {
   var played = Diary { ..first_visit, stall, seed }
   for _ in 0..turns {
-    played.moves.push(Entry.turn(goals.grannys_move(played.replay()) else break))
+    played.play(:turn(goals.grannys_turn(played.replay()) else break))
   }
 
   played
@@ -74,6 +74,14 @@ pub fn partway(stall: Stall, seed: Int, turns: Int) -> Text {
 
 // Little Nell is about to buy a hall that's hidden behind the heap.
 pub fn hidden_sale() -> Text { partway(:square, 2, 14) }
+
+// Where each of the saved day's turns settled its room.
+pub fn settled_spots(tab: BrowserTab) -> List<Spot> {
+  saved_diary(tab).moves.map(saved => {
+    :turn(turn) = saved.move() else panic("that move isn't a turn")
+    turn.at
+  })
+}
 
 fn side_of(tab: BrowserTab) -> Int { saved_diary(tab).stall.side }
 

@@ -1,6 +1,6 @@
 // What the page calls things.
 import ./rules/cheer
-import ./rules/game { Refusal, ShineRefusal, marmalade_price }
+import ./rules/game { PolishRefusal, ShineRefusal, marmalade_price }
 import ./rules/heap { Heap }
 import ./rules/room { Kind }
 import ./rules/spot { Spot }
@@ -70,7 +70,7 @@ pub fn countdown(turns_left: Int) -> Text {
   }
 }
 
-pub table why_no_polish(refusal: Refusal) -> Str {
+pub table why_no_polish(refusal: PolishRefusal) -> Str {
   :older_day       => "Polishing starts with the next day."
   :no_shopper      => "There's nobody to polish an orange for."
   :already_tempted => "A shopper can be tempted only once."
@@ -79,7 +79,7 @@ pub table why_no_polish(refusal: Refusal) -> Str {
 }
 
 // The same, to fit on the Polish button.
-pub table why_no_polish_briefly(refusal: Refusal) -> Str {
+pub table why_no_polish_briefly(refusal: PolishRefusal) -> Str {
   :older_day       => "Starts next day"
   :no_shopper      => "No shopper"
   :already_tempted => "Already tempted"

@@ -1,7 +1,7 @@
 // What's saved between visits. It holds the moves and not the heap, so whatever has happened to the
 // saved text, the heap that comes back was built by the rules.
 import json { Json }
-import ./game { Game, Move, Rules, newest_rules }
+import ./game { Game, Move, Turn, Rules, newest_rules }
 import ./spot { Spot }
 import ./stall { Stall }
 
@@ -10,27 +10,34 @@ const first_seed = 8
 
 pub data Best { stall: Stall, cheer: Int, stars: Int }
 
-// Any kind of move. This isn't a variant, so that a turn is saved as it always was. A polish has no
-// use for its slot, nor a shine for either field, but an earlier version couldn't read the records
-// without them.
-pub data Entry { slot: Int, at: Spot, is_polish: Bool = false, is_shine: Bool = false }
-pub Entry is Json { omits_defaults = true }
+// A move as it's saved, which is a turn with two flags. An earlier version couldn't read the save
+// unless every move had a slot and a spot, even where they mean nothing. One that was made by hand
+// is kept as it was written, whatever it has in those.
+pub type SavedMove { slot: Int, at: Spot, is_polish: Bool = false, is_shine: Bool = false }
+pub SavedMove is Json { omits_defaults = true }
 
-pub fn Entry.turn(move: Move) -> Entry { Entry { slot: move.slot, at: move.at } }
+pub fn SavedMove.new(move: Move) -> SavedMove {
+  match move {
+    :turn(turn) => SavedMove { slot: turn.slot, at: turn.at }
+    :polish(at) => SavedMove { slot: 0, at, is_polish: true }
+    // The crate has no such slot, so an earlier version skips this, and never takes it for a turn.
+    :shine => SavedMove { slot: -1, at: Spot(0, 0, 0), is_shine: true }
+  }
+}
 
-pub fn Entry.polish(at: Spot) -> Entry { Entry { slot: 0, at, is_polish: true } }
+pub fn SavedMove.move(self) -> Move {
+  if @is_polish { return :polish(@at) }
+  if @is_shine { :shine } else { :turn(Turn { slot: @slot, at: @at }) }
+}
 
-// The crate has no such slot, so an earlier version skips this, and never takes it for a turn.
-pub fn Entry.shine() -> Entry { Entry { slot: -1, at: Spot(0, 0, 0), is_shine: true } }
-
-pub data Day { stall: Stall, seed: Int, rules: Rules = :original, moves: List<Entry> }
+pub data Day { stall: Stall, seed: Int, rules: Rules = :original, moves: List<SavedMove> }
 
 // A save that names no rules is from before they first changed.
 pub data Diary {
   stall: Stall = :barrow,
   seed: Int = first_seed,
   rules: Rules = :original,
-  moves: List<Entry> = [],
+  moves: List<SavedMove> = [],
   bests: List<Best> = [],
   last_day: Day? = none,
 }
@@ -39,44 +46,29 @@ pub Diary is Json
 
 pub const first_visit = Diary { rules: newest_rules }
 
-// It's none if the move isn't allowed.
-fn after_entry(game: Game, entry: Entry) -> Game? {
-  // Once a shopper has been tempted, no move shifts their hand, and only a shine costs a cloth,
-  // until they've bought that orange.
-  claim if game.shopper is some(waiting) and waiting.is_tempted and result is some(next) {
-    next.cloths == game.cloths - (if entry.is_shine { 1 } else { 0 })
-      and (next.sold == game.sold + [game.heap.rooms[waiting.target]]
-        or (next.shopper is some(later) and later.is_tempted and later.target == waiting.target))
-  }
-
-  Entry { slot, at, is_polish, is_shine } = entry
-  if is_polish { return game.after_polish(at) }
-  if is_shine { game.after_shine() } else { game.after_turn(Move { slot, at }) }
-}
-
-pub proof fn entries_replay_as_made(game: Game, move: Move, at: Spot) {
-  claim identical(after_entry(game, Entry.turn(move)), game.after_turn(move))
-  claim identical(after_entry(game, Entry.polish(at)), game.after_polish(at))
-  claim identical(after_entry(game, Entry.shine()), game.after_shine())
+pub proof fn moves_replay_as_made(game: Game, turn: Turn, at: Spot) {
+  claim identical(game.after_move(SavedMove(:turn(turn)).move()), game.after_turn(turn))
+  claim identical(game.after_move(SavedMove(:polish(at)).move()), game.after_polish(at))
+  claim identical(game.after_move(SavedMove(:shine).move()), game.after_shine())
 }
 
 // Each move is a whole turn, a polish or a shine on the game that the earlier ones left, unless it
 // isn't allowed there.
-spec fn played(morning: Game, moves: [Entry]) -> Game {
+spec fn played(morning: Game, moves: [SavedMove]) -> Game {
   last = moves.last() else return morning
   before = played(morning, moves[..moves.size - 1])
-  after_entry(before, last) else before
+  before.after_move(last.move()) else before
 }
 
 pub fn Diary.replay(self) -> Game {
-  // The page makes a move by adding it to the diary, so this brings the claims on a turn to the
+  // The page makes a move by adding it to the diary, so this brings the claims on a move to the
   // page.
   claim identical(result, played(Game(@stall, @seed, rules: @rules), @moves))
   claim result.rules == @rules
   claim not result.is_sale_due()
 
   var game = Game(@stall, @seed, rules: @rules)
-  for move in @moves { game = after_entry(game, move) else continue }
+  for saved in @moves { game = game.after_move(saved.move()) else continue }
 
   game
 }
@@ -93,11 +85,11 @@ pub fn Diary.has_same_game(self, other: Diary) -> Bool {
   @today() == other.today() and @last_day == other.last_day
 }
 
-pub fn Diary.play(edit self, move: Entry) {
-  claim @moves == old @moves + [move]
+pub fn Diary.play(edit self, move: Move) {
+  claim @moves == old @moves + [SavedMove(move)]
   claim identical(self, Diary { ..old self, moves: @moves, last_day: none })
 
-  @moves.push(move)
+  @moves.push(SavedMove(move))
   @last_day = none
 }
 

@@ -1,11 +1,11 @@
 import random
 import ./old_saves { barrow_day }
-import ./samples { random_move }
+import ./samples { random_turn }
 import ./spot { Spot, pyramid }
 
 test "a saved move that breaks the rules is skipped" {
   spots = [Spot(0, 0, 3), Spot(Int.max_value(), Int.min_value(), 1), Spot(3, 3, 0)]
-  heap = Diary { moves: spots.map(at => Entry { slot: 0, at }) }.replay().heap
+  heap = Diary { moves: spots.map(at => SavedMove(:turn(Turn { slot: 0, at }))) }.replay().heap
   expect heap.rooms.size == 18 and heap.has(Spot(3, 3, 0))
 }
 
@@ -55,7 +55,7 @@ test "a save can't be read if its last day lacks a stall, a seed or moves" {
 
 test "a saved polish that isn't allowed is skipped" {
   places = [(1, 1), (3, 3), (3, 1), (0, 3), (1, 3)]
-  moves = places.map(it => Entry.polish(Spot(it.0, it.1, 0)))
+  moves = places.map(it => SavedMove(:polish(Spot(it.0, it.1, 0))))
   game = Diary { ..first_visit, moves }.replay()
   expect game.shopper?.target == Spot(0, 3, 0)
   expect (game.cloths, game.cheer(), game.after_sale().cheer()) == (1, 15, 16)
@@ -63,7 +63,7 @@ test "a saved polish that isn't allowed is skipped" {
 }
 
 test "a saved shine that isn't allowed is skipped" {
-  moves = List.filled(3, Entry.shine())
+  moves = List.filled(3, SavedMove(:shine))
   game = Diary { ..first_visit, moves }.replay()
   expect game.shopper?.turns_left == 5 and game.cloths == 0
   expect Diary { rules: :original, moves }.replay().shopper?.turns_left == 3
@@ -77,10 +77,10 @@ test "in a day full of shines and polishes, the wait and the cloths add up, and 
   var game = Game(stall, seed), player = random.new(seed)
   var cloths = 2, wait = stall.patience, is_tempted = false
   loop {
-    move = random_move(game, edit player) else break
+    turn = random_turn(game, edit player) else break
     match player.below(14) {
       0 => {
-        next = after_entry(game, Entry.shine())
+        next = game.after_move(:shine)
         expect (next is not none) == (cloths > 0 and 0 < wait < game.heap.missing() - 1)
         game = next else continue
         (cloths, wait) = (cloths - 1, wait + 1)
@@ -89,7 +89,7 @@ test "in a day full of shines and polishes, the wait and the cloths add up, and 
       1..=7 => {
         spots = if player.below(7) == 0 { game.polishable() } else { pyramid(stall.side) }
         at = player.choice(spots) else continue
-        next = after_entry(game, Entry.polish(at))
+        next = game.after_move(:polish(at))
         expect (next is not none) == game.polishable().has(at)
         game = next else continue
         expect not is_tempted
@@ -97,7 +97,7 @@ test "in a day full of shines and polishes, the wait and the cloths add up, and 
       }
       else => {
         sale = game.sold.size
-        game = after_entry(game, Entry.turn(move)) else panic("no such dimple")
+        game = game.after_move(:turn(turn)) else panic("no such dimple")
         expect (game.sold.size > sale) == (wait == 1)
         if wait > 0 { wait -= 1 }
         if game.sold.get(sale) is some(room) {

@@ -19,7 +19,10 @@ pub const newest_rules = Rules.polishing
 pub data Shopper { number: Int, target: Spot, turns_left: Int, is_tempted: Bool = false }
 
 // The player takes the room in one slot of the crate, and settles it at a spot.
-pub data Move { slot: Int, at: Spot }
+pub data Turn { slot: Int, at: Spot }
+
+// Anything that the player does to the day. A polish or a shine takes no turn.
+pub type Move = turn(Turn) | polish(at: Spot) | shine
 
 pub type Game {
   pub readonly stall: Stall,
@@ -171,10 +174,10 @@ pub fn Game.polished(self) -> Spot? {
   if shopper.is_tempted { shopper.target } else { none }
 }
 
-pub type Refusal = older_day | no_shopper | already_tempted | wants_kitchen | no_cloths
+pub type PolishRefusal = older_day | no_shopper | already_tempted | wants_kitchen | no_cloths
 
 // Why nothing can be polished now. It's none if something can.
-pub fn Game.polish_refusal(self) -> Refusal? {
+pub fn Game.polish_refusal(self) -> PolishRefusal? {
   if @rules == :original { return :older_day }
   shopper = @shopper else return :no_shopper
   if shopper.is_tempted { return :already_tempted }
@@ -277,22 +280,22 @@ pub fn Game.after_shine(self) -> Game? {
   Game { ..copy self, cloths: @cloths - 1, shopper }
 }
 
-// A move needs a slot of the crate and a dimple, and has to wait for a sale that's due.
-spec fn is_allowed(game: Game, move: Move) -> Bool {
+// A turn needs a slot of the crate and a dimple, and has to wait for a sale that's due.
+spec fn is_turn_allowed(game: Game, turn: Turn) -> Bool {
   game.shopper?.turns_left != 0
-    and 0 <= move.slot < game.crate.size
-    and game.heap.is_dimple(move.at)
+    and 0 <= turn.slot < game.crate.size
+    and game.heap.is_dimple(turn.at)
 }
 
 // The chosen room is at the chosen spot, no other has changed, and nothing was sold.
-spec fn only_adds_room(before: Game, move: Move, after: Game) -> Bool {
-  after.heap.rooms.get(move.at) is some(room)
-    and room.kind == before.crate.get(move.slot)
+spec fn only_adds_room(before: Game, turn: Turn, after: Game) -> Bool {
+  after.heap.rooms.get(turn.at) is some(room)
+    and room.kind == before.crate.get(turn.slot)
     and room.tumbles == 0
     and every _, older in before.heap.rooms { older.number < room.number }
     and after.sold == before.sold
     and every at: Spot {
-      at == move.at or after.heap.rooms.get(at) == before.heap.rooms.get(at)
+      at == turn.at or after.heap.rooms.get(at) == before.heap.rooms.get(at)
     }
 }
 
@@ -311,10 +314,10 @@ spec fn follows_preview(before: Game, preview: [Spot], after: Game) -> Bool {
 }
 
 // The first half of a turn, which is also what the page previews while an orange is in hand. It's
-// none if the move isn't allowed.
-pub fn Game.after_settling(self, move: Move) -> Game? {
-  claim (result is not none) == is_allowed(self, move)
-  claim if result is some(settled) { only_adds_room(self, move, settled) }
+// none if the turn isn't allowed.
+pub fn Game.after_settling(self, turn: Turn) -> Game? {
+  claim (result is not none) == is_turn_allowed(self, turn)
+  claim if result is some(settled) { only_adds_room(self, turn, settled) }
 
   // The shopper goes on pointing at the same orange, with one turn less to wait.
   claim if result is some(settled) { settled.shopper?.target == @shopper?.target }
@@ -323,12 +326,12 @@ pub fn Game.after_settling(self, move: Move) -> Game? {
   }
 
   if @is_sale_due() { return none }
-  room = Room { number: @heap.rooms.size + @sold.size, kind: try @crate.get(move.slot) }
+  room = Room { number: @heap.rooms.size + @sold.size, kind: try @crate.get(turn.slot) }
   var next = copy self
-  if not next.heap.settle(move.at, room) { return none }
+  if not next.heap.settle(turn.at, room) { return none }
   if edit next.shopper is some(shopper) { shopper.turns_left -= 1 }
   dealt = next.deal()
-  next.crate[move.slot] = dealt
+  next.crate[turn.slot] = dealt
   next.draw_for_shopper()
   next
 }
@@ -359,24 +362,24 @@ pub fn Game.after_sale(self) -> Game {
   next
 }
 
-// A whole turn, with the sale if one falls due. It's none if the move isn't allowed.
-pub fn Game.after_turn(self, move: Move) -> Game? {
-  claim (result is not none) == is_allowed(self, move)
+// A whole turn, with the sale if one falls due. It's none if the turn isn't allowed.
+pub fn Game.after_turn(self, turn: Turn) -> Game? {
+  claim (result is not none) == is_turn_allowed(self, turn)
 
   // On a shopper's last turn, it ends as the preview showed with the orange in hand.
   spec has_sale = @shopper?.turns_left == 1
   claim if has_sale and result is some(next) {
-    @after_settling(move) is some(in_hand) and follows_preview(in_hand, in_hand.chute(), next)
+    @after_settling(turn) is some(in_hand) and follows_preview(in_hand, in_hand.chute(), next)
   }
 
   claim if has_sale and result is some(next) {
-    @after_settling(move) is some(in_hand) and next.cheer() == in_hand.after_sale().cheer()
+    @after_settling(turn) is some(in_hand) and next.cheer() == in_hand.after_sale().cheer()
   }
 
   // Any other turn moves no other room.
-  claim if not has_sale and result is some(next) { only_adds_room(self, move, next) }
+  claim if not has_sale and result is some(next) { only_adds_room(self, turn, next) }
 
-  // Whatever the move, the only room that can be sold is the one that the hand was pointing at.
+  // Whatever is settled, the only room that can be sold is the one that the hand was pointing at.
   claim if result is some(next) and next.sold != @sold {
     @shopper is some(waiting) and next.sold == @sold + [@heap.rooms[waiting.target]]
   }
@@ -413,11 +416,28 @@ pub fn Game.after_turn(self, move: Move) -> Game? {
   claim if result is some(next) { next.stall == @stall and next.heap.side == @heap.side }
   claim if result is some(next) { next.rules == @rules }
 
-  // No sale is left hanging, which would refuse every later move.
+  // No sale is left hanging, which would refuse every later turn.
   claim if result is some(next) { next.shopper?.turns_left != 0 }
 
-  settled = try @after_settling(move)
+  settled = try @after_settling(turn)
   if settled.is_sale_due() { settled.after_sale() } else { settled }
+}
+
+// It's none if the move isn't allowed.
+pub fn Game.after_move(self, move: Move) -> Game? {
+  // Once a shopper has been tempted, no move shifts their hand, and only a shine costs a cloth,
+  // until they've bought that orange.
+  claim if @shopper is some(waiting) and waiting.is_tempted and result is some(next) {
+    next.cloths == @cloths - (if move is :shine { 1 } else { 0 })
+      and (next.sold == @sold + [@heap.rooms[waiting.target]]
+        or (next.shopper is some(later) and later.is_tempted and later.target == waiting.target))
+  }
+
+  match move {
+    :turn(turn) => @after_turn(turn)
+    :polish(at) => @after_polish(at)
+    :shine => @after_shine()
+  }
 }
 
 // Both have dealt as many rooms, from the same bag and the same stream of random numbers.
@@ -430,10 +450,10 @@ spec fn deal_alike(one: Game, other: Game) -> Bool {
 
 // Two such games deal the same room on every later turn, whatever is settled, and whenever their
 // shoppers buy. So a shine changes none of the rooms to come, even after the bag's next shuffle.
-pub proof fn later_deals_match(one: Game, move: Move, other: Game, other_move: Move) {
+pub proof fn later_deals_match(one: Game, turn: Turn, other: Game, other_turn: Turn) {
   require deal_alike(one, other)
-  claim if one.after_turn(move) is some(next) and other.after_turn(other_move) is some(other_next) {
-    next.crate[move.slot] == other_next.crate[other_move.slot] and deal_alike(next, other_next)
+  claim if one.after_turn(turn) is some(next) and other.after_turn(other_turn) is some(other_next) {
+    next.crate[turn.slot] == other_next.crate[other_turn.slot] and deal_alike(next, other_next)
   }
 }
 
@@ -445,12 +465,12 @@ spec fn without_cloths(game: Game) -> Game {
 }
 
 // Until something is polished, cloths make no difference to what a turn deals, sells or scores.
-pub proof fn unused_cloths_change_nothing(game: Game, move: Move) {
+pub proof fn unused_cloths_change_nothing(game: Game, turn: Turn) {
   require game.shopper?.is_tempted != true
   claim without_cloths(game).cheer() == game.cheer()
-  claim if game.after_turn(move) is some(next) {
+  claim if game.after_turn(turn) is some(next) {
     next.shopper?.is_tempted != true
-      and without_cloths(game).after_turn(move) is some(older)
+      and without_cloths(game).after_turn(turn) is some(older)
       and identical(older, without_cloths(next))
   }
 

@@ -1,7 +1,7 @@
 // The cheer that earns each star. Some days deal far better rooms than others, so the goals come
 // from Granny Pith, a simple player who plays the same day first. That keeps them within reach.
 import ./cheer
-import ./game { Game, Move, marmalade_price }
+import ./game { Game, Turn, marmalade_price }
 import ./spot { Spot }
 
 // Granny keeps her cloth unless a polish adds this much.
@@ -25,35 +25,35 @@ fn granny_plays(morning: Game, may_polish: Bool) -> Game {
       game = game.after_polish(at) else panic("Granny only picks polishes that are allowed")
     }
 
-    move = grannys_move(game) else return game
-    game = game.after_turn(move) else panic("Granny only picks moves that are allowed")
+    turn = grannys_turn(game) else return game
+    game = game.after_turn(turn) else panic("Granny only picks turns that are allowed")
   }
 }
 
 // She sees what a player sees, and not the rooms or the shoppers that are still to come.
-pub fn grannys_move(game: Game) -> Move? {
-  var moves = List<Move>()
+pub fn grannys_turn(game: Game) -> Turn? {
+  var turns = List<Turn>()
   for at in game.heap.dimples() {
-    for slot in 0..game.crate.size { moves.push(Move { slot, at }) }
+    for slot in 0..game.crate.size { turns.push(Turn { slot, at }) }
   }
 
-  moves.max_by(move => promise(game, move))
+  turns.max_by(turn => promise(game, turn))
 }
 
-// On a shopper's last turn, she tries each polish ahead of the move that she would make. The first
+// On a shopper's last turn, she tries each polish ahead of the turn that she would take. The first
 // wins a tie, which is the one in the lowest row, and then the lowest column.
 fn grannys_polish(game: Game) -> Spot? {
   if game.shopper?.turns_left != 1 or game.polish_refusal() is not none { return none }
-  move = try grannys_move(game)
-  tried = game.polishable().filter_map(at => (at, promise(try game.after_polish(at), move)))
+  turn = try grannys_turn(game)
+  tried = game.polishable().filter_map(at => (at, promise(try game.after_polish(at), turn)))
   (best, promised) = try tried.max_by(it => it.1)
-  if promised - promise(game, move) >= worth_a_cloth { best } else { none }
+  if promised - promise(game, turn) >= worth_a_cloth { best } else { none }
 }
 
-// What the day would come to after this move, if the waiting shopper bought, and halls filled all
+// What the day would come to after this turn, if the waiting shopper bought, and halls filled all
 // that's left.
-fn promise(game: Game, move: Move) -> Int {
-  settled = game.after_settling(move) else panic("a dimple was refused")
+fn promise(game: Game, turn: Turn) -> Int {
+  settled = game.after_settling(turn) else panic("a dimple was refused")
   sold = settled.after_sale()
   lures =
     sold.heap.rooms.count((at, room) => room.kind == :kitchen and at.is_on_rim(sold.heap.side))

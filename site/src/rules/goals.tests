@@ -24,7 +24,7 @@ test "Granny's polishing raises a new day's stars, but not an older day's" {
       game = game.after_polish(at) else panic("a polish was refused")
     }
 
-    game = game.after_turn(grannys_move(game) else break) else panic("a dimple was refused")
+    game = game.after_turn(grannys_turn(game) else break) else panic("a dimple was refused")
   }
 
   expect polishes == [(11, Spot(4, 2, 0)), (14, Spot(4, 2, 0)), (26, Spot(0, 3, 0))]
@@ -36,12 +36,12 @@ test "the stars stay as they were when she does worse by polishing" {
 }
 
 // README.md's rule for Granny's polishes, done the slow way.
-fn model_polish(game: Game, move: Move) -> Spot? {
+fn model_polish(game: Game, turn: Turn) -> Spot? {
   if game.shopper?.turns_left != 1 { return none }
-  var best: Spot? = none, to_beat = promise(game, move) + 4
+  var best: Spot? = none, to_beat = promise(game, turn) + 4
   for row in 0..game.heap.side {
     for column in 0..game.heap.side {
-      reckoning = promise(game.after_polish(Spot(column, row, 0)) else continue, move)
+      reckoning = promise(game.after_polish(Spot(column, row, 0)) else continue, turn)
       if reckoning > to_beat { (best, to_beat) = (Spot(column, row, 0), reckoning) }
     }
   }
@@ -52,12 +52,12 @@ fn model_polish(game: Game, move: Move) -> Spot? {
 test "she polishes for 5 or more, and a tie goes to the lowest row and then column" {
   var game = Game(each(Stall.barrow, Stall.square), each(1..=12))
   loop {
-    chosen = model_polish(game, grannys_move(game) else break)
+    chosen = model_polish(game, grannys_turn(game) else break)
     expect grannys_polish(game) == chosen
     if chosen is some(at) {
       game = game.after_polish(at) else panic("a polish was refused")
     }
 
-    game = game.after_turn(grannys_move(game) else break) else panic("a dimple was refused")
+    game = game.after_turn(grannys_turn(game) else break) else panic("a dimple was refused")
   }
 }

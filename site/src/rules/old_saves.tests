@@ -6,7 +6,7 @@ import crc
 import json
 import random
 import ./diary { Diary }
-import ./game { Game, Move, Rules }
+import ./game { Game, Turn, Rules }
 import ./goals
 import ./room { Kind }
 import ./spot { Spot }
@@ -145,8 +145,8 @@ fn checksum_of_days(stall: Stall, rules: Rules, shines: Bool = false) -> u32 {
       for kind in game.crate { story.add(letter(kind)) }
       for at in game.chute() { story.add("{at.column}{at.row}{at.layer}") }
       dimples = game.heap.dimples()
-      move = Move { slot: player.below(3), at: dimples[player.below(dimples.size)] }
-      game = game.after_turn(move) else panic("a dimple was refused")
+      turn = Turn { slot: player.below(3), at: dimples[player.below(dimples.size)] }
+      game = game.after_turn(turn) else panic("a dimple was refused")
     }
 
     story.add(village(game).join("") + sales(game))

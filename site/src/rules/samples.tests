@@ -1,6 +1,6 @@
 // Heaps and days for tests to start from.
 import random { Rng }
-import ./game { Game, Move }
+import ./game { Game, Turn }
 import ./goals
 import ./heap { Heap }
 import ./room { Kind, Room }
@@ -41,13 +41,13 @@ pub fn ragged_heap(choices: [u8]) -> Heap {
 }
 
 // Any room of the crate, in any dimple. It's none once the day is over.
-pub fn random_move(game: Game, edit player: Rng) -> Move? {
+pub fn random_turn(game: Game, edit player: Rng) -> Turn? {
   at = try player.choice(game.heap.dimples())
-  Move { slot: player.below(3), at }
+  Turn { slot: player.below(3), at }
 }
 
 // `settled` is the game between the two halves of the turn.
-pub data Played { before: Game, move: Move, settled: Game, after: Game }
+pub data Played { before: Game, turn: Turn, settled: Game, after: Game }
 
 // Every turn of a day that's played at random. On average, the player tries to shine before one
 // turn in `shine_rarity`, or never if that's none.
@@ -58,10 +58,10 @@ pub fn random_day(stall: Stall, seed: Int, shine_rarity: Int? = none) -> List<Pl
       before = before.after_shine() else break
     }
 
-    move = random_move(before, edit player) else return turns
-    settled = before.after_settling(move) else panic("a dimple was refused")
-    after = before.after_turn(move) else panic("a dimple was refused")
-    turns.push(Played { before, move, settled, after })
+    turn = random_turn(before, edit player) else return turns
+    settled = before.after_settling(turn) else panic("a dimple was refused")
+    after = before.after_turn(turn) else panic("a dimple was refused")
+    turns.push(Played { before, turn, settled, after })
     before = after
   }
 }
@@ -69,15 +69,15 @@ pub fn random_day(stall: Stall, seed: Int, shine_rarity: Int? = none) -> List<Pl
 // How a day that's played at random ends.
 pub fn evening_of(day: [Played]) -> Game { day[day.size - 1].after }
 
-// The game after this many of the moves that Granny makes when she isn't polishing.
-pub fn after_plain_moves(stall: Stall, seed: Int, turns: Int) -> Game {
+// The game after this many of the turns that Granny takes when she isn't polishing.
+pub fn after_plain_turns(stall: Stall, seed: Int, turns: Int) -> Game {
   played_plainly(Game(stall, seed), turns)
 }
 
 pub fn played_plainly(start: Game, turns: Int) -> Game {
   var game = start
   for _ in 0..turns {
-    game = game.after_turn(goals.grannys_move(game) else break) else panic("a dimple was refused")
+    game = game.after_turn(goals.grannys_turn(game) else break) else panic("a dimple was refused")
   }
 
   game

@@ -9,15 +9,15 @@ const arrow_outline = [(-1.3, 0.0), (-1.3, 0.9), (-0.4, 0.9), (0.5, 1.55), (1.4,
 
 test "from every side, each arrow's digit is on a phone's picture, and clear of the others and of the bubbles" {
   set_time_limit(5m)
-  has_cloth = each(false, true)
-  for turn in random_day(each(Stall.barrow, Stall.square, Stall.arcade), each(1..=3)) {
-    (side, chute) = (turn.before.heap.side, turn.settled.chute())
+  is_choosing_polish = each(false, true)
+  for played in random_day(each(Stall.barrow, Stall.square, Stall.arcade), each(1..=3)) {
+    (side, chute) = (played.before.heap.side, played.settled.chute())
 
     // With no oranges to hide them, every bubble is in the way.
-    offers = if has_cloth {
-      bubbles.for_polishes(turn.before)
+    offers = if is_choosing_polish {
+      bubbles.for_polishes(played.before)
     } else {
-      bubbles.for_dimples(turn.before, 0)
+      bubbles.for_dimples(played.before, 0)
     }
 
     for step in 0..16 {

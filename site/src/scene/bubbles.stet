@@ -1,7 +1,7 @@
 // A bubble says what a move would gain, with a number on a colored disc. A dimple's bubble has a
 // pale ring round its disc, and stands among the oranges, which can hide it. A polish's has no
 // ring, and is painted over the whole heap.
-import ../rules/game { Game, Move }
+import ../rules/game { Game, Turn }
 import ../rules/spot { Spot }
 import ./camera { Camera, Point }
 import ./layout { Piece, back_to_front, is_hidden }
@@ -11,7 +11,7 @@ import ./space { center_of }
 pub fn for_dimples(game: Game, slot: Int) -> List<Piece> {
   now = game.cheer()
   game.heap.dimples().filter_map(at => {
-    gain = (try game.after_settling(Move { slot, at })).cheer() - now
+    gain = (try game.after_settling(Turn { slot, at })).cheer() - now
     Piece { shape: :dimple_bubble(at, gain), center: center_of(at, game.heap.side) }
   })
 }

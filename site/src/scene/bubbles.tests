@@ -1,4 +1,4 @@
-import ../rules/samples { after_plain_moves }
+import ../rules/samples { after_plain_turns }
 import ./layout { at_rest }
 
 test "a bubble counts what a room does for its neighbors too" {
@@ -26,7 +26,7 @@ fn polish_gains(game: Game) -> List<(Int, Int, Int)> {
 test "an orange's bubble compares its sale with the present one" {
   expect polish_gains(Game(:barrow, 8))
     == [(1, 3, -5), (0, 2, -1), (0, 0, 0), (1, 0, 0), (2, 0, 0), (3, 0, 0), (0, 1, 0), (0, 3, 1)]
-  gains = polish_gains(after_plain_moves(:square, 2, 14))
+  gains = polish_gains(after_plain_turns(:square, 2, 14))
   expect gains.size == 13 and gains[0] == (4, 3, -18) and gains[12] == (2, 0, 9)
-  expect polish_gains(after_plain_moves(:square, 2, 2)).has((4, 3, 11))
+  expect polish_gains(after_plain_turns(:square, 2, 2)).has((4, 3, 11))
 }

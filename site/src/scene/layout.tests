@@ -10,9 +10,9 @@ test "a pyramid of five has eight doors, each midway between its rooms" {
 }
 
 test "all day, two oranges have one door between them if they touch, and none otherwise" {
-  for turn in random_day(each(Stall.barrow, Stall.square, Stall.arcade), each(1..=3)) {
+  for played in random_day(each(Stall.barrow, Stall.square, Stall.arcade), each(1..=3)) {
     var oranges = Map<Spot, Vector>(), doors = List<(Spot, Spot)>()
-    for piece in at_rest(turn.after.heap) {
+    for piece in at_rest(played.after.heap) {
       if piece.shape is :orange(fruit) { oranges[fruit.at] = piece.center }
       if piece.shape is :door(a, b, _) { doors.extend([(a, b), (b, a)]) }
     }
@@ -24,7 +24,7 @@ test "all day, two oranges have one door between them if they touch, and none ot
       }
     }
 
-    expect oranges.keys() == turn.after.heap.rooms.keys()
+    expect oranges.keys() == played.after.heap.rooms.keys()
     expect Set.of(doors) == touching and doors.size == touching.size
   }
 }
@@ -32,9 +32,9 @@ test "all day, two oranges have one door between them if they touch, and none ot
 test "an orange is covered exactly when the line from its center to the player meets another" {
   (stall, spread) = (each(Stall.barrow, Stall.square, Stall.arcade), each(0.0, 1.0))
   var answers = Set<Bool>()
-  for number, turn in random_day(stall, 1) {
-    (heap, sold) = (turn.before.heap, turn.before.shopper?.target else continue)
-    pieces = at_rest(heap) + bubbles.for_dimples(turn.before, 0) + pointing_hand(turn.before)
+  for number, played in random_day(stall, 1) {
+    (heap, sold) = (played.before.heap, played.before.shopper?.target else continue)
+    pieces = at_rest(heap) + bubbles.for_dimples(played.before, 0) + pointing_hand(played.before)
     for pitch in [0.15, 0.5, 1.2] {
       yaw = 2.4 * F64(number) + pitch
       sight = Vector { x: yaw.sin() * pitch.cos(), y: yaw.cos() * pitch.cos(), z: pitch.sin() }

@@ -1,13 +1,13 @@
 import math { pi }
 import random
-import ../rules/game { Game, Move }
-import ../rules/samples { after_plain_moves, full_heap, random_day }
+import ../rules/game { Game, Turn }
+import ../rules/samples { after_plain_turns, full_heap, random_day }
 import ../rules/stall { Stall }
 import ./layout { at_rest }
 import ./space { center_of }
 
 test "on a phone, a bubble points at its own orange, and one that the keys turn to is shown" {
-  game = after_plain_moves(:arcade, 5, 24)
+  game = after_plain_turns(:arcade, 5, 24)
   pieces = at_rest(game.heap) + bubbles.for_polishes(game)
   expect game.polishable().size == 17
   for at in game.polishable() {
@@ -33,7 +33,7 @@ test "a second tap hits the trial orange wherever the first hit its bubble" {
   // When a phone peeks into the largest heap, a bubble is larger than an orange.
   view = Camera(camera.Angle {}, 6, 390.0, 360.0, spread: 1.0)
   (game, at) = (Game(:arcade, 1), Spot(5, 5, 0))
-  tried = game.after_settling(Move { slot: 0, at }) else panic("that isn't a dimple")
+  tried = game.after_settling(Turn { slot: 0, at }) else panic("that isn't a dimple")
   point = view.project(center_of(at, 6))
   edge = Point { x: point.x, y: point.y + view.bubble_radius() - 0.5 }
   expect spot_under(bubbles.for_dimples(game, 0), view, edge) == at
@@ -42,7 +42,7 @@ test "a second tap hits the trial orange wherever the first hit its bubble" {
 
 // The oranges and the bubbles, with the first room of the crate being tried here if it can be.
 fn trying(game: Game, focus: Spot?) -> List<Piece> {
-  tried = if focus is some(at) { game.after_settling(Move { slot: 0, at }) } else { none }
+  tried = if focus is some(at) { game.after_settling(Turn { slot: 0, at }) } else { none }
   oranges = at_rest(tried?.heap else game.heap, trial: if tried is none { none } else { focus })
   oranges.filter(it => it.shape is :orange(_)) + bubbles.for_dimples(game, 0)
     .filter(it => not (it.shape is :dimple_bubble(at, _) and at == focus))
@@ -66,14 +66,14 @@ test "a disc that shows means its dimple, and a point goes on meaning what it ha
   (stall, spread) = (each(Stall.barrow, Stall.square, Stall.arcade), each(0.0, 1.0))
   (width, height) = each((220.0, 220.0), (320.0, 294.0), (375.0, 345.0), (912.0, 628.0))
   var player = random.new(1), discs_hit = 0
-  for number, turn in random_day(stall, 1) {
+  for number, played in random_day(stall, 1) {
     // From straight ahead, a whole row is equally near.
     yaw = if number % 4 == 0 { 0.0 } else { 2.0 * pi * player.float() }
     angle = camera.Angle { yaw, pitch: 0.15 + 1.05 * player.float() }
     view = Camera(angle, stall.side, width, height, spread: spread)
     var scenes = Map<Spot, List<Piece>>()
-    for at in turn.before.heap.dimples() { scenes[at] = trying(turn.before, at) }
-    untried = trying(turn.before, none)
+    for at in played.before.heap.dimples() { scenes[at] = trying(played.before, at) }
+    untried = trying(played.before, none)
     for at, tried in scenes {
       center = view.project(center_of(at, stall.side))
       for _ in 0..20 {

@@ -18,10 +18,10 @@ fn places(pieces: [Piece]) -> List<(Int, List<Int>)> {
 fn sales_of_day(seed: Int) -> List<Playback> {
   var game = Game(:barrow, seed), sales = List<Playback>()
   loop {
-    move = goals.grannys_move(game) else return sales
-    game = game.after_settling(move) else panic("a dimple was refused")
+    turn = goals.grannys_turn(game) else return sales
+    game = game.after_settling(turn) else panic("a dimple was refused")
     if game.is_sale_due() {
-      sales.push(Playback(game, move.at))
+      sales.push(Playback(game, turn.at))
       game = game.after_sale()
     }
   }
@@ -75,8 +75,8 @@ fn orange_of(piece: Piece) -> (Spot, Vector)? {
 test "on every stall, the fruit rolls one at a time, the highest last, to where the turn ends" {
   (stall, longest) = each((Stall.barrow, 2), (Stall.square, 3), (Stall.arcade, 4))
   var most_rolls = 0
-  for turn in [1, 2, 3].flat_map(seed => random_day(stall, seed)) {
-    acted = Playback(turn.settled, turn.move.at)
+  for played in [1, 2, 3].flat_map(seed => random_day(stall, seed)) {
+    acted = Playback(played.settled, played.turn.at)
     var rolled = List<Spot>(), seconds = drop_ends
     while seconds < acted.duration() {
       moving = in_motion(acted.pieces(seconds), acted.pieces(seconds + 0.001))
@@ -86,11 +86,11 @@ test "on every stall, the fruit rolls one at a time, the highest last, to where 
       seconds += 0.1
     }
 
-    has_sale = turn.after.sold.size > turn.before.sold.size
-    expect rolled == turn.settled.chute().filter(at => has_sale and at.layer > 0)
+    has_sale = played.after.sold.size > played.before.sold.size
+    expect rolled == played.settled.chute().filter(at => has_sale and at.layer > 0)
     drawn = places(acted.pieces(acted.duration()))
-    expect drawn.filter(it => it.0 != turn.after.sold.last()?.number)
-      == places(layout.at_rest(turn.after.heap))
+    expect drawn.filter(it => it.0 != played.after.sold.last()?.number)
+      == places(layout.at_rest(played.after.heap))
     most_rolls = max(most_rolls, rolled.size)
   }
 
@@ -103,8 +103,8 @@ fn are_apart(a: Vector, b: Vector, radii: F64) -> Bool { (a - b).length().is_nea
 test "in every frame, oranges at rest share a door exactly if they touch, and are dark only if buried" {
   stall = each(Stall.barrow, Stall.square, Stall.arcade)
   centers = Map.of(pyramid(stall.side), at => (at, center_of(at, stall.side)))
-  for turn in random_day(stall, 1) {
-    acted = Playback(turn.settled, turn.move.at)
+  for played in random_day(stall, 1) {
+    acted = Playback(played.settled, played.turn.at)
     var seconds = 0.035
     while seconds < acted.duration() {
       var resting = Map<Spot, Fruit>(), doors = List<(Spot, Spot, Bool)>()

@@ -1,4 +1,4 @@
-import ../rules/game { Game, Move }
+import ../rules/game { Game, Turn }
 import ../rules/spot { pyramid }
 import ./playback { Playback }
 
@@ -42,13 +42,13 @@ test "the polished orange, and no other, gleams through each turn until it's car
   at = Spot(1, 3, 0)
   var game = Game(:barrow, 8).after_polish(at) else panic("a polish was refused")
   for turns in 1..=4 {
-    move = Move { slot: 0, at: game.heap.dimples()[0] }
-    turn = Playback(game.after_settling(move) else panic("a dimple was refused"), move.at)
-    gleaming = turn.pieces(turn.duration()).filter_map(piece => {
+    turn = Turn { slot: 0, at: game.heap.dimples()[0] }
+    acted = Playback(game.after_settling(turn) else panic("a dimple was refused"), turn.at)
+    gleaming = acted.pieces(acted.duration()).filter_map(piece => {
       if piece.shape is :orange(fruit) and fruit.is_polished { fruit.at } else { none }
     })
 
     expect gleaming == if turns <= 3 { [at] } else { List<Spot>() }
-    game = game.after_turn(move) else panic("a dimple was refused")
+    game = game.after_turn(turn) else panic("a dimple was refused")
   }
 }

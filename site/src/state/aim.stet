@@ -1,6 +1,6 @@
 // The move that the player is thinking about.
 import ../rules/cheer
-import ../rules/game { Move, Rules }
+import ../rules/game { Turn, Rules }
 import ../rules/room { Room }
 import ../rules/spot { Spot, pyramid }
 import ../rules/stall { Stall }
@@ -12,14 +12,14 @@ import ./turntable
 pub var slot = 0
 
 // While the player is choosing an orange to polish, no room is in hand.
-pub var has_cloth = false
+pub var is_choosing_polish = false
 
-tested claim if @has_cloth { day.acting is none and day.game.polish_refusal() is none }
+tested claim if @is_choosing_polish { day.acting is none and day.game.polish_refusal() is none }
 
 task follow_day {
   restart on day.diary
 
-  drop_cloth()
+  cancel_polish()
 }
 
 // A room in one day's heap, or a dimple if `room` is none.
@@ -55,34 +55,34 @@ fn target_at(at: Spot) -> Target? {
 
 fn try_out() -> game.Game? {
   if day.acting is not none { return none }
-  if @has_cloth { return day.game.after_polish(try @focus) }
-  day.game.after_settling(Move { slot: @slot, at: try @focus })
+  if @is_choosing_polish { return day.game.after_polish(try @focus) }
+  day.game.after_settling(Turn { slot: @slot, at: try @focus })
 }
 
 pub fn choose(chosen: Int) {
-  drop_cloth()
+  cancel_polish()
   @slot = chosen
 }
 
-pub live can_take_cloth = day.acting is none and day.game.polish_refusal() is none
+pub live can_polish = day.acting is none and day.game.polish_refusal() is none
 
-pub fn toggle_cloth() {
-  if not @has_cloth and not @can_take_cloth { return }
-  @has_cloth = not @has_cloth
+pub fn toggle_polish() {
+  if not @is_choosing_polish and not @can_polish { return }
+  @is_choosing_polish = not @is_choosing_polish
 
   // Otherwise one tap would polish an orange that was only being looked in on.
   @target = none
 }
 
-pub fn drop_cloth() {
-  if @has_cloth { toggle_cloth() }
+pub fn cancel_polish() {
+  if @is_choosing_polish { toggle_polish() }
 }
 
 pub live can_shine = day.acting is none and day.game.shine_refusal() is none
 
 pub fn shine(press: Press) {
   if not @can_shine or presses.is_early(press) { return }
-  drop_cloth()
+  cancel_polish()
   day.shine()
 }
 
@@ -93,23 +93,24 @@ pub fn point_at(at: Spot?, with_mouse: Point? = none) {
 
 // A finger can't hover, so its first tap shows what would happen, and its second makes the move.
 pub fn tap(at: Spot?, press: Press) {
-  if at == @focus { make_move(press) } else { point_at(at) }
+  if at == @focus { confirm(press) } else { point_at(at) }
 }
 
-pub fn make_move(press: Press) {
+// Makes the move that's being tried, which is a turn or a polish.
+pub fn confirm(press: Press) {
   at = @focus else return
   if @trial is none or presses.is_early(press) { return }
   point_at(none)
-  if @has_cloth {
-    drop_cloth()
+  if @is_choosing_polish {
+    cancel_polish()
     day.polish(at)
   } else {
-    day.play(Move { slot: @slot, at })
+    day.take_turn(Turn { slot: @slot, at })
   }
 }
 
 pub fn step(direction: Int) {
-  if @has_cloth {
+  if @is_choosing_polish {
     // An orange on the rim can be hidden by the next, unless it's nearly in front.
     step_among(day.game.polishable(), direction, slack: 0.45)
   } else {

@@ -1,6 +1,8 @@
 import test_tabs { BrowserTab, css, wait }
 import ../paint/interior { wallpaper }
-import ../playing { canvas, open_market, save_elsewhere, saved_diary, touch, wallpaper_at }
+import ../playing {
+  canvas, open_market, save_elsewhere, saved_diary, settled_spots, touch, wallpaper_at,
+}
 import ../rules/old_saves { OldSave, barrow_day }
 
 with test_tabs
@@ -42,9 +44,8 @@ test "however the game changes, a finger points at what it tapped or at nothing"
   for turns in 1..=18 {
     for place in 0..3 {
       save_elsewhere(tab, barrow_day.text(turns: turns))
-      diary = saved_diary(tab)
-      shown = diary.replay()
-      at = [diary.moves.last()?.at, shown.chute().last(), shown.heap.dimples().first()][place]
+      shown = saved_diary(tab).replay()
+      at = [settled_spots(tab).last(), shown.chute().last(), shown.heap.dimples().first()][place]
       tab.fire_event(canvas(), "pointerleave")  // Otherwise this might be a second tap.
       touch(tab, at else continue)
       tapped = aimed(tab)

@@ -1,8 +1,8 @@
 // The day that's being played.
 import storage
 import ../rules/cheer
-import ../rules/diary { Diary, Entry, first_visit }
-import ../rules/game { Game, Move }
+import ../rules/diary { Diary, first_visit }
+import ../rules/game { Game, Turn }
 import ../rules/goals
 import ../rules/spot { Spot }
 import ../rules/stall { Stall }
@@ -51,30 +51,30 @@ fn save(change: pure fn(edit Diary)) -> Bool {
   })
 }
 
-pub fn play(move: Move) {
-  settled = @latest.after_settling(move) else return
+pub fn take_turn(turn: Turn) {
+  settled = @latest.after_settling(turn) else return
   changes = cheer.changes(@latest.heap, settled.heap)
   reached = settled.cheer()
   stars = goals.stars(@star_goals, reached)
   was_played = save(it => {
-    it.play(Entry.turn(move))
+    it.play(:turn(turn))
     if settled.is_over() { it.record(reached, stars) }
   })
 
   if not was_played { return }
   popups.show(changes)
   sound.prepare()
-  turn = Playback(settled, move.at)
-  if turn.chute.first() is some(sold) { turntable.face(sold, settled.heap.side, slack: 1.4) }
+  acted = Playback(settled, turn.at)
+  if acted.chute.first() is some(sold) { turntable.face(sold, settled.heap.side, slack: 1.4) }
   @polishing = none
-  @acting = turn
+  @acting = acted
   @acted_seconds = 0.0
 }
 
 pub fn polish(at: Spot) {
   from = @latest.shopper?.target else return
   shopper = @latest.after_polish(at)?.shopper else return
-  if not save(it => it.play(Entry.polish(at))) { return }
+  if not save(it => it.play(:polish(at))) { return }
   sound.prepare()
   side = @latest.heap.side
   turntable.face(at, side, slack: 1.4)
@@ -84,7 +84,7 @@ pub fn polish(at: Spot) {
 
 pub fn shine() {
   if @latest.after_shine() is none { return }
-  if not save(it => it.play(Entry.shine())) { return }
+  if not save(it => it.play(:shine)) { return }
   @polishing = none
   sparkle()
 }

@@ -49,19 +49,19 @@ fn after_a_whole_day() -> BrowserTab {
 test "for half a second, no press makes a move, whatever it's on and whatever is in hand" {
   set_time_limit(5m)
   (pointer, is_again, delay) = each((Pointer.mouse, true, 0ms), (Pointer.finger, false, 500ms))
-  has_cloth = each(false, true)
+  is_choosing_polish = each(false, true)
   tab = after_a_whole_day()
   if is_again { tab.click("Try this day again") } else { begin(tab, :barrow) }
   wait(delay)
   morning = saved_diary(tab)
   game = morning.replay()
-  spots = if has_cloth { game.polishable() } else { game.heap.dimples() }
+  spots = if is_choosing_polish { game.polishable() } else { game.heap.dimples() }
   buttons = tab.bounding_boxes(css("button:not(.last-day)"))
   points = buttons.map(it => (it.x + it.width / 2.0, it.y + it.height / 2.0))
     + spots.map(at => point_of(tab, at)).map(it => (it.x, it.y))
   for i, (x, y) in points {
     // This leaves the move one press away, and Escape closes any dialog that the press opens.
-    if has_cloth { tab.press("c") }
+    if is_choosing_polish { tab.press("c") }
     tab.press("up")
     expect tab.is_enabled(css(".inspector .primary"))
     press_at(tab, pointer, css("main"), x, y)

@@ -74,10 +74,10 @@ pub fn press(event: KeyEvent) {
       Window.focus("heap")
     }
     :polish => {
-      aim.toggle_cloth()
+      aim.toggle_polish()
       Window.focus("heap")
     }
-    :cancel => aim.drop_cloth()
+    :cancel => aim.cancel_polish()
     // A key that's held down would spend every cloth.
     :shine => if not event.repeat { aim.shine(:key) }
     :visit(direction) => aim.visit(direction)
@@ -91,5 +91,5 @@ pub fn press(event: KeyEvent) {
 
 // A tooltip keeps a press of Escape to itself.
 pub fn release(event: KeyEvent) {
-  if event.key == "Escape" { aim.drop_cloth() }
+  if event.key == "Escape" { aim.cancel_polish() }
 }

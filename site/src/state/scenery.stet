@@ -7,9 +7,9 @@ import ../scene/rubbing
 import ./aim
 import ./day
 
-live trial_spot = if aim.trial is none or aim.has_cloth { none } else { aim.focus }
+live trial_spot = if aim.trial is none or aim.is_choosing_polish { none } else { aim.focus }
 
-live all_bubbles = if aim.has_cloth {
+live all_bubbles = if aim.is_choosing_polish {
   bubbles.for_polishes(day.game)
 } else {
   bubbles.for_dimples(day.game, aim.slot)

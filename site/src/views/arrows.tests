@@ -42,14 +42,20 @@ test "each arrow has a solid digit: blue on white behind the heap, and white on 
 
 test "an arrow steps aside from a bubble, so that its digit and the bubble's number both show" {
   set_time_limit(3m)
-  (has_cloth, at, color) = each((false, Spot(0, 2, 3), "#1f6b45"), (true, Spot(0, 1, 0), "#c0262d"))
+  (is_choosing_polish, at, color) =
+    each((false, Spot(0, 2, 3), "#1f6b45"), (true, Spot(0, 1, 0), "#c0262d"))
   tab = open_market(saved: partway(:arcade, 5, 24))
-  if has_cloth { press_and_wait(tab, "c", 1) }
+  if is_choosing_polish { press_and_wait(tab, "c", 1) }
   (game, view) = (saved_diary(tab).replay(), camera_of(tab, Angle {}))
   across_number = List.filled_by(27, n => color_near(tab, at, 0.03 * F64(n - 13), 0.0))
   expect across_number.has(color) and across_number.has(white) and not across_number.has(blue)
 
-  offers = if has_cloth { bubbles.for_polishes(game) } else { bubbles.for_dimples(game, 0) }
+  offers = if is_choosing_polish {
+    bubbles.for_polishes(game)
+  } else {
+    bubbles.for_dimples(game, 0)
+  }
+
   avoided = bubbles.showing(layout.at_rest(game.heap) + offers, view, none)
   centers = game.chute().map(it => view.project(center_of(it, 6)))
   third = arrows.middles(centers, view.arrow_size(), avoided)[2]

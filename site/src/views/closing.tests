@@ -16,16 +16,16 @@ test "a whole day played as Granny plays it earns three stars, which are remembe
   tab.set_reduced_motion(true)
   var game = Diary {}.replay()
   loop {
-    move = goals.grannys_move(game) else break
-    choose(tab, move.slot)
+    turn = goals.grannys_turn(game) else break
+    choose(tab, turn.slot)
     for dimple in game.heap.dimples() {
       tab.click("Next dimple")
-      if dimple == move.at { break }
+      if dimple == turn.at { break }
     }
 
     tab.click(css("#settle"))
     wait(300ms)
-    game = game.after_turn(move) else panic("a dimple was refused")
+    game = game.after_turn(turn) else panic("a dimple was refused")
     expect cheer_shown(tab) == "{game.cheer()}"
   }
 

@@ -9,7 +9,7 @@ pub view Crate() {
     for slot, kind in day.game.crate key slot {
       <button
         class="plain"
-        aria-pressed={slot == aim.slot and not aim.has_cloth}
+        aria-pressed={slot == aim.slot and not aim.is_choosing_polish}
         on.click={aim.choose(slot)}
       >
         <Portrait kind={kind}/>
@@ -21,7 +21,7 @@ pub view Crate() {
       </button>
     }
     <p class="rule">
-      if aim.has_cloth {
+      if aim.is_choosing_polish {
         "Pick an orange on the rim to polish."
       } else {
         {words.scoring(day.game.crate[aim.slot])}

@@ -16,7 +16,7 @@ pub view Inspector() {
         <About heap={aim.outlook.heap} at={at}/>
       } else if day.game.is_over() {
         <p class="muted">"Point at a room to look in on it."</p>
-      } else if aim.has_cloth {
+      } else if aim.is_choosing_polish {
         <p>
           <b>"Pick an orange to polish. "</b>
           "Each bubble says how much better or worse its sale would be than the present one. "
@@ -31,7 +31,7 @@ pub view Inspector() {
       }
     </div>
     if not day.game.is_over() {
-      noun = if aim.has_cloth { "orange" } else { "dimple" }
+      noun = if aim.is_choosing_polish { "orange" } else { "dimple" }
       <footer>
         <button
           class="icon"
@@ -44,11 +44,11 @@ pub view Inspector() {
         <button class="icon" aria-label="Next {noun}" data-tip="Next {noun}" on.click={aim.step(1)}>
           <Icon name={icons.chevron_right}/>
         </button>
-        if aim.has_cloth {
+        if aim.is_choosing_polish {
           <button
             class="primary"
             disabled={aim.trial is none}
-            on.click={aim.make_move(presses.of_click(event))}
+            on.click={aim.confirm(presses.of_click(event))}
           >
             "Polish this one"
             if aim.trial is some(trial) { " {words.signed(trial.sale_gain_over(day.game))}" }
@@ -58,7 +58,7 @@ pub view Inspector() {
             id="settle"
             class="primary"
             disabled={aim.trial is none}
-            on.click={aim.make_move(presses.of_click(event))}
+            on.click={aim.confirm(presses.of_click(event))}
           >
             "Settle here"
             if aim.trial is some(trial) { " {words.signed(trial.cheer() - day.game.cheer())}" }

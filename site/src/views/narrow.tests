@@ -29,7 +29,7 @@ const windows = [
   (320, 240), (479, 320), (480, 320), (501, 500), (568, 320), (640, 360), (640, 480), (861, 500),
 ]
 
-type Screen = morning | polishing | finished | offer | unreadable | new_day | help
+type Screen = morning | choosing_polish | finished | offer | unreadable | new_day | help
 
 test "in any window, nothing scrolls sideways or is cut off, and a finger can hit the menu" {
   set_time_limit(5m)
@@ -38,7 +38,7 @@ test "in any window, nothing scrolls sideways or is cut off, and a finger can hi
   if screen == :unreadable { save_elsewhere(tab, "not a diary") }
   if screen is :finished | :offer { save_elsewhere(tab, square_day.text()) }
   match screen {
-    :polishing => for key in ["c", "up"] { tab.press(key) }
+    :choosing_polish => for key in ["c", "up"] { tab.press(key) }
     :offer => tab.tap("Try this day again")
     :new_day => tab.tap("New day")
     :help => for target in ["Help", css(".help summary")] { tab.tap(target) }

@@ -1,4 +1,4 @@
-// The button that takes up a cloth, or says why it can't.
+// The button that begins the choosing of a polish, or says why there can be none.
 import icons { Icon }
 import ../state/aim
 import ../state/day
@@ -9,9 +9,9 @@ pub view PolishButton() {
   <button
     id="polish"
     class="plain"
-    aria-pressed={aim.has_cloth}
-    aria-disabled={not aim.can_take_cloth}
-    on.click={aim.toggle_cloth()}
+    aria-pressed={aim.is_choosing_polish}
+    aria-disabled={not aim.can_polish}
+    on.click={aim.toggle_polish()}
   >
     <Icon name={icons.sparkles}/>
     <strong>"Polish"</strong>
@@ -23,5 +23,5 @@ pub view PolishButton() {
 fn caption() -> Text {
   if day.game.polish_refusal() is some(refusal) { return words.why_no_polish_briefly(refusal) }
   if day.acting is not none { return "Fruit is moving" }
-  if aim.has_cloth { "Press to cancel" } else { "Tempts the shopper" }
+  if aim.is_choosing_polish { "Press to cancel" } else { "Tempts the shopper" }
 }

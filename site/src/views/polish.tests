@@ -42,14 +42,14 @@ test "the dimples' bubbles give way to the oranges', which are white behind the 
   (gray, green, red, white) = ("#7d6a58", "#1f6b45", "#c0262d", "#ffffff")
   bubbles = [(Spot(0, 3, 0), green), (pantry, red), (Spot(3, 0, 0), gray), (Spot(1, 0, 0), white)]
   tab = open_market()
-  for (key, has_cloth) in [("c", true), ("escape", false)] {
+  for (key, is_choosing_polish) in [("c", true), ("escape", false)] {
     tab.press(key)
     wait(300ms)
     for (at, color) in bubbles {
-      expect (color_near(tab, at, 0.0, 0.35) == color) == has_cloth
+      expect (color_near(tab, at, 0.0, 0.35) == color) == is_choosing_polish
     }
 
-    expect (color_near(tab, Spot(3, 3, 0), 0.0, 0.35) == gray) != has_cloth
+    expect (color_near(tab, Spot(3, 3, 0), 0.0, 0.35) == gray) != is_choosing_polish
   }
 }
 

@@ -161,7 +161,7 @@ pub view Stage() {
       role="application"
       tabindex="0"
       aria-label="The heap of oranges. Up and Down choose a dimple, and Enter settles a room there. After C, they choose an orange and polish it. R looks in on each room."
-      on.keydown.enter={aim.make_move(:key)}
+      on.keydown.enter={aim.confirm(:key)}
       on.mount={await animate(element)}
       on.pointerdown={@pointers.press(event)}
       on.pointermove={move_pointer(event)}

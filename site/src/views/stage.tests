@@ -2,6 +2,7 @@ import random
 import test_tabs { css, wait }
 import ../playing {
   canvas, click_here, hover, inspected, open_market, point_of, save_elsewhere, saved_diary,
+  settled_spots,
 }
 import ../rules/old_saves { OldSave, barrow_day }
 
@@ -15,7 +16,7 @@ test "a click settles a room, though the mouse came to its dimple while the last
     click_here(tab)
   }
 
-  expect saved_diary(tab).moves.map(move => move.at) == [Spot(3, 3, 0), Spot(1, 1, 1)]
+  expect settled_spots(tab) == [Spot(3, 3, 0), Spot(1, 1, 1)]
 }
 
 test "a double click makes one move, even if a sale opens its dimple again at once" {
@@ -43,7 +44,7 @@ test "the keys take over from a mouse that's lying on the heap" {
   tab.press("up")
   wait(1s)
   tab.press("enter")
-  expect saved_diary(tab).moves.map(move => move.at) == [Spot(3, 2, 0)]
+  expect settled_spots(tab) == [Spot(3, 2, 0)]
 }
 
 // On a Mac and on Linux, the menu opens at the press, and the page never hears the release.
@@ -66,8 +67,8 @@ test "whatever changes under a mouse that's lying still, it points as if it had 
   tab.set_reduced_motion(true)
   var player = random.new(1), changes = 0
   for _ in 0..8 {
-    diary = saved_diary(tab)
-    spots = diary.replay().heap.dimples() + diary.moves[diary.moves.size - 2..].map(it => it.at)
+    settled = settled_spots(tab)
+    spots = saved_diary(tab).replay().heap.dimples() + settled[settled.size - 2..].list()
     center = point_of(tab, spots[player.below(spots.size)])
     point = Point { x: center.x, y: center.y + 20.0 * player.float() }
     tab.point_at(canvas(), point.x, point.y)
