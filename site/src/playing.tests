@@ -13,8 +13,10 @@
 // crate has a pantry, a bedroom and a lookout, and next come a playroom, a bedroom and a pantry.
 import json
 import test_tabs { BrowserTab, css, open_blank_tab, wait }
-import ./rules/diary { Diary, first_visit }
+import ./rules/diary { Day, Diary, Opening, first_visit }
 import ./rules/goals
+import ./rules/samples { text_of }
+import ./rules/save { SavedDiary }
 import ./rules/spot { Spot }
 import ./rules/stall { Stall }
 import ./scene/camera { Angle, Camera, Point }
@@ -54,12 +56,12 @@ pub fn saved_text(tab: BrowserTab) -> Text? { tab.stored(:unsent, "diary") }
 
 // Like the page, this falls back on the first day if nothing readable is saved.
 pub fn saved_diary(tab: BrowserTab) -> Diary {
-  json.try_decode<Diary>(saved_text(tab) else "") else first_visit
+  json.try_decode<SavedDiary>(saved_text(tab) else "")?.diary() else first_visit
 }
 
 // A day that Granny has played for this many turns, without polishing.
 pub fn played_by_granny(stall: Stall, seed: Int, turns: Int) -> Diary {
-  var played = Diary { ..first_visit, stall, seed }
+  var played = Diary { today: Day { opening: Opening { stall, seed } } }
   for _ in 0..turns {
     played.play(:turn(goals.grannys_turn(played.replay()) else break))
   }
@@ -69,7 +71,7 @@ pub fn played_by_granny(stall: Stall, seed: Int, turns: Int) -> Diary {
 
 // The same, as it's saved.
 pub fn partway(stall: Stall, seed: Int, turns: Int) -> Text {
-  json.encode(played_by_granny(stall, seed, turns))
+  text_of(played_by_granny(stall, seed, turns))
 }
 
 // Little Nell is about to buy a hall that's hidden behind the heap.
@@ -77,13 +79,13 @@ pub fn hidden_sale() -> Text { partway(:square, 2, 14) }
 
 // Where each of the saved day's turns settled its room.
 pub fn settled_spots(tab: BrowserTab) -> List<Spot> {
-  saved_diary(tab).moves.map(saved => {
+  saved_diary(tab).today.moves.map(saved => {
     :turn(turn) = saved.move() else panic("that move isn't a turn")
     turn.at
   })
 }
 
-fn side_of(tab: BrowserTab) -> Int { saved_diary(tab).stall.side }
+fn side_of(tab: BrowserTab) -> Int { saved_diary(tab).today.opening.stall.side }
 
 pub fn camera_of(tab: BrowserTab, angle: Angle) -> Camera {
   is_peeking = tab.attribute("Peek inside", "aria-pressed") == "true"

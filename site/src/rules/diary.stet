@@ -1,55 +1,27 @@
 // What's saved between visits. It holds the moves and not the heap, so whatever has happened to the
-// saved text, the heap that comes back was built by the rules.
-import json { Json }
-import ./game { Game, Move, Turn, Rules, newest_rules }
-import ./spot { Spot }
+// saved text, the heap that comes back was built by the rules. save.stet has the shape of that
+// text.
+import ./game { Game, Move, Rules, newest_rules }
+import ./save { SavedMove }
 import ./stall { Stall }
 
 // This day makes a good first one, since its first shopper comes to the front of the tray.
-const first_seed = 8
+pub const first_seed = 8
 
 pub data Best { stall: Stall, cheer: Int, stars: Int }
 
-// A move as it's saved, which is a turn with two flags. An earlier version couldn't read the save
-// unless every move had a slot and a spot, even where they mean nothing. One that was made by hand
-// is kept as it was written, whatever it has in those.
-pub type SavedMove { slot: Int, at: Spot, is_polish: Bool = false, is_shine: Bool = false }
-pub SavedMove is Json { omits_defaults = true }
+// All that decides a day, before the player's first move.
+pub data Opening { stall: Stall, seed: Int, rules: Rules = newest_rules }
 
-pub fn SavedMove.new(move: Move) -> SavedMove {
-  match move {
-    :turn(turn) => SavedMove { slot: turn.slot, at: turn.at }
-    :polish(at) => SavedMove { slot: 0, at, is_polish: true }
-    // The crate has no such slot, so an earlier version skips this, and never takes it for a turn.
-    :shine => SavedMove { slot: -1, at: Spot(0, 0, 0), is_shine: true }
-  }
-}
+pub fn Opening.morning(self) -> Game { Game(@stall, @seed, rules: @rules) }
 
-pub fn SavedMove.move(self) -> Move {
-  if @is_polish { return :polish(@at) }
-  if @is_shine { :shine } else { :turn(Turn { slot: @slot, at: @at }) }
-}
+pub data Day { opening: Opening, moves: List<SavedMove> = [] }
 
-pub data Day { stall: Stall, seed: Int, rules: Rules = :original, moves: List<SavedMove> }
+// `last_day` is the one that the player can go back to.
+pub data Diary { today: Day, bests: List<Best> = [], last_day: Day? = none }
 
-// A save that names no rules is from before they first changed.
-pub data Diary {
-  stall: Stall = :barrow,
-  seed: Int = first_seed,
-  rules: Rules = :original,
-  moves: List<SavedMove> = [],
-  bests: List<Best> = [],
-  last_day: Day? = none,
-}
-
-pub Diary is Json
-
-pub const first_visit = Diary { rules: newest_rules }
-
-pub proof fn moves_replay_as_made(game: Game, turn: Turn, at: Spot) {
-  claim identical(game.after_move(SavedMove(:turn(turn)).move()), game.after_turn(turn))
-  claim identical(game.after_move(SavedMove(:polish(at)).move()), game.after_polish(at))
-  claim identical(game.after_move(SavedMove(:shine).move()), game.after_shine())
+pub const first_visit = Diary {
+  today: Day { opening: Opening { stall: :barrow, seed: first_seed } },
 }
 
 // Each move is a whole turn, a polish or a shine on the game that the earlier ones left, unless it
@@ -63,18 +35,18 @@ spec fn played(morning: Game, moves: [SavedMove]) -> Game {
 pub fn Diary.replay(self) -> Game {
   // The page makes a move by adding it to the diary, so this brings the claims on a move to the
   // page.
-  claim identical(result, played(Game(@stall, @seed, rules: @rules), @moves))
-  claim result.rules == @rules
+  spec opening = @today.opening
+  claim identical(
+    result,
+    played(Game(opening.stall, opening.seed, rules: opening.rules), @today.moves),
+  )
+  claim result.rules == opening.rules
   claim not result.is_sale_due()
 
-  var game = Game(@stall, @seed, rules: @rules)
-  for saved in @moves { game = game.after_move(saved.move()) else continue }
+  var game = @today.opening.morning()
+  for saved in @today.moves { game = game.after_move(saved.move()) else continue }
 
   game
-}
-
-fn Diary.today(self) -> Day {
-  Day { stall: @stall, seed: @seed, rules: @rules, moves: @moves }
 }
 
 // Whether both are at the same point of the same day, with the same day to go back to, whatever
@@ -82,51 +54,50 @@ fn Diary.today(self) -> Day {
 pub fn Diary.has_same_game(self, other: Diary) -> Bool {
   claim result == (Diary { ..self, bests: other.bests } == other)
 
-  @today() == other.today() and @last_day == other.last_day
+  @today == other.today and @last_day == other.last_day
 }
 
 pub fn Diary.play(edit self, move: Move) {
-  claim @moves == old @moves + [SavedMove(move)]
-  claim identical(self, Diary { ..old self, moves: @moves, last_day: none })
+  claim @today.moves == old @today.moves + [SavedMove(move)]
+    and @today.opening == old @today.opening
+  claim identical(self, Diary { ..old self, today: @today, last_day: none })
 
-  @moves.push(SavedMove(move))
+  @today.moves.push(SavedMove(move))
   @last_day = none
 }
 
 pub fn Diary.undo(edit self) {
   // It stops at the morning, and neither ends an offer to go back nor renews one.
-  claim identical(self, Diary { ..old self, moves: @moves })
+  claim identical(self, Diary { ..old self, today: @today })
+    and @today.opening == old @today.opening
 
-  _ = @moves.pop()
+  _ = @today.moves.pop()
 }
 
 pub fn Diary.begin(edit self, stall: Stall, seed: Int) {
-  claim @stall == stall and @seed == seed and @moves.is_empty() and @bests == old @bests
-  claim @rules == :polishing
-  claim @can_go_back() == (old @can_go_back() or not old @moves.is_empty())
+  claim @today.opening == Opening { stall, seed, rules: :polishing }
+  claim @today.moves.is_empty() and @bests == old @bests
+  claim @can_go_back() == (old @can_go_back() or not old @today.moves.is_empty())
 
-  if not @moves.is_empty() { @last_day = @today() }
-  self = Diary { ..self, stall, seed, rules: newest_rules, moves: [] }
+  if not @today.moves.is_empty() { @last_day = @today }
+  @today = Day { opening: Opening { stall, seed } }
 }
 
-pub fn Diary.can_go_back(self) -> Bool { @moves.is_empty() and @last_day is not none }
+pub fn Diary.can_go_back(self) -> Bool { @today.moves.is_empty() and @last_day is not none }
 
 pub fn Diary.go_back(edit self) {
   claim not @can_go_back()
 
   // Whatever was saved, it changes no record, and never drops a day that has a move.
   claim @bests == old @bests
-  claim if not old @moves.is_empty() or old @last_day is none { identical(self, old self) }
+  claim if not old @today.moves.is_empty() or old @last_day is none { identical(self, old self) }
 
-  if @can_go_back() and @last_day is some(last) {
-    Day { stall, seed, rules, moves } = last
-    self = Diary { ..self, stall, seed, rules, moves, last_day: none }
-  }
+  if @can_go_back() and @last_day.take() is some(last) { @today = last }
 }
 
 // However many stalls the player looks at, going back gives exactly the day that was ended.
 pub proof fn ended_day_comes_back(ended: Diary, mornings: [(Stall, Int)]) {
-  require not ended.moves.is_empty() and not mornings.is_empty()
+  require not ended.today.moves.is_empty() and not mornings.is_empty()
   claim after_beginning(ended, mornings).can_go_back()
   claim after_going_back(after_beginning(ended, mornings)) == Diary { ..ended, last_day: none }
 
@@ -152,7 +123,7 @@ pub fn Diary.best_at(self, stall: Stall) -> Best? {
 
 // Days differ, so the most cheer and the most stars may come from different ones.
 pub fn Diary.record(edit self, cheer: Int, stars: Int) {
-  stall = @stall
+  stall = @today.opening.stall
   before = @best_at(stall) else Best { stall, cheer, stars }
   @bests.retain(best => best.stall != stall)
   @bests.push(Best { stall, cheer: max(cheer, before.cheer), stars: max(stars, before.stars) })

@@ -1,72 +1,57 @@
 import random
+import ./game { Turn }
 import ./old_saves { barrow_day }
-import ./samples { random_turn }
+import ./samples { diary_of, first_day_with, random_turn, text_of }
 import ./spot { Spot, pyramid }
 
 test "a saved move that breaks the rules is skipped" {
   spots = [Spot(0, 0, 3), Spot(Int.max_value(), Int.min_value(), 1), Spot(3, 3, 0)]
-  heap = Diary { moves: spots.map(at => SavedMove(:turn(Turn { slot: 0, at }))) }.replay().heap
+  heap =
+    first_day_with(spots.map(at => Move.turn(Turn { slot: 0, at })), rules: :original).replay().heap
   expect heap.rooms.size == 18 and heap.has(Spot(3, 3, 0))
 }
 
-test "any diary at all gives a game that can go on" (diary: Diary) {
-  game = diary.replay()
-  expect not game.is_sale_due() and game.is_over() == game.heap.dimples().is_empty()
-}
-
 test "each stall keeps its most cheer and its most stars" {
-  var diary = Diary {}
+  var diary = first_visit
   diary.record(120, 3)
   diary.record(140, 2)
-  diary.stall = :square
+  diary.begin(:square, 1)
   diary.record(200, 1)
   expect diary.best_at(:barrow) == Best { stall: :barrow, cheer: 140, stars: 3 }
   expect diary.best_at(:arcade) is none
 }
 
 test "an older day keeps its rules, also as the last day, but a day that's begun has the newest" {
-  var diary = json.decode<Diary>(barrow_day.text(turns: 2))
+  var diary = diary_of(barrow_day.text(turns: 2))
   expect diary.replay().cloths == 0
-  diary.begin(diary.stall, diary.seed)
-  diary = json.decode<Diary>(json.encode(diary))
+  diary.begin(:barrow, barrow_day.seed)
+  diary = diary_of(text_of(diary))
   expect diary.replay().cloths == 2
   diary.go_back()
   expect diary.replay().cloths == 0
 }
 
 test "a last day that was on offer before the rules changed comes back with the old ones" {
-  var diary = json.decode<Diary>("\{\"last_day\":{barrow_day.text(turns: 2)}}")
+  var diary = diary_of("\{\"last_day\":{barrow_day.text(turns: 2)}}")
   diary.begin(:square, 1)
   diary.go_back()
-  expect diary.rules == :original and diary.moves.size == 2
-}
-
-test "the last day is saved after the records, and a save may leave out any field of its own" {
-  last_day = `"last_day":{"stall":"square","seed":2,"rules":"original","moves":[]}`
-  expect json.encode(json.decode<Diary>("\{{last_day}}"))
-    == "\{\"stall\":\"barrow\",\"seed\":8,\"rules\":\"original\",\"moves\":[],\"bests\":[],{last_day}}"
-}
-
-test "a save can't be read if its last day lacks a stall, a seed or moves" {
-  last_day =
-    each(`{"seed":2,"moves":[]}`, `{"stall":"square","moves":[]}`, `{"stall":"square","seed":2}`)
-  expect json.try_decode<Diary>("\{\"last_day\":{last_day}}") is none
+  expect diary.today.opening.rules == :original and diary.today.moves.size == 2
 }
 
 test "a saved polish that isn't allowed is skipped" {
   places = [(1, 1), (3, 3), (3, 1), (0, 3), (1, 3)]
-  moves = places.map(it => SavedMove(:polish(Spot(it.0, it.1, 0))))
-  game = Diary { ..first_visit, moves }.replay()
+  moves = places.map(it => Move.polish(Spot(it.0, it.1, 0)))
+  game = first_day_with(moves).replay()
   expect game.shopper?.target == Spot(0, 3, 0)
   expect (game.cloths, game.cheer(), game.after_sale().cheer()) == (1, 15, 16)
-  expect Diary { rules: :original, moves }.replay().shopper?.target == Spot(3, 1, 0)
+  expect first_day_with(moves, rules: :original).replay().shopper?.target == Spot(3, 1, 0)
 }
 
 test "a saved shine that isn't allowed is skipped" {
-  moves = List.filled(3, SavedMove(:shine))
-  game = Diary { ..first_visit, moves }.replay()
+  moves = List.filled(3, Move.shine)
+  game = first_day_with(moves).replay()
   expect game.shopper?.turns_left == 5 and game.cloths == 0
-  expect Diary { rules: :original, moves }.replay().shopper?.turns_left == 3
+  expect first_day_with(moves, rules: :original).replay().shopper?.turns_left == 3
 }
 
 // It counts for itself, from the rules in README.md.

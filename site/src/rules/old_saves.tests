@@ -3,12 +3,12 @@
 // were recorded from the first version of the game. If one of them fails, don't record it again:
 // undo the change, or add a case to Rules, and replay older days by the old ones.
 import crc
-import json
 import random
 import ./diary { Diary }
 import ./game { Game, Turn, Rules }
 import ./goals
 import ./room { Kind }
+import ./samples { diary_of }
 import ./spot { Spot }
 import ./stall { Stall }
 
@@ -83,7 +83,7 @@ fn village(game: Game) -> List<Text> {
   })
 }
 
-fn opened(save: OldSave) -> Diary { json.decode<Diary>(save.text()) }
+fn opened(save: OldSave) -> Diary { diary_of(save.text()) }
 
 fn sales(game: Game) -> Text { game.sold.map(room => letter(room.kind)).join("") }
 
@@ -115,21 +115,21 @@ test "an old save in the arcade comes back as the same day" {
 
 test "an old save keeps its stars" {
   diaries = [barrow_day, square_day, arcade_day].map(opened)
-  expect diaries.map(it => goals.for_day(Game(it.stall, it.seed, rules: it.rules)))
+  expect diaries.map(it => goals.for_day(it.today.opening.morning()))
     == [[109, 133, 157], [158, 192, 226], [297, 361, 425]]
 }
 
 test "a save with a polish comes back as the same day" {
   polish = `{"slot":0,"at":{"column":1,"row":3,"layer":0},"is_polish":true}`
   turns = OldSave { ..barrow_day, moves: "2330 1230 0320" }.text_with_rules("polishing")
-  game = json.decode<Diary>(turns.replace(`"moves":[`, "\"moves\":[{polish},")).replay()
+  game = diary_of(turns.replace(`"moves":[`, "\"moves\":[{polish},")).replay()
   expect (sales(game), game.cheer(), game.cloths) == ("P", 18, 1)
 }
 
 test "a save with a shine comes back as the same day" {
   shine = `{"slot":-1,"at":{"column":0,"row":0,"layer":0},"is_shine":true}`
   turns = OldSave { ..barrow_day, moves: "2330 1230 0320 0011" }.text_with_rules("polishing")
-  game = json.decode<Diary>(turns.replace(`"moves":[`, "\"moves\":[{shine},")).replay()
+  game = diary_of(turns.replace(`"moves":[`, "\"moves\":[{shine},")).replay()
   expect (sales(game), game.cheer(), game.cloths, game.shopper?.turns_left) == ("h", 33, 1, 3)
 }
 

@@ -1,9 +1,12 @@
 // Heaps and days for tests to start from.
+import json
 import random { Rng }
-import ./game { Game, Turn }
+import ./diary { Day, Diary, Opening, first_visit }
+import ./game { Game, Move, Rules, Turn, newest_rules }
 import ./goals
 import ./heap { Heap }
 import ./room { Kind, Room }
+import ./save { SavedDiary, SavedMove }
 import ./spot { Spot, pyramid }
 import ./stall { Stall }
 
@@ -68,6 +71,17 @@ pub fn random_day(stall: Stall, seed: Int, shine_rarity: Int? = none) -> List<Pl
 
 // How a day that's played at random ends.
 pub fn evening_of(day: [Played]) -> Game { day[day.size - 1].after }
+
+// What the page saves for a diary.
+pub fn text_of(diary: Diary) -> Text { json.encode(SavedDiary(diary)) }
+
+pub fn diary_of(text: Str) -> Diary { json.decode<SavedDiary>(text).diary() }
+
+// A diary with these moves on the first day, whether or not they're allowed.
+pub fn first_day_with(moves: [Move], rules: Rules = newest_rules) -> Diary {
+  opening = Opening { ..first_visit.today.opening, rules }
+  Diary { today: Day { opening, moves: moves.map(move => SavedMove(move)) } }
+}
 
 // The game after this many of the turns that Granny takes when she isn't polishing.
 pub fn after_plain_turns(stall: Stall, seed: Int, turns: Int) -> Game {

@@ -1,9 +1,9 @@
 // The move that the player is thinking about.
 import ../rules/cheer
-import ../rules/game { Turn, Rules }
+import ../rules/diary { Opening }
+import ../rules/game { Turn }
 import ../rules/room { Room }
 import ../rules/spot { Spot, pyramid }
-import ../rules/stall { Stall }
 import ../scene/camera { Point }
 import ./day
 import ./presses { Press }
@@ -23,7 +23,7 @@ task follow_day {
 }
 
 // A room in one day's heap, or a dimple if `room` is none.
-data Target { at: Spot, room: Room?, opening: (Stall, Int, Rules) }
+data Target { at: Spot, room: Room?, opening: Opening }
 
 var target: Target? = none
 

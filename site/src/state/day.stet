@@ -2,8 +2,9 @@
 import storage
 import ../rules/cheer
 import ../rules/diary { Diary, first_visit }
-import ../rules/game { Game, Turn }
+import ../rules/game { Turn }
 import ../rules/goals
+import ../rules/save { SavedDiary }
 import ../rules/spot { Spot }
 import ../rules/stall { Stall }
 import ../scene/playback { Playback }
@@ -15,19 +16,19 @@ import ./turntable
 
 // Only `:unsent` outlasts a browser that's killed. Earlier versions saved in `:local`, so what they
 // left there stands in until this one has saved.
-live older = storage.slot("diary", first_visit)
+live older = storage.slot("diary", SavedDiary(first_visit))
 live saved = storage.slot("diary", @older.value, area: :unsent, on.outside_change: interrupt())
-pub live diary = @saved.value
+pub live diary = @saved.value.diary()
 live latest = @diary.replay()
-pub live can_undo = not @diary.moves.is_empty()
+pub live can_undo = not @diary.today.moves.is_empty()
 
 // This ends at the next save, even if the browser has no room for it.
 pub live is_unreadable = @saved.found is none and (@saved.is_unreadable or @older.is_unreadable)
 pub live has_older_save = @older.found is not none
 
 // The goals take a whole game to work out, so they follow only what they depend on.
-pub live opening = (@diary.stall, @diary.seed, @diary.rules)
-pub live star_goals = goals.for_day(Game(@opening.0, @opening.1, rules: @opening.2))
+pub live opening = @diary.today.opening
+pub live star_goals = goals.for_day(@opening.morning())
 
 // A turn takes effect at once, but the page acts it out before it shows the result.
 pub var acting: Playback? = none
@@ -45,8 +46,10 @@ pub live game = @acting?.settled else @latest
 fn save(change: pure fn(edit Diary)) -> Bool {
   shown = copy @diary
   @saved.change(it => {
-    if not it.has_same_game(shown) { return false }
-    change(edit it)
+    var newest = it.diary()
+    if not newest.has_same_game(shown) { return false }
+    change(edit newest)
+    it = SavedDiary(newest)
     true
   })
 }
@@ -108,7 +111,7 @@ pub fn begin(stall: Stall, press: Press) -> Bool {
   begin_day(stall, Random.below(1_000_000_000), press)
 }
 
-pub fn start_over(press: Press) { _ = begin_day(@diary.stall, @diary.seed, press) }
+pub fn start_over(press: Press) { _ = begin_day(@opening.stall, @opening.seed, press) }
 
 fn begin_day(stall: Stall, seed: Int, press: Press) -> Bool {
   interrupt()

@@ -113,7 +113,7 @@ test "a move isn't played on a day that another tab has changed since its previe
   hover(tab, Spot(3, 3, 0))
   save_elsewhere(tab, barrow_day.text(turns: 2), is_heard: false)
   click_here(tab)
-  expect saved_diary(tab).moves.size == 2
+  expect saved_diary(tab).today.moves.size == 2
   wait(1s)
   expect tab.is_visible("11 places to fill") and tab.is_visible("Buys after this turn")
 }
@@ -123,7 +123,7 @@ test "a day that another tab has replaced earns no stars for the new one's stall
   hover(tab, Spot(0, 0, 3))
   save_elsewhere(tab, arcade_day.text(turns: 0), is_heard: false)
   click_here(tab)
-  expect saved_diary(tab).bests == [] and saved_diary(tab).moves == []
+  expect saved_diary(tab).bests == [] and saved_diary(tab).today.moves == []
 }
 
 test "Undo doesn't take back a move that this tab has never shown" {
@@ -145,7 +145,7 @@ test "trying a day again doesn't erase one that this tab has never shown" {
   tab = open_market(saved: barrow_day.text())
   save_elsewhere(tab, square_day.text(turns: 30), is_heard: false)
   tab.click("Try this day again")
-  expect saved_diary(tab).moves.size == 30 and tab.is_visible("3 places to fill")
+  expect saved_diary(tab).today.moves.size == 30 and tab.is_visible("3 places to fill")
 }
 
 test "a new day ends one that another tab was playing only after a warning" {
@@ -155,9 +155,9 @@ test "a new day ends one that another tab was playing only after a warning" {
   tab.click("New day")
   expect not tab.is_visible(warning)
   tab.click(css("#barrow"))
-  expect saved_diary(tab).moves.size == 30 and tab.is_visible(warning)
+  expect saved_diary(tab).today.moves.size == 30 and tab.is_visible(warning)
   tab.click(css("#barrow"))
-  expect saved_diary(tab).moves == [] and tab.is_visible("13 places to fill")
+  expect saved_diary(tab).today.moves == [] and tab.is_visible("13 places to fill")
 }
 
 test "the game goes on when nothing can be saved" {

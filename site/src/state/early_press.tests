@@ -86,7 +86,7 @@ test "a press counts from when it goes down, and one that's later than half a se
   tab.pointer_down()
   wait(1s)
   tab.pointer_up()
-  expect saved_diary(tab).moves.size == moves
+  expect saved_diary(tab).today.moves.size == moves
 }
 
 test "a click that was too early doesn't spoil the next one" {
@@ -95,7 +95,7 @@ test "a click that was too early doesn't spoil the next one" {
   for moves in [0, 1] {
     hover(tab, Spot(3, 3, 0))
     click_here(tab)
-    expect saved_diary(tab).moves.size == moves
+    expect saved_diary(tab).today.moves.size == moves
   }
 }
 
@@ -107,12 +107,12 @@ test "the keys work at once, on buttons too" {
   tab.click("Try this day again")
   tab.press("up")
   tab.press_in(target, key)
-  expect saved_diary(tab).moves.size == 1
+  expect saved_diary(tab).today.moves.size == 1
 }
 
 test "a click works at once on a day that a key began" {
   tab = after_a_whole_day()
   tab.press_in("Try this day again", "enter")
   tab.click("Shine shoes")
-  expect saved_diary(tab).moves.size == 1
+  expect saved_diary(tab).today.moves.size == 1
 }

@@ -1,13 +1,13 @@
 // Taking back a new day.
-import json
 import test_tabs { css, wait }
 import ../paint/interior { wallpaper }
 import ../playing {
   back, begin, canvas, cheer_shown, crate, hidden_sale, open_market, save_elsewhere, saved_diary,
   saved_text, settle, wallpaper_at,
 }
-import ../rules/diary { Best, Diary }
+import ../rules/diary { Best }
 import ../rules/old_saves { barrow_day }
+import ../rules/samples { diary_of, text_of }
 import ../rules/spot { Spot }
 
 with test_tabs
@@ -21,7 +21,7 @@ test "the last day comes back with its Undo, after a look at two stalls and a re
   tab.reload()
   expect tab.is_disabled("Undo")
   tab.press("ctrl+z")
-  expect saved_diary(tab).stall == :barrow
+  expect saved_diary(tab).today.opening.stall == :barrow
 
   tab.click(back)
   expect cheer_shown(tab) == "95" and tab.is_visible("13 places to fill")
@@ -79,9 +79,9 @@ test "the last day is drawn from the opening view" {
 
 // What another tab saves by playing the first day for this many turns, and beginning it again.
 fn begun_again(turns: Int) -> Text {
-  var saved = json.decode<Diary>(barrow_day.text(turns: turns))
+  var saved = diary_of(barrow_day.text(turns: turns))
   saved.begin(:barrow, barrow_day.seed)
-  json.encode(saved)
+  text_of(saved)
 }
 
 test "in a tab that has missed another's save, going back only brings it up to date" {

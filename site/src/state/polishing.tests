@@ -5,8 +5,10 @@ import ../playing {
   back, begin, cheer_shown, cloths, open_market, played_by_granny, polish, polish_button, preview,
   save_elsewhere, saved_diary, saved_text,
 }
-import ../rules/diary { Best, Diary, SavedMove, first_visit }
+import ../rules/diary { Best }
+import ../rules/game { Move }
 import ../rules/old_saves { barrow_day }
+import ../rules/samples { first_day_with, text_of }
 import ../rules/spot { Spot }
 
 with test_tabs
@@ -69,7 +71,7 @@ test "of two tabs that are choosing, only the first to click polishes" {
   polish(first, pantry)
   wait(300ms)
   second.press("enter")
-  expect saved_diary(second).moves == [SavedMove(:polish(pantry))]
+  expect saved_diary(second) == first_day_with([:polish(pantry)])
   expect cloths(second) == ["1 cloth", "Already tempted"] and not is_choosing(second)
 }
 
@@ -87,15 +89,14 @@ test "in a tab that has missed another's save, a polish only brings it up to dat
 }
 
 test "the page opens a save without the polishes that aren't allowed" {
-  moves =
-    [(1, 1), (3, 3), (3, 1), (0, 3), (1, 3)].map(it => SavedMove(:polish(Spot(it.0, it.1, 0))))
-  tab = open_market(saved: json.encode(Diary { ..first_visit, moves }))
+  moves = [(1, 1), (3, 3), (3, 1), (0, 3), (1, 3)].map(it => Move.polish(Spot(it.0, it.1, 0)))
+  tab = open_market(saved: text_of(first_day_with(moves)))
   expect cloths(tab)[0] == "1 cloth" and preview(tab).last() == "As things stand: 15 → 16 cheer"
 }
 
 // The Market square's second day, as it was saved before there was polishing.
 fn older_square(turns: Int) -> Text {
-  moves = json.encode(played_by_granny(:square, 2, turns).moves)
+  moves = json.encode(played_by_granny(:square, 2, turns).today.moves)
   "\{\"stall\":\"square\",\"seed\":2,\"moves\":{moves},\"bests\":[]}"
 }
 
@@ -110,7 +111,8 @@ test "an older day keeps its stars, has no cloths and sets a record, and the nex
     and not is_choosing(tab)
 
   save_elsewhere(tab, older_square(32))
-  :turn(last) = played_by_granny(:square, 2, 33).moves[32].move() else panic("she only takes turns")
+  :turn(last) =
+    played_by_granny(:square, 2, 33).today.moves[32].move() else panic("she only takes turns")
   for key in ["{last.slot + 1}", "up", "enter"] { tab.press(key) }
   wait(300ms)
   expect saved_diary(tab).bests == [Best { stall: :square, cheer: 270, stars: 3 }]

@@ -2,7 +2,7 @@ import test_tabs { BrowserTab, css, wait }
 import ../playing {
   cheer_shown, choose, in_hand, open_market, partway, play_by_keys, saved_diary, settle,
 }
-import ../rules/diary { Best, Diary }
+import ../rules/diary { Best, first_visit }
 import ../rules/old_saves { barrow_day }
 import ../rules/spot { Spot }
 
@@ -14,7 +14,7 @@ test "a whole day played as Granny plays it earns three stars, which are remembe
   tab = open_market()
   tab.resize(390, 800)
   tab.set_reduced_motion(true)
-  var game = Diary {}.replay()
+  var game = first_visit.replay()
   loop {
     turn = goals.grannys_turn(game) else break
     choose(tab, turn.slot)

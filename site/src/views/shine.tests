@@ -1,11 +1,10 @@
-import json
 import test_tabs { BrowserTab, css, wait }
 import ../playing {
   back, begin, cheer_shown, choose, cloths, countdown, crate, in_hand, open_market, partway,
   play_by_keys, polish, preview, save_elsewhere, saved_diary, settle, shine, touch, wait_and_cloths,
 }
-import ../rules/diary { Diary, SavedMove, first_visit }
 import ../rules/old_saves { barrow_day }
+import ../rules/samples { first_day_with, text_of }
 import ../rules/spot { Spot }
 
 with test_tabs
@@ -92,7 +91,7 @@ test "three cloths make three shines, and a fourth needs a cloth" {
   for _ in 0..3 { shine(tab) }
   tab.press("s")
   expect wait_and_cloths(tab) == ("Buys in 6 turns", "0 cloths") and tab.is_disabled(button)
-  expect caption_shown(tab) == "A shine needs a cloth." and saved_diary(tab).moves.size == 6
+  expect caption_shown(tab) == "A shine needs a cloth." and saved_diary(tab).today.moves.size == 6
 }
 
 test "a shine makes the preview promise a cloth, and the button stays where it is" {
@@ -107,10 +106,7 @@ test "a shine makes the preview promise a cloth, and the button stays where it i
 }
 
 test "the page opens a save without the shines that aren't allowed" {
-  tab = open_market(saved: json.encode(Diary {
-    ..first_visit,
-    moves: List.filled(3, SavedMove(:shine)),
-  }))
+  tab = open_market(saved: text_of(first_day_with([:shine, :shine, :shine])))
 
   expect wait_and_cloths(tab) == ("Buys in 5 turns", "0 cloths")
 }
@@ -171,13 +167,13 @@ test "a shine ends the offer of the last day, and a day with only a shine can be
 test "two tabs spend the same cloths, and one that has missed a save only catches up" {
   set_time_limit(3m)
   (first, second) = (open_market(), open_market())
-  shined = json.encode(Diary { ..first_visit, moves: [SavedMove(:shine)] })
+  shined = text_of(first_day_with([:shine]))
   save_elsewhere(first, shined, is_heard: false)
   shine(first)
   expect wait_and_cloths(first) == ("Buys in 4 turns", "1 cloth")
   for tab in [first, second, first, second] { tab.press("s") }
   wait(300ms)
-  expect saved_diary(first).moves == [SavedMove(:shine), SavedMove(:shine)]
+  expect saved_diary(first) == first_day_with([:shine, :shine])
   expect wait_and_cloths(second) == ("Buys in 5 turns", "0 cloths")
 }
 

@@ -28,7 +28,7 @@ test "a double click makes one move, even if a sale opens its dimple again at on
   wait(100ms)
   expect tab.is_enabled(css("#settle"))
   click_here(tab)
-  expect saved_diary(tab).moves.size == 3
+  expect saved_diary(tab).today.moves.size == 3
 }
 
 test "a click doesn't leave the mouse pointing at the room behind its dimple" {
