@@ -45,7 +45,7 @@ pub type Game {
   // Each room has its own number, and the next to be settled gets a higher one than any. The
   // choice of the newest orange relies on that, and so does drawing each door once.
   claim have_distinct_numbers(@heap.rooms)
-  claim are_numbered_below(@heap.rooms, @heap.rooms.size + @sold.size)
+  claim are_numbered_below(@heap.rooms, next_room_number(@heap, @sold))
   // The village has from none to three cloths, and an older day never sees one.
   claim 0 <= @cloths <= 3
   claim if @rules == :original { @cloths == 0 and @shopper?.is_tempted != true }
@@ -110,7 +110,11 @@ fn Game.deal(edit self) -> Kind {
   @bag.pop() else panic("a stall's bag is never empty")
 }
 
-fn Game.turns_played(self) -> Int { @heap.rooms.size + @sold.size - @stall.stocked }
+// Rooms are numbered from 0, and each that has joined the heap is either still there or sold.
+fn next_room_number(heap: Heap, sold: [Room]) -> Int { heap.rooms.size + sold.size }
+
+// Each turn adds one room to those that the morning had.
+fn Game.turns_played(self) -> Int { next_room_number(@heap, @sold) - @stall.stocked }
 
 // The bag and the shoppers take their random numbers from one stream. A shopper's is set aside on
 // the turn when they'd usually come, so that a late sale can't change how the bag is shuffled.
@@ -326,7 +330,7 @@ pub fn Game.after_settling(self, turn: Turn) -> Game? {
   }
 
   if @is_sale_due() { return none }
-  room = Room { number: @heap.rooms.size + @sold.size, kind: try @crate.get(turn.slot) }
+  room = Room { number: next_room_number(@heap, @sold), kind: try @crate.get(turn.slot) }
   var next = copy self
   if not next.heap.settle(turn.at, room) { return none }
   if edit next.shopper is some(shopper) { shopper.turns_left -= 1 }

@@ -129,11 +129,7 @@ pub fn pyramid(side: Int) -> List<Spot> {
 
   var spots = List<Spot>()
   for layer in 0..side {
-    invariant lists_all_before(spots, side, layer, 0, 0)
-
     for row in 0..side - layer {
-      invariant lists_all_before(spots, side, layer, row, 0)
-
       for column in 0..side - layer {
         invariant lists_all_before(spots, side, layer, row, column)
 

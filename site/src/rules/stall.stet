@@ -11,8 +11,15 @@ pub table Stall | title: Str      | side: Int | stocked: Int | patience: Int {
 
 // Whether a shopper comes after this many turns, on a day when no shoes are shined.
 pub fn Stall.expects_shopper(self, turns: Int) -> Bool {
-  rooms = @stocked + turns - turns / @patience
-  turns % @patience == 0 and pyramid(@side).size - rooms > @patience
+  // The first comes in the morning, and each of the others just as the one before has bought.
+  if turns % @patience != 0 { return false }
+
+  // Each turn has added an orange, and each of those shoppers has taken one away.
+  sales = turns / @patience
+  missing = pyramid(@side).size - (@stocked + turns - sales)
+
+  // Nobody comes if the pyramid would be finished before they could buy.
+  missing > @patience
 }
 
 // Rooms are dealt from this bag, which is shuffled again when it runs out, so no kind stays away
