@@ -3,6 +3,7 @@
 import math { pi, tau }
 import ../rules/game { Game }
 import ../rules/spot { Spot }
+import ./cues { Cue }
 import ./layout { Fruit, Hand, Piece }
 import ./space { Vector, center_of, outward, up }
 
@@ -39,10 +40,7 @@ pub fn Playback.duration(self) -> F64 {
 
 pub fn is_pulling(seconds: F64) -> Bool { seconds >= pull_starts }
 
-pub type Cue = thud(layer: Int) | squeak | till | ting | fanfare
-
-// The sounds that fall after the time `from`, up to and including `to`.
-pub fn Playback.cues(self, from: F64, to: F64) -> List<Cue> {
+pub fn Playback.timed_cues(self) -> List<(F64, Cue)> {
   var timed: List<(F64, Cue)> = [
     (drop_ends / 2.0, :thud(@placed.layer)),
     (drop_ends, if @settled.is_over() { :fanfare } else { :squeak }),
@@ -55,7 +53,7 @@ pub fn Playback.cues(self, from: F64, to: F64) -> List<Cue> {
     }
   }
 
-  timed.filter(it => from < it.0 <= to).map(it => it.1)
+  timed
 }
 
 pub fn Playback.pieces(self, seconds: F64) -> List<Piece> {

@@ -143,7 +143,7 @@ test "an orange that has rolled into its place has its doors before the sale is 
 test "each sound comes once, however the frames fall" {
   sale = sales_of_day(8)[0]
   split = each(drop_ends, pull_starts, 2.0)
-  cues = sale.cues(0.0, split) + sale.cues(split, 9.0)
-  expect cues.count(cue => cue is :thud(_)) == sale.chute.size
-  expect cues.filter(cue => cue is not :thud(_)) == [:squeak, :till]
+  heard = cues.between(sale.timed_cues(), 0.0, split) + cues.between(sale.timed_cues(), split, 9.0)
+  expect heard.count(cue => cue is :thud(_)) == sale.chute.size
+  expect heard.filter(cue => cue is not :thud(_)) == [:squeak, :till]
 }

@@ -3,8 +3,8 @@
 import math { pi, tau }
 import ../rules/game { Shopper }
 import ../rules/spot { Spot }
+import ./cues { Cue }
 import ./layout { Piece }
-import ./playback { Cue }
 import ./space { Vector, center_of, outward }
 
 // These times are in seconds.
@@ -18,11 +18,11 @@ pub data Rubbing { shopper: Shopper, from: Spot, side: Int }
 
 pub fn has_gleam(seconds: F64) -> Bool { seconds >= gleam_starts }
 
-// The sounds that fall after the time `from`, up to and including `to`.
-pub fn cues(from: F64, to: F64) -> List<Cue> {
-  timed: List<(F64, Cue)> = [(hop_time, :squeak), (2.0 * hop_time, :squeak), (gleam_starts, :ting)]
-  timed.filter(it => from < it.0 <= to).map(it => it.1)
-}
+pub const timed_cues: List<(F64, Cue)> = [
+  (hop_time, :squeak),
+  (2.0 * hop_time, :squeak),
+  (gleam_starts, :ting),
+]
 
 pub fn Rubbing.pieces(self, seconds: F64) -> List<Piece> {
   hand = @hand(eased((seconds - gleam_starts) / (duration - gleam_starts)))

@@ -32,7 +32,11 @@ test "each sound is heard once, whatever the frame rate" {
   frames = each(1, 8, 114)
   var heard = List<Cue>()
   for n in 0..frames {
-    heard += cues(duration * F64(n) / F64(frames), duration * F64(n + 1) / F64(frames))
+    heard += cues.between(
+      timed_cues,
+      duration * F64(n) / F64(frames),
+      duration * F64(n + 1) / F64(frames),
+    )
   }
 
   expect heard == [:squeak, :squeak, :ting]

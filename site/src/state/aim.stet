@@ -1,10 +1,11 @@
 // The move that the player is thinking about.
 import ../rules/cheer
 import ../rules/diary { Opening }
-import ../rules/game { Turn }
+import ../rules/game { Move, Turn }
 import ../rules/room { Room }
 import ../rules/spot { Spot, pyramid }
 import ../scene/camera { Point }
+import ./acting
 import ./day
 import ./presses { Press }
 import ./turntable
@@ -14,7 +15,9 @@ pub var slot = 0
 // While the player is choosing an orange to polish, no room is in hand.
 pub var is_choosing_polish = false
 
-tested claim if @is_choosing_polish { day.acting is none and day.game.polish_refusal() is none }
+tested claim if @is_choosing_polish {
+  not acting.is_fruit_moving and day.game.polish_refusal() is none
+}
 
 task follow_day {
   restart on day.diary
@@ -38,7 +41,7 @@ pub live focus = if @target is some(chosen) and target_at(chosen.at) == chosen {
 }
 
 tested claim if @focus is some(at) { day.game.heap.has(at) or day.game.heap.is_dimple(at) }
-tested claim if day.acting is not none { @mouse is none or @focus is none }
+tested claim if acting.is_fruit_moving { @mouse is none or @focus is none }
 
 // The game as it would be with the chosen room settled there, or that orange polished, if it can
 // be.
@@ -54,7 +57,7 @@ fn target_at(at: Spot) -> Target? {
 }
 
 fn try_out() -> game.Game? {
-  if day.acting is not none { return none }
+  if acting.is_fruit_moving { return none }
   if @is_choosing_polish { return day.game.after_polish(try @focus) }
   day.game.after_settling(Turn { slot: @slot, at: try @focus })
 }
@@ -64,7 +67,7 @@ pub fn choose(chosen: Int) {
   @slot = chosen
 }
 
-pub live can_polish = day.acting is none and day.game.polish_refusal() is none
+pub live can_polish = not acting.is_fruit_moving and day.game.polish_refusal() is none
 
 pub fn toggle_polish() {
   if not @is_choosing_polish and not @can_polish { return }
@@ -78,12 +81,12 @@ pub fn cancel_polish() {
   if @is_choosing_polish { toggle_polish() }
 }
 
-pub live can_shine = day.acting is none and day.game.shine_refusal() is none
+pub live can_shine = not acting.is_fruit_moving and day.game.shine_refusal() is none
 
 pub fn shine(press: Press) {
   if not @can_shine or presses.is_early(press) { return }
   cancel_polish()
-  day.shine()
+  day.play(:shine)
 }
 
 pub fn point_at(at: Spot?, with_mouse: Point? = none) {
@@ -101,12 +104,9 @@ pub fn confirm(press: Press) {
   at = @focus else return
   if @trial is none or presses.is_early(press) { return }
   point_at(none)
-  if @is_choosing_polish {
-    cancel_polish()
-    day.polish(at)
-  } else {
-    day.take_turn(Turn { slot: @slot, at })
-  }
+  move: Move = if @is_choosing_polish { :polish(at) } else { :turn(Turn { slot: @slot, at }) }
+  cancel_polish()
+  day.play(move)
 }
 
 pub fn step(direction: Int) {

@@ -4,6 +4,7 @@ import ../scene/bubbles
 import ../scene/layout { Piece }
 import ../scene/playback
 import ../scene/rubbing
+import ./acting
 import ./aim
 import ./day
 
@@ -15,9 +16,9 @@ live all_bubbles = if aim.is_choosing_polish {
   bubbles.for_dimples(day.game, aim.slot)
 }
 
-pub live pieces = day.acting?.pieces(day.acted_seconds) else between_turns()
+pub live pieces = acting.turn?.pieces(acting.seconds) else between_turns()
 
-pub live chute = if playback.is_pulling(day.acted_seconds) {
+pub live chute = if acting.is_fruit_moving and playback.is_pulling(acting.seconds) {
   List<Spot>()
 } else {
   aim.outlook.chute()
@@ -28,9 +29,9 @@ pub live hour = time_of_day()
 fn between_turns() -> List<Piece> {
   others =
     @all_bubbles.filter(piece => not (piece.shape is :dimple_bubble(at, _) and at == @trial_spot))
-  is_dull = day.polishing is not none and not rubbing.has_gleam(day.polished_seconds)
+  is_dull = acting.polish is not none and not rubbing.has_gleam(acting.seconds)
   polished = if is_dull { none } else { day.game.polished() }
-  actors = day.polishing?.pieces(day.polished_seconds) else layout.pointing_hand(day.game)
+  actors = acting.polish?.pieces(acting.seconds) else layout.pointing_hand(day.game)
   layout.at_rest(aim.outlook.heap, trial: @trial_spot, polished: polished) + others + actors
 }
 

@@ -1,6 +1,6 @@
 import browser
 import storage
-import ../scene/playback { Cue }
+import ../scene/cues { Cue }
 
 live muted = storage.slot("muted", false)
 pub live is_on = not @muted.value

@@ -1,5 +1,6 @@
 // The button that begins the choosing of a polish, or says why there can be none.
 import icons { Icon }
+import ../state/acting
 import ../state/aim
 import ../state/day
 import ../words
@@ -22,6 +23,6 @@ pub view PolishButton() {
 
 fn caption() -> Text {
   if day.game.polish_refusal() is some(refusal) { return words.why_no_polish_briefly(refusal) }
-  if day.acting is not none { return "Fruit is moving" }
+  if acting.is_fruit_moving { return "Fruit is moving" }
   if aim.is_choosing_polish { "Press to cancel" } else { "Tempts the shopper" }
 }

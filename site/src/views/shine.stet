@@ -1,5 +1,6 @@
 // The button that shines the shopper's shoes, or says why it can't.
 import icons { Icon }
+import ../state/acting
 import ../state/aim
 import ../state/day
 import ../state/presses
@@ -22,12 +23,12 @@ pub view ShineButton() {
 
 fn caption() -> Text {
   if day.game.shine_refusal() is some(refusal) { return words.why_no_shine(refusal) }
-  if day.acting is not none { "Fruit is moving." } else { "One cloth for one more turn." }
+  if acting.is_fruit_moving { "Fruit is moving." } else { "One cloth for one more turn." }
 }
 
 // It goes inside a countdown, and twinkles at its corner.
 pub view Sparkle() {
-  if day.sparkle.running {
+  if acting.sparkle.running {
     // Each shine starts the twinkle again.
     <span class="sparkle" key={day.game.cloths}><Icon name={icons.sparkles}/></span>
   }

@@ -8,6 +8,7 @@ import ../scene/camera { Camera, Point }
 import ../scene/layout
 import ../scene/picking
 import ../scene/space { center_of }
+import ../state/acting
 import ../state/aim
 import ../state/day
 import ../state/popups
@@ -32,7 +33,7 @@ var clicks = gestures.Taps.new()
 live camera = Camera(turntable.angle, day.game.heap.side, @width, @height, spread: turntable.spread)
 live under_mouse = if aim.mouse is some(point) { spot_under(point.x, point.y) } else { none }
 
-live is_sale_hidden = day.acting is none
+live is_sale_hidden = not acting.is_fruit_moving
   and day.game.shopper is some(shopper)
   and layout.is_hidden(
     scenery.pieces,
@@ -83,7 +84,7 @@ fn advance(elapsed: F64) {
   is_still = Window.matches_media("(prefers-reduced-motion: reduce)")
   if not is_still { @idle_seconds += elapsed }
   seconds = if is_still { 60.0 } else { elapsed }
-  day.advance(seconds)
+  acting.advance(seconds)
   popups.advance(seconds)
   share = 1.0 - (-7.0 * seconds).exp()
   turntable.glide(share)
@@ -108,7 +109,7 @@ fn current_picture() -> Picture {
     popups: popups.changes,
     popup_age: popups.age,
     focus: aim.focus,
-    is_finished: day.game.is_over() and day.acting is none,
+    is_finished: day.game.is_over() and not acting.is_fruit_moving,
     hour: @hour,
     seconds: (@idle_seconds * idle_frame_rate).floor() / idle_frame_rate,
   }
@@ -149,7 +150,7 @@ fn is_mouse(event: PointerEvent) -> Bool { not event.touch and not event.pen }
 
 fn spot_under(x: F64, y: F64) -> Spot? {
   // While a turn is acted out, oranges aren't drawn at their own spots.
-  if day.acting is not none { return none }
+  if acting.is_fruit_moving { return none }
   picking.spot_under(scenery.pieces, @camera, Point { x, y }, focus: aim.focus)
 }
 
