@@ -45,28 +45,30 @@ pub view Inspector() {
           <Icon name={icons.chevron_right}/>
         </button>
         if aim.is_choosing_polish {
-          <button
-            class="primary"
-            disabled={aim.trial is none}
-            on.click={aim.confirm(presses.of_click(event))}
-          >
-            "Polish this one"
-            if aim.trial is some(trial) { " {words.signed(trial.sale_gain_over(day.game))}" }
-          </button>
+          <Confirm label="Polish this one" gain={aim.trial?.sale_gain_over(day.game)}/>
         } else {
-          <button
+          <Confirm
             id="settle"
-            class="primary"
-            disabled={aim.trial is none}
-            on.click={aim.confirm(presses.of_click(event))}
-          >
-            "Settle here"
-            if aim.trial is some(trial) { " {words.signed(trial.cheer() - day.game.cheer())}" }
-          </button>
+            label="Settle here"
+            gain={aim.trial.map(it => it.cheer() - day.game.cheer())}
+          />
         }
       </footer>
     }
   </section>
+}
+
+// Makes the move that's being tried. `gain` is none while there isn't one.
+view Confirm(label: Str, gain: Int?, ...button) {
+  <button
+    class="primary"
+    disabled={gain is none}
+    on.click={aim.confirm(presses.of_click(event))}
+    ...
+  >
+    {label}
+    if gain is some(change) { " {words.signed(change)}" }
+  </button>
 }
 
 view About(heap: Heap, at: Spot) {
