@@ -8,7 +8,7 @@ pub view Crate() {
   <div class="crate" role="group" aria-label="The crate">
     for slot, kind in day.game.crate key slot {
       <button
-        class="plain"
+        class="plain choice"
         aria-pressed={slot == aim.slot and not aim.is_choosing_polish}
         on.click={aim.choose(slot)}
       >

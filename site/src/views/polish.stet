@@ -9,7 +9,7 @@ pub view PolishButton() {
   // If it were really disabled, it would lose the focus on every turn.
   <button
     id="polish"
-    class="plain"
+    class="plain choice"
     aria-pressed={aim.is_choosing_polish}
     aria-disabled={not aim.can_polish}
     on.click={aim.toggle_polish()}

@@ -34,7 +34,4 @@
 .goal :global(svg) { width: 1.5rem; height: 1.5rem; fill: var(--paper); stroke: #a88a5e; stroke-width: 1.5 }
 .earned :global(svg) { fill: #ffc93c; stroke: #a85b00 }
 
-@media (max-width: 860px), (orientation: landscape) and (max-width: 1000px) and (max-height: 500px) {
-  .total strong { font-size: 1.6rem }
-  .meter { margin-bottom: 1rem }
-}
+/* The rules for a phone are at the end of style.css. */

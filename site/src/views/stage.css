@@ -71,7 +71,4 @@ canvas.aiming { cursor: pointer }
   .reminder { display: none }
 }
 
-@media (orientation: landscape) and (min-width: 480px) and (max-width: 1000px) and (max-height: 500px) {
-  .stage { position: sticky; top: 0; height: 100svh }
-  .reminder { display: block }
-}
+/* The rules for a phone are at the end of style.css. */
