@@ -1,8 +1,9 @@
 import test_tabs { role, wait }
 import ./paint/interior { wallpaper }
 import ./playing {
-  canvas, choose, click_here, color_near, crate, hover, inspected, open_market, partway, point_of,
-  settle, touch, wallpaper_at,
+  canvas, cheer_shown, choose, click_here, color_near, countdown, crate, hover, inspected,
+  open_market, partway, play_by_keys, point_of, press_and_wait, preview, settle, touch,
+  wallpaper_at,
 }
 import ./rules/spot { Spot }
 import ./scene/camera { Angle }
@@ -14,6 +15,30 @@ test "the morning's rooms are drawn where they are" {
   expect wallpaper_at(tab, Spot(2, 2, 0)) == wallpaper(:lookout)
   expect wallpaper_at(tab, Spot(0, 2, 1)) == wallpaper(:bedroom)
   expect wallpaper_at(tab, Spot(1, 3, 0)) == wallpaper(:pantry)
+}
+
+test "README.md's first three turns run as shown" {
+  tab = open_market()
+  expect cheer_shown(tab) == "15" and tab.is_visible("13 places to fill")
+  expect crate(tab) == ["Pantry", "Bedroom", "Lookout"] and preview(tab)[0] == "Hall is sold"
+  expect tab.is_visible("Mrs. Plum") and countdown(tab) == "Buys in 3 turns"
+
+  for key in ["2", "up"] { tab.press(key) }
+  expect tab.is_visible("Settle here +2")
+  press_and_wait(tab, "enter", 1)
+  expect cheer_shown(tab) == "17" and crate(tab)[1] == "Playroom"
+
+  tab.press("1")
+  play_by_keys(tab, "up", 1)
+  expect cheer_shown(tab) == "17" and countdown(tab) == "Buys after this turn"
+
+  for key in ["2", "up", "up", "up", "up"] { tab.press(key) }
+  expect preview(tab)
+    == ["Hall is sold", "Playroom rolls down to storey 1", "As things stand: 18 → 24 cheer"]
+  tab.press("enter")
+  wait(4s)
+  expect cheer_shown(tab) == "24" and tab.is_visible("11 places to fill")
+  expect tab.is_visible("Dr. Okafor")
 }
 
 test "a click settles the chosen room, and the crate is refilled" {
